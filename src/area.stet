@@ -1,0 +1,57 @@
+// Places and rectangles in a reel of frames.
+import bytes { Bytes }
+
+// The number in a frame's file name.
+pub type Frame = Size
+
+// Keeps a frame's size in bytes within a file offset, whatever its format.
+pub const max_extent = 1 << 28
+
+pub type Extent = Int where 1 <= it <= max_extent
+pub type Offset = Int where 0 <= it <= max_extent
+
+// One pixel of one frame. The top left corner is at 0, 0.
+pub data Place { frame: Frame, x: Int, y: Int }
+
+// A rectangle in one frame. As text, it's FRAME:WIDTHxHEIGHT+LEFT+TOP.
+pub data Area { frame: Frame, left: Offset, top: Offset, width: Extent, height: Extent }
+
+pub Area is Bytes
+
+pub Area is Shown {
+  fn text(self) -> Text { "{@frame}:{@width}x{@height}+{@left}+{@top}" }
+}
+
+pub fn parse(text: Str) -> Area? {
+  (frame, some(rectangle)) = text.cut(':') else return none
+  [size, left, top] = rectangle.split('+').list() else return none
+  (width, some(height)) = size.cut('x') else return none
+  Area {
+    frame: try Frame.of(try frame.parse_digits(10)),
+    left: try Offset.of(try left.parse_digits(10)),
+    top: try Offset.of(try top.parse_digits(10)),
+    width: try Extent.of(try width.parse_digits(10)),
+    height: try Extent.of(try height.parse_digits(10)),
+  }
+}
+
+// The first column and the first row that are past the area.
+pub fn Area.right(self) -> Int { @left + @width }
+pub fn Area.bottom(self) -> Int { @top + @height }
+
+pub spec fn Area.has(self, place: Place) -> Bool {
+  place.frame == @frame and @left <= place.x < @left + @width and @top <= place.y < @top + @height
+}
+
+// The same rectangle in another frame.
+pub fn Area.in_frame(self, frame: Frame) -> Area { Area { ..self, frame } }
+
+pub fn Area.overlaps(self, other: Area) -> Bool {
+  claim every place: Place {
+    if @has(place) and other.has(place) { result }
+  }
+
+  @frame == other.frame
+    and max(@left, other.left) < min(@right(), other.right())
+    and max(@top, other.top) < min(@bottom(), other.bottom())
+}
