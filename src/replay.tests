@@ -1,0 +1,23 @@
+// Every pixel of frame n is 100 n.
+data Ramp {}
+
+Ramp is Footage {
+  fn read(self, area: Area) -> Patch { Patch.filled_by(area, (_, _) => u64(100 * area.frame)) }
+}
+
+with Footage = Ramp {}
+
+fn spot(text: Str) -> Area { area.parse(text) else panic("not a spot") }
+
+test "a step fills its spot, and nothing else" {
+  steps = [Step { spot: spot("1:2x1+1+0"), before: 2, after: 2 }]
+  expect render(steps, [spot("1:4x2+0+0"), spot("2:1x1+1+0")]).map(patch => copy patch.rows)
+    == [[[100, 200, 200, 100], [100, 100, 100, 100]], [[200]]]
+}
+
+test "a step borrows from the steps before it, and not from those after it" {
+  first = Step { spot: spot("0:1x1+0+0"), before: 1, after: 1 }
+  second = Step { spot: spot("1:2x1+0+0"), before: 0, after: 2 }
+  expect render([first, second], [second.spot])[0].rows == [[150, 100]]
+  expect render([second, first], [second.spot])[0].rows == [[100, 100]]
+}
