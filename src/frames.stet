@@ -1,0 +1,80 @@
+// The frame files, which are read and patched in place, a row of a spot at a time.
+import file_details
+import io
+import ./area { Area, Frame }
+import ./layout { Block, Layout }
+import ./problem { Problem }
+
+const suffix = ".raw"
+
+pub data Frames { folder: read io.Folder, layout: Layout, files: read Map<Frame, Text> }
+
+// Finds the frames in a folder, and checks that each has the layout's size.
+pub fn find(folder: io.Folder, layout: Layout) -> Map<Frame, Text> {
+  var files = Map<Frame, Text>()
+  for name in folder.list_names() {
+    if name.starts_with(".") or not name.ends_with(suffix) { continue }
+    frame = frame_number(name) else fail Problem.unnumbered(name)
+    if files.get(frame) is some(other) { fail Problem.same_number(other, name) }
+    check_size(folder.open(name), layout)
+    files[frame] = name
+  }
+
+  if files.is_empty() { fail Problem.no_frames }
+  files
+}
+
+// The digits just before the suffix.
+fn frame_number(name: Str) -> Frame? {
+  stem = (try name.strip_suffix(suffix)).bytes
+  start = stem.find_last_where(byte => not byte.is_digit()).map(at => at + 1) else 0
+  Frame.of(try stem[start..].parse_digits(10))
+}
+
+fn check_size(file: io.File, layout: Layout) {
+  size = file.size()
+  if size != layout.frame_size() { fail Problem.wrong_size(file.name, size, layout) }
+}
+
+pub fn Frames.read(self, area: Area) -> Block {
+  file = @folder.open(@files[area.frame])
+  check_size(file, @layout)
+
+  var bytes = List<u8>()
+  bytes.reserve(@layout.block_size(area))
+  for row in 0..area.height {
+    at = @layout.row_offset(area, row)
+    bytes.extend(file.read_exact(at, @layout.row_size(area)) else fail file.error(:changed))
+  }
+
+  Block { area, bytes }
+}
+
+// Fails unless the frame can be patched. A hard link would carry the patch to another frame, or to
+// a backup.
+pub fn Frames.check_patchable(self, frame: Frame) {
+  file = @open_to_write(frame)
+  if file_details.metadata_of(file).links > 1 { fail Problem.hard_linked(file.name) }
+}
+
+// The blocks are durable when this returns. A frame is synced once for each run of its blocks.
+pub fn Frames.write(self, blocks: [Block]) {
+  for run in blocks.chunks_by(block => block.area.frame) {
+    file = @open_to_write(run[0].area.frame)
+    for block in run { write_block(file, @layout, block) }
+    file.sync()
+  }
+}
+
+fn Frames.open_to_write(self, frame: Frame) -> io.File {
+  file = @folder.open_to_write(@files[frame], create: false)
+  check_size(file, @layout)
+  file
+}
+
+fn write_block(file: io.File, layout: Layout, block: Block) {
+  size = layout.row_size(block.area)
+  for row in 0..block.area.height {
+    file.write_at(layout.row_offset(block.area, row), block.bytes[row * size..(row + 1) * size])
+  }
+}

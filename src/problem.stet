@@ -1,0 +1,32 @@
+// Why a command was refused.
+import system
+import ./layout { Layout }
+
+pub type Problem =
+  | not_set_up
+  | already_set_up
+  | no_frames
+  | unnumbered(name: Text)
+  | same_number(first: Text, second: Text)
+  | wrong_size(name: Text, size: Int, layout: Layout)
+  | hard_linked(name: Text)
+  | damaged(name: Text)
+
+pub Problem is Shown {
+  fn text(self) -> LogLine { system.unquoted_line(@message()) }
+}
+
+fn Problem.message(self) -> Text {
+  match self {
+    :not_set_up => "the reel isn't set up yet: run init first"
+    :already_set_up => "the reel is already set up"
+    :no_frames => "the folder has no frames, with names such as 0001.raw"
+    :unnumbered(name) => "{name} has no frame number before .raw"
+    :same_number(first, second) => "{first} and {second} have the same frame number"
+    :wrong_size(name, size, layout) => {
+      "{name} has {size} bytes, but a {layout} frame has {layout.frame_size()}"
+    }
+    :hard_linked(name) => "{name} has another hard link, which would change along with it"
+    :damaged(name) => "{name} is damaged"
+  }
+}
