@@ -55,3 +55,19 @@ pub fn Area.overlaps(self, other: Area) -> Bool {
     and max(@left, other.left) < min(@right(), other.right())
     and max(@top, other.top) < min(@bottom(), other.bottom())
 }
+
+// A set of pixels, made of areas.
+pub type Region { by_frame: Map<Frame, List<Area>> }
+
+pub fn Region.of(areas: [Area]) -> Region {
+  var region = Region { by_frame: Map() }
+  for area in areas { region.add(area) }
+  region
+}
+
+pub fn Region.add(edit self, area: Area) { @by_frame.get_or_insert(area.frame, []).push(area) }
+
+pub fn Region.overlaps(self, area: Area) -> Bool {
+  parts = @by_frame.get(area.frame) else return false
+  parts.any(part => part.overlaps(area))
+}

@@ -1,12 +1,28 @@
 // All that's known about a reel, apart from its pixels.
 import bytes { Bytes }
 import xxh
-import ./film { Film }
+import ./area { Area }
+import ./film { Film, Step }
 import ./layout { Layout }
+import ./originals { Receipt }
 
-pub data History { layout: Layout, film: Film }
+// Repairs are numbered from 1, and a number is never used again.
+pub type RepairId = Size
+
+pub data Repair { id: RepairId, spot: Area, original: Receipt }
+
+pub data History {
+  layout: Layout,
+  film: Film,
+  repairs: List<Repair> = [],  // those that stand, oldest first
+  next_id: RepairId = 1,
+}
 
 pub History is Bytes { is_saved = true }
+
+pub fn History.step_of(self, repair: Repair) -> Step {
+  @film.step_for(repair.spot) else panic("a repair that stands has a neighbor")
+}
 
 const checksum_size = 8
 

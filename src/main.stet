@@ -1,17 +1,19 @@
 // The command line. README.md describes the commands.
 import cli
 import io
-import ./area { Extent }
-import ./history { History }
+import ./area { Area, Extent }
+import ./commands { Outcome }
 import ./layout { Format, Layout }
-import ./reel
+import ./problem { Problem }
+import ./reel { Reel }
 
 // Repairs dust spots in raw film frames, in place, so that any repair can be withdrawn later.
 data Options { reel: cli.File, command: Command }
 
 type Command =
-  | init(Init)  // set up a folder of numbered .raw frames
-  | list        // show the reel
+  | init(Init)                 // set up a folder of numbered .raw frames
+  | repair(spots: List<Text>)  // fill each spot, written FRAME:WIDTHxHEIGHT+LEFT+TOP
+  | list                       // show the repairs
 
 data Init {
   width: Extent,   // in pixels
@@ -29,14 +31,23 @@ const exit_output_lost = 3
 fn run(path: Path, command: Command) -> Text {
   match command {
     :init(Init { width, height, format }) => {
-      listing(reel.create(path, Layout { width, height, format }).history)
+      commands.listing(reel.create(path, Layout { width, height, format }).history)
     }
-    :list => listing(reel.open(path).history)
+    :repair(words) => {
+      spots = words.map(word => parse_spot(word))
+      change_reel(path, opened => commands.repair(opened, spots))
+    }
+    :list => commands.listing(reel.open(path).history)
   }
 }
 
-fn listing(history: History) -> Text {
-  "{history.film.files.size.with_noun("frame", "frames")} of {history.layout}\n"
+fn parse_spot(text: Str) -> Area { area.parse(text) else fail Problem.bad_spot(text) }
+
+fn change_reel(path: Path, command: fn(Reel) -> Outcome fails io.Error | Problem) -> Text {
+  opened = reel.open(path)
+  Outcome { change, report } = command(opened)
+  opened.commit(change)
+  report
 }
 
 fn main() -> u8 {

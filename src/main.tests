@@ -1,5 +1,5 @@
 // These tests run the real main on a simulated machine.
-import server/scenarios { CommandResult, remove_file, run_command, write_file }
+import server/scenarios { CommandResult, remove_file, read_file_bytes, run_command, write_file }
 
 // Five frames of 4x2 gray pixels. Every pixel of a frame has the same value.
 const shades: List<u8> = [10, 20, 60, 120, 200]
@@ -28,6 +28,14 @@ fn expect_refusal(command: Str, message: Str) {
     == CommandResult { exit_code: 1, stderr: "retouch: {message}\n" }
 }
 
+fn pixels(frame: Int) -> List<u8> {
+  read_file_bytes("reel/f{frame}.raw") else panic("the frame is missing")
+}
+
+fn is_as_scanned() -> Bool {
+  List.filled_by(shades.size, at => pixels(at + 1)) == shades.map(shade => List.filled(8, shade))
+}
+
 test "a reel is set up once, and other files are left out of it" with scenarios {
   with_scans(() => {
     write_file("reel/notes.txt", "graded on Monday")
@@ -52,6 +60,44 @@ test "init refuses frames that it can't put in order, or that have another size"
     expect_refusal(init, "a.raw has no frame number before .raw")
     write_file("empty/notes.txt", "")
     expect run_command("empty {init}").stderr.contains("the folder has no frames")
+  })
+}
+
+test "a spot is filled from both neighbors, as earlier repairs left them" with scenarios {
+  with_reel(() => {
+    expect_output("repair 2:2x2+1+0", "repair 1: 2:2x2+1+0 from 1 and 3\n")
+    expect pixels(2) == [20, 35, 35, 20, 20, 35, 35, 20]
+    expect_output(
+      "repair 1:2x1+2+1 3:2x1+0+0",
+      "repair 2: 1:2x1+2+1 from 2\nrepair 3: 3:2x1+0+0 from 2 and 4\n",
+    )
+
+    expect pixels(1) == [10, 10, 10, 10, 10, 10, 35, 20]
+    expect pixels(3) == [70, 78, 60, 60, 60, 60, 60, 60]
+    expect run_command("reel list").stdout.lines().size == 4
+  })
+}
+
+test "only the covered pixels are saved, as they were scanned" with scenarios {
+  with_reel(() => {
+    expect run_command("reel repair 2:2x1+0+0").exit_code == 0
+    expect run_command("reel repair 2:2x1+1+0 3:1x1+0+0").exit_code == 0
+    expect read_file_bytes("reel/.retouch/originals/1") == [20, 20]
+    expect read_file_bytes("reel/.retouch/originals/2") == [20, 20, 60]
+  })
+}
+
+test "one bad spot refuses them all" with scenarios {
+  with_reel(() => {
+    expect_refusal("repair 2:1x1+0+0 6:1x1+0+0", "there's no frame 6")
+    expect_refusal("repair 2:1x1+0+0 2:2x1+3+0", "2:2x1+3+0 doesn't fit in a 4x2 gray frame")
+    expect_refusal(
+      "repair 2:1x1+0+0 2:1x1",
+      "a spot looks like FRAME:WIDTHxHEIGHT+LEFT+TOP, and not like '2:1x1'",
+    )
+
+    expect is_as_scanned()
+    expect_output("list", "5 frames of 4x2 gray\n")
   })
 }
 

@@ -1,5 +1,6 @@
 // Why a command was refused.
 import system
+import ./area { Area, Frame }
 import ./layout { Layout }
 
 pub type Problem =
@@ -11,6 +12,10 @@ pub type Problem =
   | wrong_size(name: Text, size: Int, layout: Layout)
   | hard_linked(name: Text)
   | damaged(name: Text)
+  | bad_spot(text: Text)
+  | no_frame(Frame)
+  | outside_frame(Area, Layout)
+  | no_neighbor(Frame)
 
 pub Problem is Shown {
   fn text(self) -> LogLine { system.unquoted_line(@message()) }
@@ -28,5 +33,9 @@ fn Problem.message(self) -> Text {
     }
     :hard_linked(name) => "{name} has another hard link, which would change along with it"
     :damaged(name) => "{name} is damaged"
+    :bad_spot(text) => "a spot looks like FRAME:WIDTHxHEIGHT+LEFT+TOP, and not like '{text}'"
+    :no_frame(frame) => "there's no frame {frame}"
+    :outside_frame(spot, layout) => "{spot} doesn't fit in a {layout} frame"
+    :no_neighbor(frame) => "frame {frame} has no neighbor in its scene to borrow from"
   }
 }

@@ -3,10 +3,11 @@ import io
 import ./area { Area }
 import ./film { Step }
 import ./patch { Layers, Patch }
+import ./problem { Problem }
 
 // The frames as they were before the steps that are being replayed.
 pub port Footage {
-  read(area: Area) -> Patch fails io.Error
+  read(area: Area) -> Patch fails io.Error | Problem
     guarded claim if succeeds { result.area == area }
 }
 

@@ -1,0 +1,45 @@
+// What each command changes. None of them writes a frame: `Reel.commit` does that.
+import ./area { Area }
+import ./film { Step }
+import ./history { History, Repair }
+import ./problem { Problem }
+import ./reel { Change, Reel }
+
+pub data Outcome { change: Change, report: Text }
+
+pub fn repair(reel: Reel, spots: [Area]) -> Outcome {
+  var history = reel.history, report = ""
+  steps = spots.map(spot => step_for_new(history, spot))
+  blocks = reel.render_onto_frames(steps)
+  receipts = reel.save_originals(pack: history.next_id, spots: spots)
+  for at, step in steps {
+    made = Repair { id: history.next_id, spot: step.spot, original: receipts[at] }
+    report.add(describe(made, step))
+    history.repairs.push(made)
+    history.next_id += 1
+  }
+
+  Outcome { change: Change { history, blocks }, report }
+}
+
+fn step_for_new(history: History, spot: Area) -> Step {
+  if not history.film.files.has(spot.frame) { fail Problem.no_frame(spot.frame) }
+  if not history.layout.contains(spot) { fail Problem.outside_frame(spot, history.layout) }
+  history.film.step_for(spot) else fail Problem.no_neighbor(spot.frame)
+}
+
+pub fn listing(history: History) -> Text {
+  var text = "{history.film.files.size.with_noun("frame", "frames")} of {history.layout}\n"
+  for made in history.repairs { text.add(describe(made, history.step_of(made))) }
+  text
+}
+
+fn describe(made: Repair, step: Step) -> Text {
+  lenders = if step.before == step.after {
+    "{step.before}"
+  } else {
+    "{step.before} and {step.after}"
+  }
+
+  "repair {made.id}: {made.spot} from {lenders}\n"
+}
