@@ -3,7 +3,7 @@ import bytes { Bytes }
 import xxh
 import ./area { Area }
 import ./film { Film, Step }
-import ./layout { Layout }
+import ./layout { Block, Layout }
 import ./originals { Receipt }
 
 // Repairs are numbered from 1, and a number is never used again.
@@ -18,31 +18,36 @@ pub data History {
   next_id: RepairId = 1,
 }
 
-pub History is Bytes { is_saved = true }
-
 pub fn History.step_of(self, repair: Repair) -> Step {
   @film.step_for(repair.spot) else panic("a repair that stands has a neighbor")
 }
 
+// What the history file holds. Unless `undo` is empty, a change is under way or was torn, and the
+// frames only agree with the history once those blocks have been written back.
+pub data Journal { history: History, undo: List<Block> = [] }
+
+pub Journal is Bytes { is_saved = true }
+
 const checksum_size = 8
 
-// The contents of the history file: a checksum, and then the history.
-pub fn History.encode(self) -> List<u8> {
-  body = bytes.encode(self)
-  concat([xxh.xxh64(body).le_bytes(), body])
+// The journal, and then its checksum.
+pub fn Journal.encode(self) -> List<u8> {
+  var saved = bytes.encode(self)
+  saved.put_le64(xxh.xxh64(saved))
+  saved
 }
 
 // Returns none if the file is damaged.
-pub fn decode(saved: [u8]) -> History? {
-  checksum = try saved.le64(0)
-  body = saved[checksum_size..]
-  if xxh.xxh64(body) != checksum { return none }
-  bytes.try_decode<History>(body)
+pub fn decode(saved: [u8]) -> Journal? {
+  end = saved.size - checksum_size
+  checksum = try saved.le64(end)
+  if xxh.xxh64(saved[..end]) != checksum { return none }
+  bytes.try_decode<Journal>(saved[..end])
 }
 
-test "a history reads back, unless any byte of it has changed" (history: History, position: u16) {
-  var saved = history.encode()
-  expect decode(saved) == history
+test "a journal reads back, unless any byte of it has changed" (journal: Journal, position: u16) {
+  var saved = journal.encode()
+  expect decode(saved) == journal
   expect decode(saved[..Int(position) % saved.size]) is none
   saved[Int(position) % saved.size] ^= 1
   expect decode(saved) is none

@@ -14,6 +14,7 @@ type Command =
   | init(Init)                 // set up a folder of numbered .raw frames
   | repair(spots: List<Text>)  // fill each spot, written FRAME:WIDTHxHEIGHT+LEFT+TOP
   | list                       // show the repairs
+  | recover                    // roll back a torn change, as every command does first
 
 data Init {
   width: Extent,   // in pixels
@@ -38,6 +39,10 @@ fn run(path: Path, command: Command) -> Text {
       change_reel(path, opened => commands.repair(opened, spots))
     }
     :list => commands.listing(reel.open(path).history)
+    :recover => {
+      reel.recover(path)
+      ""
+    }
   }
 }
 

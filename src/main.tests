@@ -1,13 +1,21 @@
 // These tests run the real main on a simulated machine.
-import server/scenarios { CommandResult, remove_file, read_file_bytes, run_command, write_file }
+import sim
+import server/scenarios {
+  CommandResult, check_all_or_nothing, check_concurrent, kill, main_host, power_loss, remove_file,
+  read_file_bytes, run_command, write_file,
+}
 
 // Five frames of 4x2 gray pixels. Every pixel of a frame has the same value.
 const shades: List<u8> = [10, 20, 60, 120, 200]
 const init = "init --width 4 --height 2 --format gray"
 
+fn write_scans(folder: Str) {
+  for at, shade in shades { write_file("{folder}/f{at + 1}.raw", List.filled(8, shade)) }
+}
+
 fn with_scans(scene: fn()) {
   scenarios.run(main, autostart: false, () => {
-    for at, shade in shades { write_file("reel/f{at + 1}.raw", List.filled(8, shade)) }
+    write_scans("reel")
     scene()
   })
 }
@@ -28,8 +36,8 @@ fn expect_refusal(command: Str, message: Str) {
     == CommandResult { exit_code: 1, stderr: "retouch: {message}\n" }
 }
 
-fn pixels(frame: Int) -> List<u8> {
-  read_file_bytes("reel/f{frame}.raw") else panic("the frame is missing")
+fn pixels(frame: Int, folder: Str = "reel") -> List<u8> {
+  read_file_bytes("{folder}/f{frame}.raw") else panic("the frame is missing")
 }
 
 fn is_as_scanned() -> Bool {
@@ -99,6 +107,65 @@ test "one bad spot refuses them all" with scenarios {
     expect is_as_scanned()
     expect_output("list", "5 frames of 4x2 gray\n")
   })
+}
+
+// What a restorer sees after recovery: the list of repairs, and the frames.
+fn state(folder: Str) -> (CommandResult, List<List<u8>>) {
+  expect run_command("{folder} recover").exit_code == 0
+  (run_command("{folder} list"), List.filled_by(shades.size, at => pixels(at + 1, folder)))
+}
+
+fn make_repaired_reel(folder: Str) {
+  write_scans(folder)
+  expect run_command("{folder} {init}").exit_code == 0
+  expect run_command("{folder} repair 2:2x2+0+0 3:2x1+1+1").exit_code == 0
+}
+
+fn with_repaired_reel(scene: fn()) {
+  scenarios.run(main, autostart: false, () => {
+    make_repaired_reel("reel")
+    scene()
+  })
+}
+
+// Commands that change such a reel.
+table Writer | command: Str {
+  repair     | "repair 2:2x2+1+0 3:4x2+0+0 2:1x2+2+0"
+}
+
+test "whatever fails, a change is made whole or not at all" with scenarios {
+  with_repaired_reel(() => {
+    check_all_or_nothing("reel {each(Writer.all).command}", reads: ["reel list"])
+  })
+}
+
+test "whatever fails, recovery leaves frames that agree with the list" with scenarios {
+  command = each(Writer.all).command
+  with_repaired_reel(() => {
+    make_repaired_reel("twin")
+    untouched = state("twin")
+    expect run_command("twin {command}").exit_code == 0
+    finished = state("twin")
+
+    result = simulate(() => run_command("reel {command}"))
+    recovered = state("reel")
+    expect recovered == finished or (recovered == untouched and result.exit_code != 0)
+  })
+}
+
+test "a frame that can't be written stops a repair before it starts" with scenarios {
+  with_reel(() => {
+    main_host().edit_disk(disk => { disk.denied = ["reel/f3.raw"] })
+    expect run_command("reel repair 1:1x1+0+0 3:1x1+0+0").exit_code == 1
+    expect_output("list", "5 frames of 4x2 gray\n")
+    expect is_as_scanned()
+  })
+}
+
+test "two commands at once act as if one ran after the other" with scenarios {
+  first = each(Writer.all).command
+  second = each(each(Writer.all).command, "list")
+  with_repaired_reel(() => check_concurrent("reel {first}", "reel {second}"))
 }
 
 test "a damaged history is refused" with scenarios {

@@ -1,9 +1,16 @@
 // A folder of frames, with its history in a hidden folder beside them.
+//
+// A change is made in three durable steps:
+// 1. The old history is saved with the pixels that are about to be overwritten.
+// 2. The frames are patched.
+// 3. The new history is saved, without those pixels. This is the moment when the change is made.
+//
+// Whoever finds such pixels in the history file writes them back before doing anything else.
 import io
 import ./area { Area, Region }
 import ./film { Film, Step }
 import ./frames { Frames }
-import ./history { History }
+import ./history { History, Journal }
 import ./layout { Block, Layout }
 import ./originals { Receipt }
 import ./patch { Layers, Patch }
@@ -25,15 +32,17 @@ pub fn create(path: Path, layout: Layout) -> Reel {
 
   created = History { layout, film: Film { files: frames.find(folder, layout) } }
   folder.make_folders(originals.pack_folder)
-  save(folder, created)
+  save(folder, Journal { history: created })
   Reel { folder, history: created, lock }
 }
 
+// Rolls back a torn change, if there is one.
 pub fn open(path: Path) -> Reel {
   folder = io.Folder.open_to_edit(path)
   lock = folder.lock()
-  loaded = load(folder)
-  Reel { folder, history: loaded, lock }
+  journal = load(folder)
+  settled = if journal.undo.is_empty() { take journal.history } else { settle(folder, journal) }
+  Reel { folder, history: settled, lock }
 }
 
 fn Reel.frames(self) -> Frames {
@@ -76,17 +85,54 @@ pub fn Reel.save_originals(self, pack: Size, spots: [Area]) -> List<Receipt> {
   originals.save(@folder, pack, blocks)
 }
 
+// Makes all of the change or none of it.
 pub fn Reel.commit(take self, take change: Change) {
   change.blocks.sort_by(block => block.area.frame)
+
+  // This comes first, since a frame that can't be patched can't be rolled back either.
   for run in change.blocks.chunks_by(block => block.area.frame) {
     @frames().check_patchable(run[0].area.frame)
   }
 
-  @frames().write(change.blocks)
-  save(@folder, change.history)
+  @apply(change) catch failure {
+    settled = settle(@folder, load(@folder)) catch e {
+      Log.line("retouch: the change may be torn until you run recover, which just failed: {e}")
+      fail failure
+    }
+
+    // If only the last sync failed, the change has been made after all.
+    if settled != change.history { fail failure }
+  }
 }
 
-fn load(folder: io.Folder) -> History {
+fn Reel.apply(self, change: Change) {
+  undo = change.blocks.map(block => @frames().read(block.area))
+  save(@folder, Journal { history: @history, undo })
+  @frames().write(change.blocks)
+  save(@folder, Journal { history: change.history })
+}
+
+// Rolls back a torn change, if there is one, and makes the outcome durable.
+pub fn recover(path: Path) {
+  folder = io.Folder.open_to_edit(path)
+  _lock = folder.lock()
+  _ = settle(folder, load(folder))
+}
+
+// Returns the journal's history, once the frames agree with it. What already reads right is written
+// again too, since a kill or a failed sync may have kept it from the disk.
+fn settle(folder: io.Folder, take journal: Journal) -> History {
+  Journal { history, undo } = take journal
+  Frames { folder, layout: history.layout, files: history.film.files }.write(undo)
+  save(folder, Journal { history })
+  if not undo.is_empty() {
+    Log.line("retouch: rolled back a change that wasn't finished")
+  }
+
+  history
+}
+
+fn load(folder: io.Folder) -> Journal {
   saved = folder.read(history_file) catch io.Error { reason: :missing, .. } {
     fail Problem.not_set_up
   }
@@ -94,4 +140,4 @@ fn load(folder: io.Folder) -> History {
   history.decode(saved) else fail Problem.damaged(folder.name_of(history_file))
 }
 
-fn save(folder: io.Folder, saved: History) { folder.save(history_file, saved.encode()) }
+fn save(folder: io.Folder, journal: Journal) { folder.save(history_file, journal.encode()) }
