@@ -14,7 +14,8 @@ pub Film is Bytes
 pub data Step { spot: Area, before: Frame, after: Frame }
 
 // The pixels that the step borrows.
-pub fn Step.sources(self) -> [Area; 2] { [@spot.in_frame(@before), @spot.in_frame(@after)] }
+pub fn Step.source_before(self) -> Area { @spot.in_frame(@before) }
+pub fn Step.source_after(self) -> Area { @spot.in_frame(@after) }
 
 // Returns none if the spot's frame has no neighbor in its scene.
 pub fn Film.step_for(self, spot: Area) -> Step? {

@@ -20,7 +20,7 @@ pub fn render(steps: [Step], targets: [Area]) -> List<Patch> {
 
 // A step borrows its neighbors as the earlier steps left them.
 fn fill(step: Step, earlier: Layers) -> Patch {
-  before = earlier.over(Footage.read(step.spot.in_frame(step.before)))
-  after = earlier.over(Footage.read(step.spot.in_frame(step.after)))
+  before = earlier.over(Footage.read(step.source_before()))
+  after = earlier.over(Footage.read(step.source_after()))
   Patch.between(step.spot, before, after)
 }

@@ -1,0 +1,28 @@
+// A repair that borrows from both sides.
+fn step(text: Str) -> Step {
+  spot = area.parse(text) else panic("not a spot")
+  Step { spot, before: spot.frame - 1, after: spot.frame + 1 }
+}
+
+fn plan_to_withdraw(withdrawn: Int, spots: [Str]) -> Plan {
+  plan(List.filled_by(spots.size, at => {
+    Revision { was: step(spots[at]), now: if at == withdrawn { none } else { step(spots[at]) } }
+  }))
+}
+
+test "later repairs are stale if they overlapped or borrowed, even through another" {
+  spots: [Str] = ["5:2x2+0+0", "5:2x2+1+1", "6:1x1+2+2", "4:1x1+0+0", "7:1x1+0+0", "5:1x1+3+3"]
+  expect plan_to_withdraw(0, spots).is_stale == [true, true, true, true, false, false]
+}
+
+test "an earlier repair isn't stale, but is replayed where it shows again" {
+  planned = plan_to_withdraw(3, ["3:1x1+0+0", "4:1x1+0+0", "5:1x1+0+0", "5:2x2+0+0", "9:1x1+0+0"])
+  expect planned.is_stale == [false, false, false, true, false]
+  expect planned.steps.map(needed => needed.spot.frame) == [3, 4, 5]
+}
+
+test "a repair that has nothing to do with the targets isn't replayed" {
+  planned = plan_to_withdraw(0, ["5:1x1+0+0", "6:2x1+0+0", "7:1x1+1+1"])
+  expect planned.targets.map(target => target.frame) == [5, 6]
+  expect planned.steps == [step("6:2x1+0+0")]
+}
