@@ -1,9 +1,10 @@
 // What each command changes. None of them writes a frame: `Reel.commit` does that.
 import ./area { Area }
-import ./film { Step }
-import ./history { History, Repair }
+import ./film { Film, Step }
+import ./history { History, Repair, RepairId }
 import ./problem { Problem }
 import ./reel { Change, Reel }
+import ./rework { Revision }
 
 pub data Outcome { change: Change, report: Text }
 
@@ -26,6 +27,42 @@ fn step_for_new(history: History, spot: Area) -> Step {
   if not history.film.files.has(spot.frame) { fail Problem.no_frame(spot.frame) }
   if not history.layout.contains(spot) { fail Problem.outside_frame(spot, history.layout) }
   history.film.step_for(spot) else fail Problem.no_neighbor(spot.frame)
+}
+
+pub fn withdraw(reel: Reel, ids: [RepairId]) -> Outcome {
+  standing = Set.of(reel.history.repairs.map(made => made.id))
+  for id in ids {
+    if not standing.has(id) { fail Problem.no_repair(id) }
+  }
+
+  revise(reel, reel.history.film, withdrawn: Set.of(ids))
+}
+
+pub fn withdraw_all(reel: Reel) -> Outcome {
+  withdraw(reel, reel.history.repairs.map(made => made.id))
+}
+
+// Makes the frames what they'd be if the film had always been this one, and the withdrawn repairs
+// had never been made.
+fn revise(reel: Reel, film: Film, withdrawn: Set<RepairId>) -> Outcome {
+  repairs = reel.history.repairs
+  var history = History { ..reel.history, film }, report = ""
+  history.repairs.retain(made => not withdrawn.has(made.id))
+  revisions = repairs.map(made => Revision {
+    was: reel.history.step_of(made),
+    now: if withdrawn.has(made.id) { none } else { history.step_of(made) },
+  })
+
+  plan = rework.plan(revisions)
+  for at, made in repairs {
+    if not plan.is_stale[at] { continue }
+    report.add(match revisions[at].now {
+      some(step) => "redid {describe(made, step)}"
+      none => "withdrew repair {made.id}: {made.spot}\n"
+    })
+  }
+
+  Outcome { change: Change { history, blocks: reel.render_onto_scans(plan) }, report }
 }
 
 pub fn listing(history: History) -> Text {

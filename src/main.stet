@@ -3,6 +3,7 @@ import cli
 import io
 import ./area { Area, Extent }
 import ./commands { Outcome }
+import ./history { RepairId }
 import ./layout { Format, Layout }
 import ./problem { Problem }
 import ./reel { Reel }
@@ -13,6 +14,7 @@ data Options { reel: cli.File, command: Command }
 type Command =
   | init(Init)                 // set up a folder of numbered .raw frames
   | repair(spots: List<Text>)  // fill each spot, written FRAME:WIDTHxHEIGHT+LEFT+TOP
+  | withdraw(Withdraw)         // take repairs back, and redo the later ones that depended on them
   | list                       // show the repairs
   | recover                    // roll back a torn change, as every command does first
 
@@ -22,8 +24,14 @@ data Init {
   format: Format,  // how a pixel is stored
 }
 
+data Withdraw {
+  repairs: List<RepairId>,
+  all: Bool,  // withdraw every repair
+} where all == repairs.is_empty(), "name the repairs to withdraw, or else pass --all"
+
 Options is cli.Cli { reel as "REEL", command as "COMMAND" }
 Init is cli.Cli { format as "--format" }
+Withdraw is cli.Cli { repairs as "REPAIR" }
 
 const exit_failed = 1
 const exit_output_lost = 3
@@ -38,6 +46,9 @@ fn run(path: Path, command: Command) -> Text {
       spots = words.map(word => parse_spot(word))
       change_reel(path, opened => commands.repair(opened, spots))
     }
+    :withdraw(Withdraw { repairs, all }) => change_reel(path, opened => {
+      if all { commands.withdraw_all(opened) } else { commands.withdraw(opened, repairs) }
+    })
     :list => commands.listing(reel.open(path).history)
     :recover => {
       reel.recover(path)

@@ -109,6 +109,44 @@ test "one bad spot refuses them all" with scenarios {
   })
 }
 
+test "a withdrawal redoes the repairs that overlapped or borrowed" with scenarios {
+  with_reel(() => {
+    expect run_command("reel repair 2:2x1+0+0 2:2x1+1+0 3:1x1+0+0 3:1x1+3+1").exit_code == 0
+    expect_output(
+      "withdraw 1",
+      """
+        withdrew repair 1: 2:2x1+0+0
+        redid repair 2: 2:2x1+1+0 from 1 and 3
+        redid repair 3: 3:1x1+0+0 from 2 and 4
+
+        """,
+    )
+
+    expect pixels(2) == [20, 35, 35, 20, 20, 20, 20, 20]
+    expect pixels(3) == [70, 60, 60, 60, 60, 60, 60, 70]
+    expect_refusal("withdraw 2 1", "there's no repair 1")
+  })
+}
+
+test "withdrawing every repair restores the scans, and frees the saved pixels" with scenarios {
+  with_repaired_reel(() => {
+    expect run_command("reel withdraw {each("--all", "2 1 2")}").exit_code == 0
+    expect is_as_scanned()
+    expect read_file_bytes("reel/.retouch/originals/1") is none
+    expect_output("withdraw --all", "")
+    expect_output("repair 1:1x1+0+0", "repair 3: 1:1x1+0+0 from 2\n")
+  })
+}
+
+test "damaged saved pixels are never written to a frame" with scenarios {
+  with_repaired_reel(() => {
+    before = state("reel")
+    write_file("reel/.retouch/originals/1", each("", "123456"))
+    expect_refusal("withdraw --all", "reel/.retouch/originals/1 is damaged")
+    expect state("reel") == before
+  })
+}
+
 // What a restorer sees after recovery: the list of repairs, and the frames.
 fn state(folder: Str) -> (CommandResult, List<List<u8>>) {
   expect run_command("{folder} recover").exit_code == 0
@@ -129,8 +167,10 @@ fn with_repaired_reel(scene: fn()) {
 }
 
 // Commands that change such a reel.
-table Writer | command: Str {
-  repair     | "repair 2:2x2+1+0 3:4x2+0+0 2:1x2+2+0"
+table Writer   | command: Str {
+  repair       | "repair 2:2x2+1+0 3:4x2+0+0 2:1x2+2+0"
+  withdraw     | "withdraw 1"
+  withdraw_all | "withdraw --all"
 }
 
 test "whatever fails, a change is made whole or not at all" with scenarios {
@@ -177,6 +217,8 @@ test "a damaged history is refused" with scenarios {
 
 test "a wrong command line exits with 2" with scenarios {
   with_scans(() => {
-    expect run_command(each("reel", "reel polish", "reel init --width 0")).exit_code == 2
+    expect run_command(
+      each("reel", "reel polish", "reel init --width 0", "reel withdraw", "reel withdraw 1 --all")
+    ).exit_code == 2
   })
 }

@@ -39,3 +39,13 @@ pub fn load(folder: io.Folder, layout: Layout, spot: Area, receipt: Receipt) -> 
   if xxh.xxh64(saved) != receipt.checksum { fail Problem.damaged(file.name) }
   Block { area: spot, bytes: saved }
 }
+
+// This also clears away what a killed command left. A removal that a power cut undoes is just made
+// again after the next change.
+pub fn remove_all_but(folder: io.Folder, packs: Set<Size>) {
+  kept = Set.of(packs.map(pack => pack_file(pack)))
+  for name in folder.list_names(pack_folder) {
+    file = "{pack_folder}/{name}"
+    if not kept.has(file) { folder.remove(file, durable: false) }
+  }
+}

@@ -16,6 +16,7 @@ pub type Problem =
   | no_frame(Frame)
   | outside_frame(Area, Layout)
   | no_neighbor(Frame)
+  | no_repair(id: Size)
 
 pub Problem is Shown {
   fn text(self) -> LogLine { system.unquoted_line(@message()) }
@@ -37,5 +38,6 @@ fn Problem.message(self) -> Text {
     :no_frame(frame) => "there's no frame {frame}"
     :outside_frame(spot, layout) => "{spot} doesn't fit in a {layout} frame"
     :no_neighbor(frame) => "frame {frame} has no neighbor in its scene to borrow from"
+    :no_repair(id) => "there's no repair {id}"
   }
 }

@@ -16,6 +16,7 @@ import ./originals { Receipt }
 import ./patch { Layers, Patch }
 import ./problem { Problem }
 import ./replay { Footage }
+import ./rework { Plan }
 
 const history_file = ".retouch/history"
 
@@ -75,6 +76,13 @@ pub fn Reel.render_onto_frames(self, steps: [Step]) -> List<Block> {
   }
 }
 
+// Returns the pixels that belong in the plan's targets.
+pub fn Reel.render_onto_scans(self, plan: Plan) -> List<Block> {
+  with Footage = @scans(plan.inputs) {
+    replay.render(plan.steps, plan.targets).map(patch => @history.layout.encode(patch))
+  }
+}
+
 // Saves the scan's own pixels, even where an earlier repair has covered them. So what's saved for
 // one repair stays right when another is withdrawn.
 pub fn Reel.save_originals(self, pack: Size, spots: [Area]) -> List<Receipt> {
@@ -102,6 +110,11 @@ pub fn Reel.commit(take self, take change: Change) {
 
     // If only the last sync failed, the change has been made after all.
     if settled != change.history { fail failure }
+  }
+
+  packs = Set.of(change.history.repairs.map(repair => repair.original.pack))
+  _ = originals.remove_all_but(@folder, packs) catch e {
+    Log.line("retouch: the change was made, but some saved pixels that it freed are left: {e}")
   }
 }
 

@@ -11,3 +11,6 @@ test "$("$PROGRAM" reel init --width 4 --height 2 --format gray)" = "3 frames of
 
 "$PROGRAM" reel repair 2:2x2+1+0
 test "$(cat reel/2.raw)" = XccXXccX
+
+"$PROGRAM" reel withdraw 1
+test "$(cat reel/2.raw)" = XXXXXXXX
