@@ -1,5 +1,5 @@
 // What each command changes. None of them writes a frame: `Reel.commit` does that.
-import ./area { Area }
+import ./area { Area, Frame }
 import ./film { Film, Step }
 import ./history { History, Repair, RepairId }
 import ./problem { Problem }
@@ -42,6 +42,28 @@ pub fn withdraw_all(reel: Reel) -> Outcome {
   withdraw(reel, reel.history.repairs.map(made => made.id))
 }
 
+pub fn cut(reel: Reel, frames: [Frame]) -> Outcome {
+  var film = reel.history.film
+  for frame in frames {
+    if not film.files.has(frame) { fail Problem.no_frame(frame) }
+    film.cuts.add(frame)
+  }
+
+  stranded = reel.history.repairs.filter(made => film.step_for(made.spot) is none)
+  if not stranded.is_empty() { fail Problem.stranded(stranded.map(made => made.id)) }
+  revise(reel, film, withdrawn: Set())
+}
+
+pub fn uncut(reel: Reel, frames: [Frame]) -> Outcome {
+  var film = reel.history.film
+  for frame in frames {
+    if not film.cuts.has(frame) { fail Problem.no_cut(frame) }
+  }
+
+  film.cuts = film.cuts.difference(Set.of(frames))
+  revise(reel, film, withdrawn: Set())
+}
+
 // Makes the frames what they'd be if the film had always been this one, and the withdrawn repairs
 // had never been made.
 fn revise(reel: Reel, film: Film, withdrawn: Set<RepairId>) -> Outcome {
@@ -67,6 +89,7 @@ fn revise(reel: Reel, film: Film, withdrawn: Set<RepairId>) -> Outcome {
 
 pub fn listing(history: History) -> Text {
   var text = "{history.film.files.size.with_noun("frame", "frames")} of {history.layout}\n"
+  for frame in history.film.cuts.keys().sorted() { text.add("cut before frame {frame}\n") }
   for made in history.repairs { text.add(describe(made, history.step_of(made))) }
   text
 }

@@ -1,7 +1,7 @@
 // The command line. README.md describes the commands.
 import cli
 import io
-import ./area { Area, Extent }
+import ./area { Area, Extent, Frame }
 import ./commands { Outcome }
 import ./history { RepairId }
 import ./layout { Format, Layout }
@@ -15,8 +15,12 @@ type Command =
   | init(Init)                 // set up a folder of numbered .raw frames
   | repair(spots: List<Text>)  // fill each spot, written FRAME:WIDTHxHEIGHT+LEFT+TOP
   | withdraw(Withdraw)         // take repairs back, and redo the later ones that depended on them
+  | cut(frames: Frames)        // mark each frame as the first of a new scene
+  | uncut(frames: Frames)      // remove such marks
   | list                       // show the repairs
   | recover                    // roll back a torn change, as every command does first
+
+type Frames = List<Frame> where it.size > 0
 
 data Init {
   width: Extent,   // in pixels
@@ -49,6 +53,8 @@ fn run(path: Path, command: Command) -> Text {
     :withdraw(Withdraw { repairs, all }) => change_reel(path, opened => {
       if all { commands.withdraw_all(opened) } else { commands.withdraw(opened, repairs) }
     })
+    :cut(frames) => change_reel(path, opened => commands.cut(opened, frames))
+    :uncut(frames) => change_reel(path, opened => commands.uncut(opened, frames))
     :list => commands.listing(reel.open(path).history)
     :recover => {
       reel.recover(path)

@@ -147,6 +147,35 @@ test "damaged saved pixels are never written to a frame" with scenarios {
   })
 }
 
+test "a repair beside a cut borrows only from its own scene" with scenarios {
+  with_reel(() => {
+    expect_output("cut 5 3", "")
+    expect_output(
+      "repair 2:1x1+0+0 3:1x1+0+0",
+      "repair 1: 2:1x1+0+0 from 1\nrepair 2: 3:1x1+0+0 from 4\n",
+    )
+    expect pixels(2)[0] == 10 and pixels(3)[0] == 120
+    expect_refusal("repair 5:1x1+0+0", "frame 5 has no neighbor in its scene to borrow from")
+    expect run_command("reel list").stdout.contains("cut before frame 3\ncut before frame 5\n")
+  })
+}
+
+test "a cut that's marked late, or unmarked, redoes the repairs beside it" with scenarios {
+  with_reel(() => {
+    expect_output("repair 2:1x1+0+0", "repair 1: 2:1x1+0+0 from 1 and 3\n")
+    expect_output("cut 3", "redid repair 1: 2:1x1+0+0 from 1\n")
+    expect pixels(2)[0] == 10
+    expect_refusal(
+      "cut 2",
+      "these repairs would have no neighbor to borrow from, so withdraw them first: 1",
+    )
+    expect_refusal("cut 6", "there's no frame 6")
+    expect_refusal("uncut 2", "there's no cut before frame 2")
+    expect_output("uncut 3", "redid repair 1: 2:1x1+0+0 from 1 and 3\n")
+    expect pixels(2)[0] == 35
+  })
+}
+
 // What a restorer sees after recovery: the list of repairs, and the frames.
 fn state(folder: Str) -> (CommandResult, List<List<u8>>) {
   expect run_command("{folder} recover").exit_code == 0
@@ -171,6 +200,7 @@ table Writer   | command: Str {
   repair       | "repair 2:2x2+1+0 3:4x2+0+0 2:1x2+2+0"
   withdraw     | "withdraw 1"
   withdraw_all | "withdraw --all"
+  cut          | "cut 2"
 }
 
 test "whatever fails, a change is made whole or not at all" with scenarios {

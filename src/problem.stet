@@ -17,6 +17,8 @@ pub type Problem =
   | outside_frame(Area, Layout)
   | no_neighbor(Frame)
   | no_repair(id: Size)
+  | no_cut(Frame)
+  | stranded(ids: List<Size>)
 
 pub Problem is Shown {
   fn text(self) -> LogLine { system.unquoted_line(@message()) }
@@ -39,5 +41,10 @@ fn Problem.message(self) -> Text {
     :outside_frame(spot, layout) => "{spot} doesn't fit in a {layout} frame"
     :no_neighbor(frame) => "frame {frame} has no neighbor in its scene to borrow from"
     :no_repair(id) => "there's no repair {id}"
+    :no_cut(frame) => "there's no cut before frame {frame}"
+    :stranded(ids) => {
+      list = ids.map(id => "{id}").join(" ")
+      "these repairs would have no neighbor to borrow from, so withdraw them first: {list}"
+    }
   }
 }
