@@ -12,13 +12,13 @@ import ./reel { Reel }
 data Options { reel: cli.File, command: Command }
 
 type Command =
-  | init(Init)                 // set up a folder of numbered .raw frames
-  | repair(spots: List<Text>)  // fill each spot, written FRAME:WIDTHxHEIGHT+LEFT+TOP
-  | withdraw(Withdraw)         // take repairs back, and redo the later ones that depended on them
-  | cut(frames: Frames)        // mark each frame as the first of a new scene
-  | uncut(frames: Frames)      // remove such marks
-  | list                       // show the repairs
-  | recover                    // roll back a torn change, as every command does first
+  | init(Init)             // set up a folder of numbered .raw frames
+  | repair(Repair)         // fill each spot, written FRAME:WIDTHxHEIGHT+LEFT+TOP
+  | withdraw(Withdraw)     // take repairs back, and redo the later ones that depended on them
+  | cut(frames: Frames)    // mark each frame as the first of a new scene
+  | uncut(frames: Frames)  // remove such marks
+  | list                   // show the repairs
+  | recover                // roll back a torn change, as every command does first
 
 type Frames = List<Frame> where it.size > 0
 
@@ -28,6 +28,11 @@ data Init {
   format: Format,  // how a pixel is stored
 }
 
+data Repair {
+  spots: List<Text>,
+  from: cli.FileOrDash?,  // read more spots from this file, one on each line
+} where not spots.is_empty() or from is not none, "name some spots, or pass --from"
+
 data Withdraw {
   repairs: List<RepairId>,
   all: Bool,  // withdraw every repair
@@ -35,6 +40,7 @@ data Withdraw {
 
 Options is cli.Cli { reel as "REEL", command as "COMMAND" }
 Init is cli.Cli { format as "--format" }
+Repair is cli.Cli { spots as "SPOT", from as "--from FILE" }
 Withdraw is cli.Cli { repairs as "REPAIR" }
 
 const exit_failed = 1
@@ -46,8 +52,9 @@ fn run(path: Path, command: Command) -> Text {
     :init(Init { width, height, format }) => {
       commands.listing(reel.create(path, Layout { width, height, format }).history)
     }
-    :repair(words) => {
-      spots = words.map(word => parse_spot(word))
+    :repair(options) => {
+      var spots = options.spots.map(text => parse_spot(text))
+      if options.from is some(file) { spots.append(read_spots(file.path())) }
       change_reel(path, opened => commands.repair(opened, spots))
     }
     :withdraw(Withdraw { repairs, all }) => change_reel(path, opened => {
@@ -64,6 +71,20 @@ fn run(path: Path, command: Command) -> Text {
 }
 
 fn parse_spot(text: Str) -> Area { area.parse(text) else fail Problem.bad_spot(text) }
+
+// Reads standard input if there's no path.
+fn read_spots(path: Path?) -> List<Area> {
+  var spots = List<Area>(), line_number = 0
+  io.reader_or_stdin(path).each_line(line => {
+    line_number += 1
+    text = line.cut('#').0.trim().utf8_lossy()
+    if not text.is_empty() {
+      spots.push(area.parse(text) else fail Problem.bad_spot_line(line_number))
+    }
+  })
+
+  spots
+}
 
 fn change_reel(path: Path, command: fn(Reel) -> Outcome fails io.Error | Problem) -> Text {
   opened = reel.open(path)

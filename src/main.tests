@@ -95,13 +95,29 @@ test "only the covered pixels are saved, as they were scanned" with scenarios {
   })
 }
 
+test "spots can come from a file or from standard input" with scenarios {
+  with_reel(() => {
+    write_file("dust", "# Tuesday\n\n  1:1x1+0+0  # a hair\r\n5:1x1+0+0")
+    expect_output("repair --from dust", "repair 1: 1:1x1+0+0 from 2\nrepair 2: 5:1x1+0+0 from 4\n")
+    expect run_command("reel repair --from -", input: "1:1x1+1+1\n")
+      == CommandResult { stdout: "repair 3: 1:1x1+1+1 from 2\n" }
+    expect_output("repair --from -", "")
+
+    write_file("dust", "1:1x1+0+0\nhair\n")
+    expect_refusal(
+      "repair --from dust",
+      "line 2 isn't a spot, which looks like FRAME:WIDTHxHEIGHT+LEFT+TOP",
+    )
+  })
+}
+
 test "one bad spot refuses them all" with scenarios {
   with_reel(() => {
     expect_refusal("repair 2:1x1+0+0 6:1x1+0+0", "there's no frame 6")
     expect_refusal("repair 2:1x1+0+0 2:2x1+3+0", "2:2x1+3+0 doesn't fit in a 4x2 gray frame")
     expect_refusal(
       "repair 2:1x1+0+0 2:1x1",
-      "a spot looks like FRAME:WIDTHxHEIGHT+LEFT+TOP, and not like '2:1x1'",
+      "'2:1x1' isn't a spot, which looks like FRAME:WIDTHxHEIGHT+LEFT+TOP",
     )
 
     expect is_as_scanned()
@@ -248,7 +264,14 @@ test "a damaged history is refused" with scenarios {
 test "a wrong command line exits with 2" with scenarios {
   with_scans(() => {
     expect run_command(
-      each("reel", "reel polish", "reel init --width 0", "reel withdraw", "reel withdraw 1 --all")
+      each(
+        "reel",
+        "reel polish",
+        "reel repair",
+        "reel init --width 0",
+        "reel withdraw",
+        "reel withdraw 1 --all",
+      )
     ).exit_code == 2
   })
 }

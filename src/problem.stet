@@ -13,6 +13,7 @@ pub type Problem =
   | hard_linked(name: Text)
   | damaged(name: Text)
   | bad_spot(text: Text)
+  | bad_spot_line(line_number: Int)
   | no_frame(Frame)
   | outside_frame(Area, Layout)
   | no_neighbor(Frame)
@@ -23,6 +24,8 @@ pub type Problem =
 pub Problem is Shown {
   fn text(self) -> LogLine { system.unquoted_line(@message()) }
 }
+
+const spot_form = "FRAME:WIDTHxHEIGHT+LEFT+TOP"
 
 fn Problem.message(self) -> Text {
   match self {
@@ -36,7 +39,8 @@ fn Problem.message(self) -> Text {
     }
     :hard_linked(name) => "{name} has another hard link, which would change along with it"
     :damaged(name) => "{name} is damaged"
-    :bad_spot(text) => "a spot looks like FRAME:WIDTHxHEIGHT+LEFT+TOP, and not like '{text}'"
+    :bad_spot(text) => "'{text}' isn't a spot, which looks like {spot_form}"
+    :bad_spot_line(number) => "line {number} isn't a spot, which looks like {spot_form}"
     :no_frame(frame) => "there's no frame {frame}"
     :outside_frame(spot, layout) => "{spot} doesn't fit in a {layout} frame"
     :no_neighbor(frame) => "frame {frame} has no neighbor in its scene to borrow from"
