@@ -1,7 +1,7 @@
 // All that's known about a reel, apart from its pixels.
 import bytes { Bytes }
 import xxh
-import ./area { Area }
+import ./area { Area, Frame }
 import ./film { Film, Step }
 import ./layout { Block, Layout }
 import ./originals { Receipt }
@@ -16,6 +16,7 @@ pub data History {
   film: Film,
   repairs: List<Repair> = [],  // those that stand, oldest first
   next_id: RepairId = 1,
+  seals: Map<Frame, u64> = Map(),  // for each frame that has a repair (see seals.stet)
 }
 
 pub fn History.step_of(self, repair: Repair) -> Step {

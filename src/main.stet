@@ -35,7 +35,8 @@ data Repair {
 
 data Withdraw {
   repairs: List<RepairId>,
-  all: Bool,  // withdraw every repair
+  all: Bool,    // withdraw every repair
+  force: Bool,  // even where another program has changed the repaired pixels
 } where all == repairs.is_empty(), "name the repairs to withdraw, or else pass --all"
 
 Options is cli.Cli { reel as "REEL", command as "COMMAND" }
@@ -57,7 +58,7 @@ fn run(path: Path, command: Command) -> Text {
       if options.from is some(file) { spots.append(read_spots(file.path())) }
       change_reel(path, opened => commands.repair(opened, spots))
     }
-    :withdraw(Withdraw { repairs, all }) => change_reel(path, opened => {
+    :withdraw(Withdraw { repairs, all, force }) => change_reel(path, force, opened => {
       if all { commands.withdraw_all(opened) } else { commands.withdraw(opened, repairs) }
     })
     :cut(frames) => change_reel(path, opened => commands.cut(opened, frames))
@@ -86,10 +87,14 @@ fn read_spots(path: Path?) -> List<Area> {
   spots
 }
 
-fn change_reel(path: Path, command: fn(Reel) -> Outcome fails io.Error | Problem) -> Text {
+fn change_reel(
+  path: Path,
+  force: Bool = false,
+  command: fn(Reel) -> Outcome fails io.Error | Problem,
+) -> Text {
   opened = reel.open(path)
   Outcome { change, report } = command(opened)
-  opened.commit(change)
+  opened.commit(change, force)
   report
 }
 

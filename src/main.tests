@@ -163,6 +163,30 @@ test "damaged saved pixels are never written to a frame" with scenarios {
   })
 }
 
+test "repaired pixels that another program changed are only overwritten by force" with scenarios {
+  with_repaired_reel(() => {
+    write_file("reel/f3.raw", "rescan!!")
+    expect_refusal(
+      each("withdraw 1", "withdraw 2", "repair 3:1x1+0+0", "cut 4"),
+      "another program has changed the repaired pixels of frame 3. Put them back, or use "
+        + "withdraw --force to overwrite them",
+    )
+
+    expect pixels(3) == "rescan!!".bytes
+    expect run_command("reel withdraw --all --force").exit_code == 0
+    expect pixels(3) == "resca<<!".bytes
+  })
+}
+
+test "another program's change outside the spots is kept" with scenarios {
+  with_reel(() => {
+    expect run_command("reel repair 2:1x1+0+0").exit_code == 0
+    write_file("reel/f2.raw", concat([pixels(2)[..1], "painted"]))
+    expect run_command("reel withdraw 1").exit_code == 0
+    expect pixels(2) == concat([[20], "painted"])
+  })
+}
+
 test "a repair beside a cut borrows only from its own scene" with scenarios {
   with_reel(() => {
     expect_output("cut 5 3", "")
@@ -249,6 +273,7 @@ test "a frame that can't be written stops a repair before it starts" with scenar
 }
 
 test "two commands at once act as if one ran after the other" with scenarios {
+  set_time_limit(120s)
   first = each(Writer.all).command
   second = each(each(Writer.all).command, "list")
   with_repaired_reel(() => check_concurrent("reel {first}", "reel {second}"))

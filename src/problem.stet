@@ -11,6 +11,7 @@ pub type Problem =
   | same_number(first: Text, second: Text)
   | wrong_size(name: Text, size: Int, layout: Layout)
   | hard_linked(name: Text)
+  | changed_outside(Frame)
   | damaged(name: Text)
   | bad_spot(text: Text)
   | bad_spot_line(line_number: Int)
@@ -38,6 +39,10 @@ fn Problem.message(self) -> Text {
       "{name} has {size} bytes, but a {layout} frame has {layout.frame_size()}"
     }
     :hard_linked(name) => "{name} has another hard link, which would change along with it"
+    :changed_outside(frame) => {
+      "another program has changed the repaired pixels of frame {frame}. Put them back, or use "
+        + "withdraw --force to overwrite them"
+    }
     :damaged(name) => "{name} is damaged"
     :bad_spot(text) => "'{text}' isn't a spot, which looks like {spot_form}"
     :bad_spot_line(number) => "line {number} isn't a spot, which looks like {spot_form}"

@@ -7,7 +7,7 @@
 //
 // Whoever finds such pixels in the history file writes them back before doing anything else.
 import io
-import ./area { Area, Region }
+import ./area { Area, Frame, Region }
 import ./film { Film, Step }
 import ./frames { Frames }
 import ./history { History, Journal }
@@ -17,6 +17,7 @@ import ./patch { Layers, Patch }
 import ./problem { Problem }
 import ./replay { Footage }
 import ./rework { Plan }
+import ./seals
 
 const history_file = ".retouch/history"
 
@@ -25,6 +26,8 @@ pub type Reel { folder: io.Folder, pub readonly history: History, lock: io.Lock 
 
 // The next history, and the pixels that make the frames agree with it.
 pub data Change { history: History, blocks: List<Block> }
+
+fn Change.touched(self) -> Set<Frame> { Set.of(@blocks.map(block => block.area.frame)) }
 
 pub fn create(path: Path, layout: Layout) -> Reel {
   folder = io.Folder.open_to_edit(path)
@@ -93,16 +96,15 @@ pub fn Reel.save_originals(self, pack: Size, spots: [Area]) -> List<Receipt> {
   originals.save(@folder, pack, blocks)
 }
 
-// Makes all of the change or none of it.
-pub fn Reel.commit(take self, take change: Change) {
+// Makes all of the change or none of it. `force` overwrites what other programs have changed.
+pub fn Reel.commit(take self, take change: Change, force: Bool) {
   change.blocks.sort_by(block => block.area.frame)
 
   // This comes first, since a frame that can't be patched can't be rolled back either.
-  for run in change.blocks.chunks_by(block => block.area.frame) {
-    @frames().check_patchable(run[0].area.frame)
-  }
+  for frame in change.touched() { @frames().check_patchable(frame) }
+  if not force { seals.verify(@frames(), @history, change.touched()) }
 
-  @apply(change) catch failure {
+  @apply(edit change) catch failure {
     settled = settle(@folder, load(@folder)) catch e {
       Log.line("retouch: the change may be torn until you run recover, which just failed: {e}")
       fail failure
@@ -118,10 +120,11 @@ pub fn Reel.commit(take self, take change: Change) {
   }
 }
 
-fn Reel.apply(self, change: Change) {
+fn Reel.apply(self, edit change: Change) {
   undo = change.blocks.map(block => @frames().read(block.area))
   save(@folder, Journal { history: @history, undo })
   @frames().write(change.blocks)
+  seals.renew(@frames(), edit change.history, change.touched())
   save(@folder, Journal { history: change.history })
 }
 
