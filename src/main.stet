@@ -1,6 +1,7 @@
 // The command line. README.md describes the commands.
 import cli
 import io
+import sockets { Signals }
 import ./area { Area, Extent, Frame }
 import ./commands { Outcome }
 import ./history { RepairId }
@@ -94,7 +95,13 @@ fn change_reel(
 ) -> Text {
   opened = reel.open(path)
   Outcome { change, report } = command(opened)
-  opened.commit(change, force)
+
+  // Other programs read the frames without rolling anything back, so don't leave them torn.
+  sockets.receive_signals([:int, :term, :hup], signals => {
+    opened.commit(change, force)
+    if signals.next(wait: 0s) is some(signal) { Signals.exit_with_signal(signal) }
+  })
+
   report
 }
 

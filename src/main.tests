@@ -2,7 +2,7 @@
 import sim
 import server/scenarios {
   CommandResult, check_all_or_nothing, check_concurrent, kill, main_host, power_loss, remove_file,
-  read_file_bytes, run_command, write_file,
+  read_file_bytes, run_command, start_command, write_file,
 }
 
 // Five frames of 4x2 gray pixels. Every pixel of a frame has the same value.
@@ -260,6 +260,26 @@ test "whatever fails, recovery leaves frames that agree with the list" with scen
     result = simulate(() => run_command("reel {command}"))
     recovered = state("reel")
     expect recovered == finished or (recovered == untouched and result.exit_code != 0)
+  })
+}
+
+test "a signal waits until the frames are whole" with scenarios {
+  with_reel(() => {
+    operation = each(1..=150)
+    process = start_command("reel repair 1:1x2+0+0 5:1x2+0+0")
+    (exit_code, signaled) = sim.pause_at_file_operation(
+      operation,
+      1m,
+      () => process.wait_for_exit(1m),
+      _ => process.signal(:term),
+    )
+
+    if operation == 150 { expect signaled is none }  // So no operation was left out.
+    is_repaired = pixels(1) == [20, 10, 10, 10, 20, 10, 10, 10]
+      and pixels(5) == [120, 200, 200, 200, 120, 200, 200, 200]
+    expect is_repaired or is_as_scanned()
+    expect exit_code == if signaled is none { 0 } else { 143 }
+    expect run_command("reel recover") == CommandResult {}
   })
 }
 

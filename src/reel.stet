@@ -97,7 +97,7 @@ pub fn Reel.save_originals(self, pack: Size, spots: [Area]) -> List<Receipt> {
 }
 
 // Makes all of the change or none of it. `force` overwrites what other programs have changed.
-pub fn Reel.commit(take self, take change: Change, force: Bool) {
+pub fn Reel.commit(self, take change: Change, force: Bool) {
   change.blocks.sort_by(block => block.area.frame)
 
   // This comes first, since a frame that can't be patched can't be rolled back either.
