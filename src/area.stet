@@ -13,6 +13,8 @@ pub type Offset = Int where 0 <= it <= max_extent
 // One pixel of one frame. The top left corner is at 0, 0.
 pub data Place { frame: Frame, x: Int, y: Int }
 
+pub spec fn Place.in_frame(self, frame: Frame) -> Place { Place { ..self, frame } }
+
 // A rectangle in one frame. As text, it's FRAME:WIDTHxHEIGHT+LEFT+TOP.
 pub data Area { frame: Frame, left: Offset, top: Offset, width: Extent, height: Extent }
 

@@ -4,8 +4,22 @@ import ./area { Area, Frame, Place }
 // Up to four channels of 16 bits each, with the first in the lowest bits.
 pub type Pixel = u64
 
+pub spec fn channel(pixel: Pixel, index: Int) -> Int {
+  match index {
+    0 => pixel & 0xffff
+    1 => (pixel >> 16) & 0xffff
+    2 => (pixel >> 32) & 0xffff
+    else => pixel >> 48
+  }
+}
+
 // Averages two pixels channel by channel, and rounds halves up.
 pub fn blend(a: Pixel, b: Pixel) -> Pixel {
+  claim never panics
+  claim every index in 0..4 {
+    channel(result, index) == (channel(a, index) + channel(b, index) + 1) / 2
+  } by bits
+
   // The mask keeps a channel's lowest bit from shifting into the channel below it.
   (a | b) - (((a ^ b) >> 1) & 0x7fff_7fff_7fff_7fff)
 }
@@ -15,6 +29,12 @@ pub type Patch { pub readonly area: Area, pub readonly rows: List<List<Pixel>> }
   claim @rows.size == @area.height
   claim every row in @rows { row.size == @area.width }
 
+// The pixel at a place in the patch's area.
+pub spec fn Patch.at(self, place: Place) -> Pixel {
+  row = @rows.get(place.y - @area.top) else return 0
+  row.get(place.x - @area.left) else 0
+}
+
 // `pixel_at` takes a column and a row, counted from the area's own corner.
 pub fn Patch.filled_by(area: Area, pixel_at: fn(Int, Int) -> Pixel) -> Patch {
   rows = List.filled_by(area.height, y => List.filled_by(area.width, x => pixel_at(x, y)))
@@ -23,15 +43,59 @@ pub fn Patch.filled_by(area: Area, pixel_at: fn(Int, Int) -> Pixel) -> Patch {
 
 // Blends two patches of the area's size.
 pub fn Patch.between(area: Area, before: Patch, after: Patch) -> Patch {
+  require before.area == area.in_frame(before.area.frame)
+  require after.area == area.in_frame(after.area.frame)
+  claim result.area == area
+  claim every place: Place {
+    if area.has(place) {
+      result.at(place) == blend(
+        before.at(place.in_frame(before.area.frame)),
+        after.at(place.in_frame(after.area.frame)),
+      )
+    }
+  }
+
   Patch.filled_by(area, (x, y) => blend(before.rows[y][x], after.rows[y][x]))
 }
 
 // Takes the other patch's pixels wherever the two overlap.
 pub fn Patch.paste(edit self, other: Patch) {
+  claim @area == old @area
+  claim every place: Place {
+    if @area.has(place) {
+      @at(place) == if other.area.has(place) { other.at(place) } else { (old self).at(place) }
+    }
+  }
+
   if not @area.overlaps(other.area) { return }
 
   for y in max(@area.top, other.area.top)..min(@area.bottom(), other.area.bottom()) {
+    invariant @area == old @area
+    invariant every place: Place {
+      if @area.has(place) {
+        @at(place)
+          == if other.area.has(place) and place.y < y {
+            other.at(place)
+          } else {
+            (old self).at(place)
+          }
+      }
+    }
+
     for x in max(@area.left, other.area.left)..min(@area.right(), other.area.right()) {
+      invariant @area == old @area
+      invariant every place: Place {
+        if @area.has(place) {
+          is_done = place.y < y or (place.y == y and place.x < x)
+          @at(place)
+            == if other.area.has(place) and is_done {
+              other.at(place)
+            } else {
+              (old self).at(place)
+            }
+        }
+      }
+
       @rows[y - @area.top][x - @area.left] = other.rows[y - other.area.top][x - other.area.left]
     }
   }
@@ -40,15 +104,57 @@ pub fn Patch.paste(edit self, other: Patch) {
 // Patches that lie on top of the frames. Where two overlap, the later one shows.
 pub type Layers { by_frame: Map<Frame, List<Patch>> }
 
-pub fn Layers.new() -> Layers { Layers { by_frame: Map() } }
+// What shows at a place where the frame itself has the pixel `under`.
+pub spec fn Layers.at(self, place: Place, under: Pixel) -> Pixel {
+  topmost(@by_frame.get(place.frame) else [], place, under)
+}
+
+spec fn topmost(layers: [Patch], place: Place, under: Pixel) -> Pixel {
+  last = layers.last() else return under
+  if last.area.has(place) {
+    last.at(place)
+  } else {
+    topmost(layers[..layers.size - 1], place, under)
+  }
+}
+
+pub fn Layers.new() -> Layers {
+  claim every place: Place, under: Pixel { result.at(place, under) == under }
+
+  Layers { by_frame: Map() }
+}
 
 pub fn Layers.add(edit self, take patch: Patch) {
+  claim every place: Place, under: Pixel {
+    @at(place, under)
+      == if (old patch).area.has(place) {
+        (old patch).at(place)
+      } else {
+        (old self).at(place, under)
+      }
+  }
+
   @by_frame.get_or_insert(patch.area.frame, []).push(patch)
 }
 
 // Returns what shows when the layers are laid over `base`.
 pub fn Layers.over(self, take base: Patch) -> Patch {
+  claim result.area == (old base).area
+  claim every place: Place {
+    if result.area.has(place) { result.at(place) == @at(place, (old base).at(place)) }
+  }
+
   layers = @by_frame.get(base.area.frame) else return base
-  for layer in layers { base.paste(layer) }
+  for done, layer in layers {
+    invariant base.area == (old base).area
+    invariant every place: Place {
+      if base.area.has(place) {
+        base.at(place) == topmost(layers[..done], place, (old base).at(place))
+      }
+    }
+
+    base.paste(layer)
+  }
+
   base
 }
