@@ -1,8 +1,8 @@
 // Works out the pixels that a sequence of repairs leaves.
 import io
-import ./area { Area }
-import ./film { Step }
-import ./patch { Layers, Patch }
+import ./area { Area, Place }
+import ./film { Film, Step }
+import ./patch { Layers, Patch, Pixel }
 import ./problem { Problem }
 
 // The frames as they were before the steps that are being replayed.
@@ -11,16 +11,124 @@ pub port Footage {
     guarded claim if succeeds { result.area == area }
 }
 
-// Returns what each target holds once the steps have been made, in order.
-pub fn render(steps: [Step], targets: [Area]) -> List<Patch> {
-  var fills = Layers.new()
-  for step in steps { fills.add(fill(step, fills)) }
-  targets.map(target => fills.over(Footage.read(target)))
+// Every pixel of every frame, for claims.
+pub type Pixels = SpecMap<Place, Pixel>
+
+pub spec fn pixel_in(pixels: Pixels, place: Place) -> Pixel { pixels.get(place) else 0 }
+
+// What repairs mean: the pixel at a place once the steps have been made, in order, on `start`.
+pub spec fn pixel_after(start: Pixels, steps: [Step], place: Place) -> Pixel {
+  last = steps.last() else return pixel_in(start, place)
+  earlier = steps[..steps.size - 1]
+  if not last.spot.has(place) { return pixel_after(start, earlier, place) }
+  patch.blend(
+    pixel_after(start, earlier, place.in_frame(last.before)),
+    pixel_after(start, earlier, place.in_frame(last.after)),
+  )
 }
 
-// A step borrows its neighbors as the earlier steps left them.
-fn fill(step: Step, earlier: Layers) -> Patch {
-  before = earlier.over(Footage.read(step.source_before()))
-  after = earlier.over(Footage.read(step.source_after()))
-  Patch.between(step.spot, before, after)
+// Each read so far gave what `start` has there.
+spec fn footage_is(start: Pixels) -> Bool {
+  every Footage.read(area) returned got { got.area == area and shows(got, start, []) }
+}
+
+spec fn shows(shown: Patch, start: Pixels, steps: [Step]) -> Bool {
+  every place: Place {
+    if shown.area.has(place) { shown.at(place) == pixel_after(start, steps, place) }
+  }
+}
+
+spec fn are_fills_of(fills: Layers, start: Pixels, steps: [Step]) -> Bool {
+  every place: Place {
+    fills.at(place, pixel_in(start, place)) == pixel_after(start, steps, place)
+  }
+}
+
+// Returns what each target holds once the steps have been made, in order.
+pub fn render(steps: [Step], targets: [Area]) -> List<Patch> {
+  claim if succeeds { result.map(rendered => rendered.area) == targets }
+  claim every start: Pixels {
+    if succeeds and footage_is(start) {
+      every rendered in result { shows(rendered, start, steps) }
+    }
+  }
+
+  var fills = Layers.new()
+  for done, step in steps {
+    invariant every start: Pixels {
+      if footage_is(start) { are_fills_of(fills, start, steps[..done]) }
+    }
+
+    // A step borrows from its neighbors as the earlier steps left them.
+    before = fills.over(Footage.read(step.source_before()))
+    after = fills.over(Footage.read(step.source_after()))
+    fills.add(Patch.between(step.spot, before, after))
+  }
+
+  var patches = List<Patch>()
+  for done, target in targets {
+    invariant patches.map(rendered => rendered.area) == targets[..done]
+    invariant every start: Pixels {
+      if footage_is(start) {
+        are_fills_of(fills, start, steps)
+          and every rendered in patches { shows(rendered, start, steps) }
+      }
+    }
+
+    patches.push(fills.over(Footage.read(target)))
+  }
+
+  patches
+}
+
+// A pixel outside every spot keeps its value. So with no repairs left, they all do.
+pub proof fn only_spots_change(start: Pixels, steps: [Step], place: Place) {
+  require every step in steps { not step.spot.has(place) }
+  claim pixel_after(start, steps, place) == pixel_in(start, place)
+}
+
+// Nothing in another scene has any effect on a pixel, even through a chain of repairs.
+pub proof fn scenes_are_separate(
+  film: Film,
+  start: Pixels,
+  other: Pixels,
+  steps: [Step],
+  place: Place,
+) {
+  require every step in steps { film.step_for(step.spot) == step }
+  require every near: Place {
+    if film.is_same_scene(near.frame, place.frame) {
+      pixel_in(start, near) == pixel_in(other, near)
+    }
+  }
+
+  claim pixel_after(start, steps, place) == pixel_after(other, steps, place)
+
+  if steps.last() is some(last) {
+    earlier = steps[..steps.size - 1]
+    scenes_are_separate(film, start, other, earlier, place)
+    if last.spot.has(place) {
+      scenes_are_separate(film, start, other, earlier, place.in_frame(last.before))
+      scenes_are_separate(film, start, other, earlier, place.in_frame(last.after))
+    }
+  }
+}
+
+// New repairs can start from the frames as they are, and needn't go back to the scans.
+pub proof fn steps_add_up(
+  scans: Pixels,
+  earlier: [Step],
+  frames: Pixels,
+  later: [Step],
+  place: Place,
+) {
+  require every near: Place { pixel_in(frames, near) == pixel_after(scans, earlier, near) }
+  claim pixel_after(frames, later, place) == pixel_after(scans, earlier + later, place)
+
+  if later.last() is some(last) {
+    rest = later[..later.size - 1]
+    steps_add_up(scans, earlier, frames, rest, place)
+    steps_add_up(scans, earlier, frames, rest, place.in_frame(last.before))
+    steps_add_up(scans, earlier, frames, rest, place.in_frame(last.after))
+  }
 }
