@@ -61,15 +61,38 @@ pub fn Area.overlaps(self, other: Area) -> Bool {
 // A set of pixels, made of areas.
 pub type Region { by_frame: Map<Frame, List<Area>> }
 
+pub spec fn Region.has(self, place: Place) -> Bool {
+  covers(@by_frame.get(place.frame) else [], place)
+}
+
+pub spec fn covers(areas: [Area], place: Place) -> Bool {
+  any area in areas { area.has(place) }
+}
+
 pub fn Region.of(areas: [Area]) -> Region {
+  claim every place: Place { result.has(place) == covers(areas, place) }
+
   var region = Region { by_frame: Map() }
-  for area in areas { region.add(area) }
+  for done, area in areas {
+    invariant every place: Place { region.has(place) == covers(areas[..done], place) }
+
+    region.add(area)
+  }
+
   region
 }
 
-pub fn Region.add(edit self, area: Area) { @by_frame.get_or_insert(area.frame, []).push(area) }
+pub fn Region.add(edit self, area: Area) {
+  claim every place: Place { @has(place) == ((old self).has(place) or area.has(place)) }
+
+  @by_frame.get_or_insert(area.frame, []).push(area)
+}
 
 pub fn Region.overlaps(self, area: Area) -> Bool {
+  claim every place: Place {
+    if @has(place) and area.has(place) { result }
+  }
+
   parts = @by_frame.get(area.frame) else return false
   parts.any(part => part.overlaps(area))
 }

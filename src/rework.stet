@@ -1,6 +1,9 @@
 // Finds what has to be worked out again when repairs are withdrawn, or borrow from other frames.
-import ./area { Area, Region }
+part proofs/rework
+
+import ./area { Area, Place, Region, covers }
 import ./film { Step }
+import ./replay { Pixels, pixel_after }
 
 // A repair as it was made, and as it should be now. That's none if it's withdrawn.
 pub data Revision { was: Step, now: Step? } where if now is some(step) { step.spot == was.spot }
@@ -12,7 +15,42 @@ pub data Plan {
   inputs: Region,        // the scanned pixels which that reads
 }
 
+spec fn as_made(revisions: [Revision]) -> [Step] { revisions.map(revision => revision.was) }
+
+spec fn as_revised(revisions: [Revision]) -> [Step] {
+  revisions.filter_map(revision => revision.now)
+}
+
+// Whether two replays leave the same pixels within the region.
+spec fn agree_in(region: Region, a: Pixels, a_steps: [Step], b: Pixels, b_steps: [Step]) -> Bool {
+  every place: Place {
+    if region.has(place) {
+      pixel_after(a, a_steps, place) == pixel_after(b, b_steps, place)
+    }
+  }
+}
+
 pub fn plan(revisions: [Revision]) -> Plan {
+  // Outside the targets, the frames are already as if the revised repairs had been the only ones.
+  claim every scans: Pixels, place: Place {
+    if not covers(result.targets, place) {
+      pixel_after(scans, as_made(revisions), place)
+        == pixel_after(scans, as_revised(revisions), place)
+    }
+  }
+
+  // Inside them, the plan's steps make it so, given any footage that has the scans in the inputs.
+  claim every scans: Pixels, footage: Pixels, place: Place {
+    if covers(result.targets, place) and agree_in(result.inputs, scans, [], footage, []) {
+      pixel_after(footage, result.steps, place) == pixel_after(scans, as_revised(revisions), place)
+    }
+  }
+
+  // Only marked spots are written.
+  claim every target in result.targets {
+    any revision in revisions { revision.was.spot == target }
+  }
+
   (is_stale, targets) = find_stale(revisions)
   (steps, inputs) = find_needed(revisions.filter_map(revision => revision.now), targets)
   Plan { is_stale, targets, steps, inputs }
@@ -21,8 +59,31 @@ pub fn plan(revisions: [Revision]) -> Plan {
 // Goes forward in time. A repair is stale if it's revised itself, or if it overlapped or borrowed
 // from an earlier one that's stale.
 fn find_stale(revisions: [Revision]) -> (List<Bool>, List<Area>) {
+  claim every scans: Pixels, place: Place {
+    if not covers(result.1, place) {
+      pixel_after(scans, as_made(revisions), place)
+        == pixel_after(scans, as_revised(revisions), place)
+    }
+  }
+
+  claim every spot in result.1 {
+    any revision in revisions { revision.was.spot == spot }
+  }
+
   var is_stale = List<Bool>(), spots = List<Area>(), stale = Region.of([])
-  for revision in revisions {
+  for done, revision in revisions {
+    invariant every spot in spots {
+      any earlier in revisions { earlier.was.spot == spot }
+    }
+
+    invariant every place: Place { stale.has(place) == covers(spots, place) }
+    invariant every scans: Pixels, place: Place {
+      if not stale.has(place) {
+        pixel_after(scans, as_made(revisions[..done]), place)
+          == pixel_after(scans, as_revised(revisions[..done]), place)
+      }
+    }
+
     step = revision.was
     is_hit = revision.now != step
       or stale.overlaps(step.spot)
@@ -41,13 +102,38 @@ fn find_stale(revisions: [Revision]) -> (List<Bool>, List<Area>) {
 // Goes back in time. A step is needed if it fills part of a target, or part of what a later one
 // that's needed borrows.
 fn find_needed(steps: [Step], targets: [Area]) -> (List<Step>, Region) {
+  claim every scans: Pixels, footage: Pixels, place: Place {
+    if covers(targets, place) and agree_in(result.1, scans, [], footage, []) {
+      pixel_after(footage, result.0, place) == pixel_after(scans, steps, place)
+    }
+  }
+
   var needed = List<Step>(), inputs = Region.of(targets)
-  for step in reverse steps {
+  spec wanted = inputs
+  for at, step in reverse steps {
+    invariant suffices(inputs, steps[..at], needed.reversed(), wanted, steps)
+
     if inputs.overlaps(step.spot) {
+      spec fewer = inputs
+      spec later = needed.reversed()
       needed.push(step)
       inputs.add(step.source_before())
       inputs.add(step.source_after())
+      prove needed.reversed() == [step] + later
+      prove steps[..at + 1] == steps[..at] + [step]
+      proof keeping_suffices(step, fewer, inputs, steps[..at], later, wanted, steps)
+    } else {
+      prove steps[..at + 1] == steps[..at] + [step]
+      proof skipping_suffices(step, inputs, steps[..at], needed.reversed(), wanted, steps)
     }
+  }
+
+  prove every scans: Pixels, footage: Pixels {
+    if agree_in(inputs, scans, [], footage, []) {
+      agree_in(wanted, scans, steps, footage, needed.reversed())
+    }
+  } by {
+    use_suffices(inputs, [], needed.reversed(), wanted, steps, scans, footage, [])
   }
 
   (needed.reversed(), inputs)
