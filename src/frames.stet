@@ -37,6 +37,8 @@ fn check_size(file: io.File, layout: Layout) {
 }
 
 pub fn Frames.read(self, area: Area) -> Block {
+  claim if succeeds { result.area == area }
+
   file = @folder.open(@files[area.frame])
   check_size(file, @layout)
 
@@ -73,6 +75,8 @@ fn Frames.open_to_write(self, frame: Frame) -> io.File {
 }
 
 fn write_block(file: io.File, layout: Layout, block: Block) {
+  claim before io.File.write_at(_, at, data) { layout.is_within(block.area, at, data.size) }
+
   size = layout.row_size(block.area)
   for row in 0..block.area.height {
     file.write_at(layout.row_offset(block.area, row), block.bytes[row * size..(row + 1) * size])

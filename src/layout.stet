@@ -74,9 +74,18 @@ pub fn Layout.contains(self, area: Area) -> Bool {
   area.right() <= @width and area.bottom() <= @height
 }
 
+// Whether all of these bytes of a frame file belong to pixels in the area.
+pub spec fn Layout.is_within(self, area: Area, start: Int, size: Int) -> Bool {
+  every offset in start..start + size {
+    pixel = offset / @format.pixel_size()
+    area.left <= pixel % @width < area.right() and area.top <= pixel / @width < area.bottom()
+  }
+}
+
 // Where one of the area's rows starts in the frame file.
 pub fn Layout.row_offset(self, area: Area, row: Int) -> Int {
   require @contains(area), 0 <= row < area.height
+  claim @is_within(area, result, @row_size(area))
 
   ((area.top + row) * @width + area.left) * @format.pixel_size()
 }

@@ -4,6 +4,8 @@ import io
 import sockets { Signals }
 import ./area { Area, Extent, Frame }
 import ./commands { Outcome }
+import ./frames
+import ./originals
 import ./history { RepairId }
 import ./layout { Format, Layout }
 import ./problem { Problem }
@@ -44,6 +46,22 @@ Options is cli.Cli { reel as "REEL", command as "COMMAND" }
 Init is cli.Cli { format as "--format" }
 Repair is cli.Cli { spots as "SPOT", from as "--from FILE" }
 Withdraw is cli.Cli { repairs as "REPAIR" }
+
+// Frames are only written under a journal, and only through `write_block`.
+claim never uses frames.Frames.write except [reel.Reel.apply, reel.settle]
+
+claim never uses files except [
+  files.read,
+  io.Folder.open_to_edit,
+  io.Folder.lock,
+  io.Folder.make_folders,
+  io.File.sync,
+  frames.Frames.open_to_write,
+  frames.write_block,
+  reel.save,
+  originals.save,
+  originals.remove_all_but,
+]
 
 const exit_failed = 1
 const exit_output_lost = 3

@@ -121,6 +121,18 @@ pub fn Reel.commit(self, take change: Change, force: Bool) {
 }
 
 fn Reel.apply(self, edit change: Change) {
+  // No area is written until it's in a saved journal, beside the old history.
+  claim before Frames.write(_, blocks) {
+    last save(_, journal) returned _
+      and journal.history == @history
+      and journal.undo.map(block => block.area) == blocks.map(block => block.area)
+  }
+
+  // Nothing replaces that journal, and the history stays the old one, until the writing succeeds.
+  claim before save(_, journal) {
+    Frames.write returned _ or (Frames.write never called and journal.history == @history)
+  }
+
   undo = change.blocks.map(block => @frames().read(block.area))
   save(@folder, Journal { history: @history, undo })
   @frames().write(change.blocks)
@@ -138,6 +150,11 @@ pub fn recover(path: Path) {
 // Returns the journal's history, once the frames agree with it. What already reads right is written
 // again too, since a kill or a failed sync may have kept it from the disk.
 fn settle(folder: io.Folder, take journal: Journal) -> History {
+  // The saved pixels aren't dropped until they've been written back.
+  claim before save(_, _) {
+    any Frames.write(_, blocks) returned _ { blocks == (old journal).undo }
+  }
+
   Journal { history, undo } = take journal
   Frames { folder, layout: history.layout, files: history.film.files }.write(undo)
   save(folder, Journal { history })
