@@ -2,10 +2,20 @@
 # Runs the built program, $PROGRAM, on real files.
 set -eu
 
+expect_refusal() {
+  message=$1
+  shift
+  code=0
+  "$PROGRAM" "$@" 2> err || code=$?
+  test "$code" = 1
+  grep -qF -- "$message" err || { echo "expected '$message', but got: $(cat err)"; exit 1; }
+}
+
 mkdir reel
 printf aaaaaaaa > reel/1.raw
 printf XXXXXXXX > reel/2.raw
 printf eeeeeeee > reel/3.raw
+inode=$(stat -c %i reel/2.raw)
 
 test "$("$PROGRAM" reel init --width 4 --height 2 --format gray)" = "3 frames of 4x2 gray"
 
@@ -14,3 +24,18 @@ test "$(cat reel/2.raw)" = XccXXccX
 
 "$PROGRAM" reel withdraw 1
 test "$(cat reel/2.raw)" = XXXXXXXX
+test "$(stat -c %i reel/2.raw)" = "$inode"
+
+# A frame that shares its bytes with another name is never patched.
+ln reel/2.raw backup
+expect_refusal 'hard link' reel repair 1:1x1+0+0 2:1x1+0+0
+ln -sf 3.raw reel/2.raw
+expect_refusal 'link' reel repair 2:1x1+0+0
+test "$(cat reel/1.raw backup reel/3.raw)" = aaaaaaaaXXXXXXXXeeeeeeee
+
+# Losing the report doesn't lose the repair.
+mv backup reel/2.raw
+code=0
+"$PROGRAM" reel repair 2:1x1+0+0 > /dev/full || code=$?
+test "$code" = 3
+test "$(cat reel/2.raw)" = cXXXXXXX

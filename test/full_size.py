@@ -1,0 +1,85 @@
+#!/usr/bin/env python3
+"""Runs the built program on 4K frames, with real signals and with several runs at once."""
+import hashlib
+import os
+import random
+import signal
+import subprocess
+
+WIDTH, HEIGHT, PIXEL_SIZE, FRAMES = 4096, 3112, 6, 4
+COMMAND = [os.environ["PROGRAM"], "reel"]
+rng = random.Random(1)
+
+
+def run(*arguments):
+    return subprocess.run(COMMAND + list(arguments), check=True, capture_output=True, text=True)
+
+
+def start(*arguments):
+    return subprocess.Popen(COMMAND + list(arguments), stdout=subprocess.DEVNULL)
+
+
+def digests():
+    found = []
+    for frame in range(FRAMES):
+        with open(f"reel/{frame}.raw", "rb") as file:
+            found.append(hashlib.sha1(file.read()).digest())
+    return found
+
+
+def random_spot():
+    size = f"{rng.randint(1, 40)}x{rng.randint(1, 40)}"
+    return f"{rng.randrange(FRAMES)}:{size}+{rng.randrange(1000)}+{rng.randrange(1000)}"
+
+
+def interrupt(signal_number, *arguments):
+    """Sends the signal once the command has begun to patch the first frame."""
+    with open("reel/0.raw", "rb") as file:
+        before = os.pread(file.fileno(), 64, 0)
+        process = start(*arguments)
+        while process.poll() is None and os.pread(file.fileno(), 64, 0) == before:
+            pass
+    process.send_signal(signal_number)
+    process.wait()
+
+
+os.mkdir("reel")
+for frame in range(FRAMES):
+    with open(f"reel/{frame}.raw", "wb") as file:
+        file.write(rng.randbytes(WIDTH * HEIGHT * PIXEL_SIZE))
+scans = digests()
+run("init", f"--width={WIDTH}", f"--height={HEIGHT}", "--format=rgb48le")
+
+# Four restorers at once lose no repair, and little is saved.
+restorers = [start("repair", *[random_spot() for _ in range(500)]) for _ in range(4)]
+assert [process.wait() for process in restorers] == [0] * 4
+spots = [line.split()[2] for line in run("list").stdout.splitlines()[1:]]
+assert len(spots) == 2000
+saved = sum(entry.stat().st_size for entry in os.scandir("reel/.retouch/originals"))
+sizes = [spot.split(":")[1].split("+")[0].split("x") for spot in spots]
+assert saved == sum(int(width) * int(height) * PIXEL_SIZE for width, height in sizes)
+
+# Withdrawing the oldest repairs is the same as making only the others.
+assert "redid" in run("withdraw", *map(str, range(1, 501))).stdout
+withdrawn = digests()
+run("withdraw", "--all")
+assert digests() == scans
+run("repair", *spots[500:])
+assert digests() == withdrawn
+run("withdraw", "--all")
+
+# The largest spot is a whole frame. SIGTERM lets such a repair finish.
+whole_frames = [f"{frame}:{WIDTH}x{HEIGHT}+0+0" for frame in (0, 2)]
+interrupt(signal.SIGTERM, "repair", *whole_frames)
+repaired = digests()
+assert [a != b for a, b in zip(repaired, scans)] == [True, False, True, False]
+assert run("recover").stderr == ""
+
+# SIGKILL tears a withdrawal, unless it comes too late, and recovery rolls that back.
+interrupt(signal.SIGKILL, "withdraw", "--all")
+was_torn = "rolled back" in run("recover").stderr
+print("the kill tore the withdrawal" if was_torn else "the kill came too late")
+assert digests() == (repaired if was_torn else scans)
+run("withdraw", "--all")
+assert digests() == scans
+assert os.listdir("reel/.retouch/originals") == []
