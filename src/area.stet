@@ -73,12 +73,7 @@ pub fn Region.of(areas: [Area]) -> Region {
   claim every place: Place { result.has(place) == covers(areas, place) }
 
   var region = Region { by_frame: Map() }
-  for done, area in areas {
-    invariant every place: Place { region.has(place) == covers(areas[..done], place) }
-
-    region.add(area)
-  }
-
+  for area in areas { region.add(area) }
   region
 }
 

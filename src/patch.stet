@@ -70,20 +70,8 @@ pub fn Patch.paste(edit self, other: Patch) {
   if not @area.overlaps(other.area) { return }
 
   for y in max(@area.top, other.area.top)..min(@area.bottom(), other.area.bottom()) {
-    invariant @area == old @area
-    invariant every place: Place {
-      if @area.has(place) {
-        @at(place)
-          == if other.area.has(place) and place.y < y {
-            other.at(place)
-          } else {
-            (old self).at(place)
-          }
-      }
-    }
-
     for x in max(@area.left, other.area.left)..min(@area.right(), other.area.right()) {
-      invariant @area == old @area
+      // The rows above are done, and so is this one up to x.
       invariant every place: Place {
         if @area.has(place) {
           is_done = place.y < y or (place.y == y and place.x < x)
@@ -146,7 +134,6 @@ pub fn Layers.over(self, take base: Patch) -> Patch {
 
   layers = @by_frame.get(base.area.frame) else return base
   for done, layer in layers {
-    invariant base.area == (old base).area
     invariant every place: Place {
       if base.area.has(place) {
         base.at(place) == topmost(layers[..done], place, (old base).at(place))

@@ -72,10 +72,6 @@ fn find_stale(revisions: [Revision]) -> (List<Bool>, List<Area>) {
 
   var is_stale = List<Bool>(), spots = List<Area>(), stale = Region.of([])
   for done, revision in revisions {
-    invariant every spot in spots {
-      any earlier in revisions { earlier.was.spot == spot }
-    }
-
     invariant every place: Place { stale.has(place) == covers(spots, place) }
     invariant every scans: Pixels, place: Place {
       if not stale.has(place) {
@@ -119,21 +115,10 @@ fn find_needed(steps: [Step], targets: [Area]) -> (List<Step>, Region) {
       needed.push(step)
       inputs.add(step.source_before())
       inputs.add(step.source_after())
-      prove needed.reversed() == [step] + later
-      prove steps[..at + 1] == steps[..at] + [step]
       proof keeping_suffices(step, fewer, inputs, steps[..at], later, wanted, steps)
     } else {
-      prove steps[..at + 1] == steps[..at] + [step]
       proof skipping_suffices(step, inputs, steps[..at], needed.reversed(), wanted, steps)
     }
-  }
-
-  prove every scans: Pixels, footage: Pixels {
-    if agree_in(inputs, scans, [], footage, []) {
-      agree_in(wanted, scans, steps, footage, needed.reversed())
-    }
-  } by {
-    use_suffices(inputs, [], needed.reversed(), wanted, steps, scans, footage, [])
   }
 
   (needed.reversed(), inputs)

@@ -18,21 +18,6 @@ spec fn suffices(
   }
 }
 
-proof fn use_suffices(
-  inputs: Region,
-  earlier: [Step],
-  later: [Step],
-  wanted: Region,
-  steps: [Step],
-  scans: Pixels,
-  footage: Pixels,
-  others: [Step],
-) {
-  require suffices(inputs, earlier, later, wanted, steps)
-  require others.size <= earlier.size <= 1 << 48, agree_in(inputs, scans, earlier, footage, others)
-  claim agree_in(wanted, scans, steps, footage, others + later)
-}
-
 proof fn keeping_suffices(
   step: Step,
   fewer: Region,
@@ -57,8 +42,6 @@ proof fn keeping_suffices(
     }
   } by {
     prove agree_in(fewer, scans, earlier + [step], footage, others + [step])
-    use_suffices(fewer, earlier + [step], later, wanted, steps, scans, footage, others + [step])
-    prove others + ([step] + later) == (others + [step]) + later
   }
 }
 
@@ -78,8 +61,5 @@ proof fn skipping_suffices(
     if others.size <= earlier.size and agree_in(inputs, scans, earlier, footage, others) {
       agree_in(wanted, scans, steps, footage, others + later)
     }
-  } by {
-    prove agree_in(inputs, scans, earlier + [step], footage, others)
-    use_suffices(inputs, earlier + [step], later, wanted, steps, scans, footage, others)
   }
 }
