@@ -13,3 +13,25 @@
 4. Withdrawing one repair gives the same frames as if it had never been made.
 5. No pixel is overwritten until it has been saved, and a torn repair is rolled back whole.
 6. Only the covered pixels are saved, and a frame is patched in place, never copied.
+
+## Other rules
+- A repair borrows its neighbors as earlier repairs left them. If a neighbor has dust in the same
+  place that isn't repaired yet, that dust is borrowed. An average rounds halves up.
+- A cut counts as if it had always been marked. One that would leave a repair with no neighbor is
+  refused until that repair is withdrawn. Marking a cut twice changes nothing.
+- A repair keeps its number when it's redone, and no number is used twice.
+- A repair that overlapped or borrowed from a redone one is redone too, and is reported even if its
+  pixels come out the same.
+- `init` fixes the set of frames. To add or rename some, withdraw everything, remove .retouch, and
+  start again. Hidden files and those that don't end in .raw are ignored.
+- A gap in the frame numbers acts as a cut.
+- A frame that's a symbolic link is refused. One with a second hard link can lend pixels, but isn't
+  patched, since its other name would change too.
+- If another program has changed the pixels in a frame's spots, nothing is written to that frame,
+  except by `withdraw --force` and by recovery. Changes outside the spots are kept, and a repair
+  that's redone borrows them.
+- Once a command has begun to write, SIGINT, SIGTERM and SIGHUP wait until it has finished.
+- If a command says that its change may be torn, `recover` leaves all of it or none, and `list` shows
+  which.
+- The pixels that one `repair` command saved are freed when the last of its repairs is withdrawn.
+- The lock is on the reel's folder, so on a network disk it may only hold on one machine.
