@@ -163,18 +163,63 @@ test "damaged saved pixels are never written to a frame" with scenarios {
   })
 }
 
+fn changed_outside(frame: Int) -> Text {
+  "another program has changed the repaired pixels of frame {frame}. Put them back, or use "
+    + "withdraw --force to overwrite them"
+}
+
 test "repaired pixels that another program changed are only overwritten by force" with scenarios {
   with_repaired_reel(() => {
     write_file("reel/f3.raw", "rescan!!")
     expect_refusal(
       each("withdraw 1", "withdraw 2", "repair 3:1x1+0+0", "cut 4"),
-      "another program has changed the repaired pixels of frame 3. Put them back, or use "
-        + "withdraw --force to overwrite them",
+      changed_outside(3),
     )
-
     expect pixels(3) == "rescan!!".bytes
     expect run_command("reel withdraw --all --force").exit_code == 0
     expect pixels(3) == "resca<<!".bytes
+  })
+}
+
+test "a change to any one byte is noticed, if and only if it's in a spot" with scenarios {
+  with_reel(() => {
+    expect run_command("reel repair 2:1x1+0+0 4:1x1+2+0 2:1x2+1+0").exit_code == 0
+    expect run_command("reel repair 2:2x1+2+1").exit_code == 0
+    at = each(0..8)
+    var painted = pixels(2)
+    painted[at] += 1
+    write_file("reel/f2.raw", painted)
+
+    is_in_spot = at is 0 | 1 | 5 | 6 | 7
+    command = each("withdraw 1", "withdraw 3", "withdraw 4", "repair 2:1x1+0+0", "cut 3")
+    if is_in_spot {
+      expect_refusal(command, changed_outside(2))
+      expect pixels(2) == painted
+    } else {
+      expect run_command("reel {command}").exit_code == 0
+      expect pixels(2)[at] == painted[at]
+    }
+  })
+}
+
+test "every frame that a command would write is checked for changes" with scenarios {
+  with_reel(() => {
+    expect run_command("reel repair 1:1x1+0+0 3:1x1+1+0 5:1x1+2+0").exit_code == 0
+    frame = each(1, 3, 5)
+    write_file("reel/f{frame}.raw", "rescan!!")
+    before = state("reel")
+    expect_refusal("withdraw --all", changed_outside(frame))
+    expect state("reel") == before
+  })
+}
+
+test "a changed frame doesn't hold up work on others, and is still noticed afterward"
+    with scenarios {
+  with_reel(() => {
+    expect run_command("reel repair 1:1x1+0+0 5:1x1+0+0").exit_code == 0
+    write_file("reel/f5.raw", "rescan!!")
+    expect run_command("reel withdraw 1").exit_code == 0
+    expect_refusal("withdraw 2", changed_outside(5))
   })
 }
 
