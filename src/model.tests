@@ -1,26 +1,44 @@
 // Compares the whole program with a slow model that's written from the spec's words. The model
 // keeps a copy of every frame, and makes all the standing repairs afresh after each command.
 import random
-import server/scenarios { read_file_bytes, run_command, write_file }
+import server/scenarios { CommandResult, read_file_bytes, run_command, write_file }
 import ./main as retouch
 
 // The reel is small, so that repairs often overlap and borrow from each other.
-const frame_count = 5
+const frame_count = 6
 const width = 4
 const height = 3
 
 table Kind | channels: Int | sample_size: Int | is_big_endian: Bool {
   gray     | 1             | 1                | false
+  gray16le | 1             | 2                | false
+  gray16be | 1             | 2                | true
+  rgb24    | 3             | 1                | false
   rgb48le  | 3             | 2                | false
+  rgb48be  | 3             | 2                | true
+  rgba     | 4             | 1                | false
+  rgba64le | 4             | 2                | false
   rgba64be | 4             | 2                | true
 }
 
 data Spot { frame: Int, xs: (Int, Int), ys: (Int, Int) }
 data Repair { id: Int, spot: Spot }
 
+fn Spot.text(self) -> Text { "{@frame}:{@xs.1 - @xs.0}x{@ys.1 - @ys.0}+{@xs.0}+{@ys.0}" }
+
+// The frame, column and row of each pixel that the spot's rectangle has in this frame.
+fn Spot.pixels_in(self, frame: Int) -> List<(Int, Int, Int)> {
+  var pixels = List<(Int, Int, Int)>()
+  for y in @ys.0..@ys.1 {
+    for x in @xs.0..@xs.1 { pixels.push((frame, x, y)) }
+  }
+
+  pixels
+}
+
 data Model {
   kind: Kind,
-  scans: List<List<Int>>,  // each frame's samples
+  scans: Map<Int, List<Int>>,  // each frame's samples, by its number
   cuts: List<Int> = [],
   repairs: List<Repair> = [],
   made: Int = 0,
@@ -30,15 +48,17 @@ fn Model.scene_of(self, frame: Int) -> Int { @cuts.count(cut => cut <= frame) }
 
 fn Model.lenders(self, frame: Int) -> List<Int> {
   [frame - 1, frame + 1].filter(other => {
-    0 <= other < frame_count and @scene_of(other) == @scene_of(frame)
+    @scans.has(other) and @scene_of(other) == @scene_of(frame)
   })
 }
 
 fn Model.is_possible(self) -> Bool {
-  @repairs.all(repair => not @lenders(repair.spot.frame).is_empty())
+  @cuts.all(cut => @scans.has(cut)) and @repairs.all(repair => {
+    @scans.has(repair.spot.frame) and not @lenders(repair.spot.frame).is_empty()
+  })
 }
 
-fn Model.frames(self) -> List<List<Int>> {
+fn Model.frames(self) -> Map<Int, List<Int>> {
   var frames = @scans
   for repair in @repairs {
     Spot { frame, xs, ys } = repair.spot
@@ -51,6 +71,43 @@ fn Model.frames(self) -> List<List<Int>> {
   }
 
   frames
+}
+
+fn Model.describe(self, repair: Repair) -> Text {
+  lenders = @lenders(repair.spot.frame).map(lender => "{lender}").join(" and ")
+  "repair {repair.id}: {repair.spot.text()} from {lenders}\n"
+}
+
+fn Model.listing(self) -> Text {
+  "{@scans.size} frames of {width}x{height} {@kind.name}\n"
+    + @cuts.sorted().map(cut => "cut before frame {cut}\n").join("")
+    + @repairs.map(repair => @describe(repair)).join("")
+}
+
+// What the command that leads to `next` prints. A repair is redone if it now has other lenders, or
+// if it covered or borrowed a pixel of an earlier one that's withdrawn or redone.
+fn Model.report(self, next: Model) -> Text {
+  var report = "", disturbed = Set<(Int, Int, Int)>()
+  for repair in @repairs {
+    spot = repair.spot
+    lenders = @lenders(spot.frame)
+    used = spot.pixels_in(spot.frame) + lenders.flat_map(lender => spot.pixels_in(lender))
+    if not next.repairs.has(repair) {
+      report.add("withdrew repair {repair.id}: {spot.text()}\n")
+    } else if next.lenders(spot.frame) != lenders or used.any(pixel => disturbed.has(pixel)) {
+      report.add("redid {next.describe(repair)}")
+    } else {
+      continue
+    }
+
+    disturbed.extend(spot.pixels_in(spot.frame))
+  }
+
+  for repair in next.repairs {
+    if not @repairs.has(repair) { report.add(next.describe(repair)) }
+  }
+
+  report
 }
 
 fn Kind.file_of(self, samples: [Int]) -> List<u8> {
@@ -68,6 +125,20 @@ fn random_span(edit rng: random.Rng, size: Int) -> (Int, Int) {
   (start, start + 1 + rng.below(size - start))
 }
 
+// Up to two numbers are left out. Some reels start at 0, and some run past 9, so that their files
+// aren't listed in the frames' order.
+fn random_frame_numbers(edit rng: random.Rng) -> List<Int> {
+  first = rng.below(2) * 7
+  var numbers = List.filled_by(frame_count, at => first + at)
+  for _ in 0..rng.below(3) { _ = numbers.remove(rng.below(numbers.size)) }
+  numbers
+}
+
+// Now and then it's the number after a frame's, which may be in a gap or past the end.
+fn Model.random_frame(self, edit rng: random.Rng) -> Int {
+  @scans.keys()[rng.below(@scans.size)] + if rng.below(10) == 0 { 1 } else { 0 }
+}
+
 // Changes the model at random, and returns the command that should do the same.
 fn Model.take_step(edit self, edit rng: random.Rng) -> Text {
   choice = rng.below(10)
@@ -81,7 +152,7 @@ fn Model.take_step(edit self, edit rng: random.Rng) -> Text {
   }
 
   if choice == 3 or choice == 4 {
-    frame = rng.below(frame_count)
+    frame = @random_frame(edit rng)
     if @cuts.find(frame) is some(at) { return "uncut {@cuts.remove(at)}" }
     @cuts.push(frame)
     return "cut {frame}"
@@ -89,46 +160,58 @@ fn Model.take_step(edit self, edit rng: random.Rng) -> Text {
 
   var command = "repair"
   for _ in 0..1 + rng.below(3) {
-    frame = rng.below(frame_count)
+    frame = @random_frame(edit rng)
     xs = random_span(edit rng, width)
     ys = random_span(edit rng, height)
     @made += 1
-    @repairs.push(Repair { id: @made, spot: Spot { frame, xs, ys } })
-    command.add(" {frame}:{xs.1 - xs.0}x{ys.1 - ys.0}+{xs.0}+{ys.0}")
+    spot = Spot { frame, xs, ys }
+    @repairs.push(Repair { id: @made, spot })
+    command.add(" {spot.text()}")
   }
 
   command
 }
 
-fn expect_files(kind: Kind, frames: [List<Int>]) {
-  for at, samples in frames {
-    expect read_file_bytes("reel/{at}.raw") == kind.file_of(samples)
+fn expect_files(kind: Kind, frames: Map<Int, List<Int>>) {
+  for number, samples in frames {
+    expect read_file_bytes("reel/{number}.raw") == kind.file_of(samples)
   }
 }
 
-test "the frames are always what the standing repairs alone would have made" (kind: Kind, seed: u64)
+fn expect_output(command: Str, stdout: Str) {
+  expect run_command("reel {command}") == CommandResult { stdout }
+}
+
+test "the frames and reports always follow from the standing repairs alone" (kind: Kind, seed: u64)
     with scenarios {
   set_time_limit(120s)
-  var rng = random.new(seed)
-  scans = List.filled_by(frame_count, _ => {
-    List.filled_by(width * height * kind.channels, _ => rng.below(1 << (8 * kind.sample_size)))
-  })
+  var rng = random.new(seed), scans = Map<Int, List<Int>>()
+  for number in random_frame_numbers(edit rng) {
+    scans[number] =
+      List.filled_by(width * height * kind.channels, _ => rng.below(1 << (8 * kind.sample_size)))
+  }
 
   scenarios.run(retouch.main, autostart: false, () => {
-    for at, samples in scans { write_file("reel/{at}.raw", kind.file_of(samples)) }
-    init = "reel init --width {width} --height {height} --format {kind.name}"
-    expect run_command(init).exit_code == 0
-
+    for number, samples in scans { write_file("reel/{number}.raw", kind.file_of(samples)) }
     var model = Model { kind, scans }
-    for _ in 0..20 {
+    expect_output("init --width {width} --height {height} --format {kind.name}", model.listing())
+
+    for _ in 0..24 {
       var next = model
       command = next.take_step(edit rng)
-      expect run_command("reel {command}").exit_code == if next.is_possible() { 0 } else { 1 }
-      if next.is_possible() { model = next }
+      if next.is_possible() {
+        expect_output(command, model.report(next))
+        model = next
+      } else {
+        refused = run_command("reel {command}")
+        expect refused.exit_code == 1 and refused.stdout == ""
+      }
+
       expect_files(kind, model.frames())
+      expect_output("list", model.listing())
     }
 
-    expect run_command("reel withdraw --all").exit_code == 0
+    expect_output("withdraw --all", model.report(Model { ..model, repairs: [] }))
     expect_files(kind, scans)
   })
 }
