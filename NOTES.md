@@ -28,8 +28,9 @@
 - A frame that's a symbolic link is refused. One with a second hard link can lend pixels, but isn't
   patched, since its other name would change too.
 - If another program has changed the pixels in a frame's spots, nothing is written to that frame,
-  except by `withdraw --force` and by recovery. Changes outside the spots are kept, and a repair
-  that's redone borrows them.
+  except by `withdraw --force` and by recovery. Force only overwrites the spots that it withdraws or
+  redoes, and is needed again for as long as any other spot isn't what its repair would give.
+  Changes outside the spots are kept, and a repair that's redone borrows them.
 - Once a command has begun to write, SIGINT, SIGTERM and SIGHUP wait until it has finished.
 - If a command says that its change may be torn, `recover` leaves all of it or none, and `list` shows
   which.

@@ -84,7 +84,8 @@ fn revise(reel: Reel, film: Film, withdrawn: Set<RepairId>) -> Outcome {
     })
   }
 
-  Outcome { change: Change { history, blocks: reel.render_onto_scans(plan) }, report }
+  blocks = reel.render_onto_scans(plan.steps, plan.targets, plan.inputs)
+  Outcome { change: Change { history, blocks }, report }
 }
 
 pub fn listing(history: History) -> Text {

@@ -23,6 +23,13 @@ pub fn History.step_of(self, repair: Repair) -> Step {
   @film.step_for(repair.spot) else panic("a repair that stands has a neighbor")
 }
 
+pub fn History.steps(self) -> List<Step> { @repairs.map(repair => @step_of(repair)) }
+
+// The spots in these frames, oldest first.
+pub fn History.spots_in(self, frames: Set<Frame>) -> List<Area> {
+  @repairs.map(repair => repair.spot).filter(spot => frames.has(spot.frame))
+}
+
 // What the history file holds. Unless `undo` is empty, a change is under way or was torn, and the
 // frames only agree with the history once those blocks have been written back.
 pub data Journal { history: History, undo: List<Block> = [] }

@@ -223,6 +223,32 @@ test "a changed frame doesn't hold up work on others, and is still noticed after
   })
 }
 
+test "changed pixels that a forced withdrawal didn't overwrite still need force" with scenarios {
+  with_reel(() => {
+    expect run_command("reel repair 2:1x1+0+0 3:1x1+3+1 2:1x1+3+1 3:1x1+1+0").exit_code == 0
+    write_file("reel/f2.raw", "rescan!!")
+    expect run_command("reel withdraw 1 4 --force").exit_code == 0
+    expect pixels(2) == concat([[20], "escan!!"])
+    expect_refusal(each("withdraw 3", "withdraw --all", "cut 3"), changed_outside(2))
+
+    // Repair 3 averaged 10 and the 70 that repair 2 left. Putting that back mends the frame.
+    write_file("reel/f2.raw", concat([[20], "escan!", [40]]))
+    expect run_command("reel withdraw --all").exit_code == 0
+    expect pixels(2) == concat([[20], "escan!", [20]])
+  })
+}
+
+test "once every changed pixel has been overwritten, no more force is needed" with scenarios {
+  with_reel(() => {
+    expect run_command("reel repair 2:2x1+0+0 2:2x1+1+0 2:1x1+3+1").exit_code == 0
+    write_file("reel/f2.raw", concat(["!!!", pixels(2)[3..]]))
+    expect run_command("reel withdraw {each("1", "--all")} --force").exit_code == 0
+    expect run_command("reel repair 2:1x1+0+1").exit_code == 0
+    expect run_command("reel withdraw --all").exit_code == 0
+    expect is_as_scanned()
+  })
+}
+
 test "another program's change outside the spots is kept" with scenarios {
   with_reel(() => {
     expect run_command("reel repair 2:1x1+0+0").exit_code == 0

@@ -16,7 +16,7 @@ import ./originals { Receipt }
 import ./patch { Layers, Patch }
 import ./problem { Problem }
 import ./replay { Footage }
-import ./rework { Plan }
+import ./rework
 import ./seals
 
 const history_file = ".retouch/history"
@@ -79,10 +79,10 @@ pub fn Reel.render_onto_frames(self, steps: [Step]) -> List<Block> {
   }
 }
 
-// Returns the pixels that belong in the plan's targets.
-pub fn Reel.render_onto_scans(self, plan: Plan) -> List<Block> {
-  with Footage = @scans(plan.inputs) {
-    replay.render(plan.steps, plan.targets).map(patch => @history.layout.encode(patch))
+// Returns the pixels that the steps leave in the targets. `inputs` is all that this has to read.
+pub fn Reel.render_onto_scans(self, steps: [Step], targets: [Area], inputs: Region) -> List<Block> {
+  with Footage = @scans(inputs) {
+    replay.render(steps, targets).map(patch => @history.layout.encode(patch))
   }
 }
 
@@ -102,9 +102,13 @@ pub fn Reel.commit(self, take change: Change, force: Bool) {
 
   // This comes first, since a frame that can't be patched can't be rolled back either.
   for frame in change.touched() { @frames().check_patchable(frame) }
-  if not force { seals.verify(@frames(), @history, change.touched()) }
+  broken = seals.find_broken(@frames(), @history, change.touched())
+  if broken.keys().first() is some(frame) {
+    if not force { fail Problem.changed_outside(frame) }
+    @reseal(edit change.history, broken)
+  }
 
-  @apply(edit change) catch failure {
+  @apply(edit change, intact: change.touched().difference(broken)) catch failure {
     settled = settle(@folder, load(@folder)) catch e {
       Log.line("retouch: the change may be torn until you run recover, which just failed: {e}")
       fail failure
@@ -120,7 +124,16 @@ pub fn Reel.commit(self, take change: Change, force: Bool) {
   }
 }
 
-fn Reel.apply(self, edit change: Change) {
+// A forced change may leave some of the other program's pixels in spots that it doesn't write. If
+// the frame were sealed as it's found, the next command would overwrite those without being forced.
+fn Reel.reseal(self, edit next: History, broken: Set<Frame>) {
+  spots = next.spots_in(broken)
+  (steps, inputs) = rework.find_needed(next.steps(), spots)
+  seals.renew_from(@render_onto_scans(steps, spots, inputs), edit next, broken)
+}
+
+// `intact` is the frames to seal once they've been written.
+fn Reel.apply(self, edit change: Change, intact: Set<Frame>) {
   // No area is written until it's in a saved journal, beside the old history.
   claim before Frames.write(_, blocks) {
     last save(_, journal) returned _
@@ -136,7 +149,7 @@ fn Reel.apply(self, edit change: Change) {
   undo = change.blocks.map(block => @frames().read(block.area))
   save(@folder, Journal { history: @history, undo })
   @frames().write(change.blocks)
-  seals.renew(@frames(), edit change.history, change.touched())
+  seals.renew(@frames(), edit change.history, intact)
   save(@folder, Journal { history: change.history })
 }
 

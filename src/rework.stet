@@ -97,7 +97,7 @@ fn find_stale(revisions: [Revision]) -> (List<Bool>, List<Area>) {
 
 // Goes back in time. A step is needed if it fills part of a target, or part of what a later one
 // that's needed borrows.
-fn find_needed(steps: [Step], targets: [Area]) -> (List<Step>, Region) {
+pub fn find_needed(steps: [Step], targets: [Area]) -> (List<Step>, Region) {
   claim every scans: Pixels, footage: Pixels, place: Place {
     if covers(targets, place) and agree_in(result.1, scans, [], footage, []) {
       pixel_after(footage, result.0, place) == pixel_after(scans, steps, place)

@@ -5,23 +5,34 @@ import xxh
 import ./area { Area, Frame }
 import ./frames { Frames }
 import ./history { History }
-import ./problem { Problem }
+import ./layout { Block }
 
-// Fails if one of the touched frames isn't as the history left it.
-pub fn verify(frames: Frames, history: History, touched: Set<Frame>) {
-  for frame, spots in spots_in(history, touched) {
-    if history.seals.get(frame) != seal(frames, spots) { fail Problem.changed_outside(frame) }
+// Returns the touched frames that aren't as the history left them.
+pub fn find_broken(frames: Frames, history: History, touched: Set<Frame>) -> Set<Frame> {
+  var broken = Set<Frame>()
+  for frame, spots in history.spots_in(touched).group_by(spot => spot.frame) {
+    if history.seals.get(frame) != seal(frames, spots) { broken.add(frame) }
+  }
+
+  broken
+}
+
+// Seals what the touched frames hold now.
+pub fn renew(frames: Frames, edit history: History, touched: Set<Frame>) {
+  history.seals.retain((frame, _) => not touched.has(frame))
+  for frame, spots in history.spots_in(touched).group_by(spot => spot.frame) {
+    history.seals[frame] = seal(frames, spots)
   }
 }
 
-pub fn renew(frames: Frames, edit history: History, touched: Set<Frame>) {
-  history.seals.retain((frame, _) => not touched.has(frame))
-  for frame, spots in spots_in(history, touched) { history.seals[frame] = seal(frames, spots) }
-}
-
-fn spots_in(history: History, touched: Set<Frame>) -> Map<Frame, List<Area>> {
-  spots = history.repairs.map(repair => repair.spot).filter(spot => touched.has(spot.frame))
-  spots.group_by(spot => spot.frame)
+// Seals what the broken frames ought to hold, given a block for each of their spots.
+pub fn renew_from(blocks: [Block], edit history: History, broken: Set<Frame>) {
+  history.seals.retain((frame, _) => not broken.has(frame))
+  for frame, expected in blocks.group_by(block => block.area.frame) {
+    var hash = xxh.Xxh64.new()
+    for block in expected { hash.add(block.bytes) }
+    history.seals[frame] = hash.digest()
+  }
 }
 
 fn seal(frames: Frames, spots: [Area]) -> u64 {
