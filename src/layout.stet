@@ -1,7 +1,9 @@
 // How a frame file holds its pixels: row by row from the top, with no header and no padding.
+part proofs/layout
+
 import bytes { Bytes }
-import ./area { Area, Extent }
-import ./patch { Patch, Pixel }
+import ./area { Area, Extent, Place }
+import ./patch { Patch, Pixel, channel }
 
 type Channels = Int where 1 <= it <= 4
 
@@ -26,25 +28,56 @@ pub table Format | channels: Channels | sample: Sample {
 
 pub fn Format.pixel_size(self) -> Int { @channels * @sample.size }
 
+// One channel of the pixel whose bytes begin at `start`. It's 0 if the format has no such channel.
+spec fn Format.sample_at(self, bytes: [u8], start: Int, index: Int) -> Int {
+  if index >= @channels { return 0 }
+  match @sample {
+    :byte => byte_at(bytes, start + index)
+    :little_endian =>
+      byte_at(bytes, start + 2 * index) + 256 * byte_at(bytes, start + 2 * index + 1)
+    :big_endian => 256 * byte_at(bytes, start + 2 * index) + byte_at(bytes, start + 2 * index + 1)
+  }
+}
+
+spec fn byte_at(bytes: [u8], at: Int) -> Int { bytes.get(at) else 0 }
+
+// Whether the bytes from `start` on are this pixel's.
+spec fn Format.spells(self, bytes: [u8], start: Int, pixel: Pixel) -> Bool {
+  every index in 0..4 { channel(pixel, index) == @sample_at(bytes, start, index) }
+}
+
+// Whether the format has a way to spell the pixel.
+pub spec fn Format.fits(self, pixel: Pixel) -> Bool {
+  every index in 0..4 {
+    channel(pixel, index)
+      <= if index >= @channels { 0 } else if @sample is :byte { 0xff } else { 0xffff }
+  }
+}
+
 // Reads a pixel from the start of `bytes`.
 fn Format.read_pixel(self, bytes: [u8]) -> Pixel {
+  claim @spells(bytes, 0, result) and @fits(result)
+
   var pixel: Pixel = 0
-  for channel in 0..@channels {
+  for index in 0..@channels {
     sample = match @sample {
-      :byte => u16(bytes[channel])
-      :little_endian => bytes.load_le16(2 * channel)
-      :big_endian => bytes.load_be16(2 * channel)
+      :byte => u16(bytes[index])
+      :little_endian => bytes.load_le16(2 * index)
+      :big_endian => bytes.load_be16(2 * index)
     }
 
-    pixel |= u64(sample) << (16 * channel)
+    pixel |= u64(sample) << (16 * index)
   }
 
   pixel
 }
 
 fn Format.put_pixel(self, pixel: Pixel, edit bytes: List<u8>) {
-  for channel in 0..@channels {
-    sample = u16((pixel >> (16 * channel)) & 0xffff)
+  claim bytes.size == old bytes.size + @pixel_size() and (old bytes).is_prefix_of(bytes)
+  claim if @fits(pixel) { @spells(bytes, old bytes.size, pixel) }
+
+  for index in 0..@channels {
+    sample = u16((pixel >> (16 * index)) & 0xffff)
     match @sample {
       :byte => bytes.push(u8(sample))
       :little_endian => bytes.put_le16(sample)
@@ -90,8 +123,32 @@ pub fn Layout.row_offset(self, area: Area, row: Int) -> Int {
   ((area.top + row) * @width + area.left) * @format.pixel_size()
 }
 
+// Whether the block has this pixel at a place in its area.
+pub spec fn Layout.has_pixel(self, block: Block, place: Place, pixel: Pixel) -> Bool {
+  position = (place.y - block.area.top) * block.area.width + place.x - block.area.left
+  @format.spells(block.bytes, position * @format.pixel_size(), pixel)
+}
+
+pub spec fn Layout.is_whole(self, block: Block) -> Bool {
+  block.bytes.size == block.area.height * block.area.width * @format.pixel_size()
+}
+
+// Whether the block's bytes are the patch's pixels.
+pub spec fn Layout.spells(self, block: Block, patch: Patch) -> Bool {
+  every place: Place {
+    if patch.area.has(place) { @has_pixel(block, place, patch.at(place)) }
+  }
+}
+
+pub spec fn Layout.fits(self, patch: Patch) -> Bool {
+  every place: Place {
+    if patch.area.has(place) { @format.fits(patch.at(place)) }
+  }
+}
+
 pub fn Layout.decode(self, block: Block) -> Patch {
   require block.bytes.size == @block_size(block.area)
+  claim result.area == block.area and @spells(block, result) and @fits(result)
 
   Patch.filled_by(block.area, (x, y) => {
     @format.read_pixel(block.bytes[(y * block.area.width + x) * @format.pixel_size()..])
@@ -99,11 +156,63 @@ pub fn Layout.decode(self, block: Block) -> Patch {
 }
 
 pub fn Layout.encode(self, patch: Patch) -> Block {
+  claim result.area == patch.area and @is_whole(result)
+  claim if @fits(patch) { @spells(result, patch) }
+
   var bytes = List<u8>()
   bytes.reserve(@block_size(patch.area))
-  for row in patch.rows {
-    for pixel in row { @format.put_pixel(pixel, edit bytes) }
+  for y, row in patch.rows {
+    invariant @has_encoded(bytes, patch, y * patch.area.width)
+
+    for x, pixel in row {
+      invariant @has_encoded(bytes, patch, y * patch.area.width + x)
+
+      spec earlier = bytes
+      @format.put_pixel(pixel, edit bytes)
+      proof one_more_pixel(self, earlier, bytes, patch, x, y)
+    }
   }
 
   Block { area: patch.area, bytes }
+}
+
+// Bytes turn into pixels and back unchanged.
+pub proof fn bytes_survive(layout: Layout, block: Block) {
+  require layout.is_whole(block)
+  claim if layout.encode(layout.decode(block)) returns encoded { encoded == block }
+
+  if layout.encode(layout.decode(block)) returns encoded {
+    same_pixels_same_bytes(layout, encoded, block)
+  }
+}
+
+// There's only one way to spell a rectangle of pixels. So to restore its pixels is to restore its
+// bytes.
+pub proof fn same_pixels_same_bytes(layout: Layout, a: Block, b: Block) {
+  require a.area == b.area, layout.is_whole(a), layout.is_whole(b)
+  require every place: Place {
+    if a.area.has(place) {
+      any pixel: Pixel {
+        layout.has_pixel(a, place, pixel) and layout.has_pixel(b, place, pixel)
+      }
+    }
+  }
+
+  claim a == b
+
+  prove every at in 0..a.bytes.size { a.bytes[at] == b.bytes[at] } by {
+    same_byte(layout, a, b, at)
+  }
+}
+
+// Nor can the same bytes be two different pixels.
+pub proof fn same_bytes_same_pixel(layout: Layout, block: Block, place: Place, a: Pixel, b: Pixel) {
+  about layout.has_pixel(block, place, a), layout.has_pixel(block, place, b)
+
+  require layout.has_pixel(block, place, a), layout.has_pixel(block, place, b)
+
+  claim a == b
+
+  prove channel(a, 0) == channel(b, 0) and channel(a, 1) == channel(b, 1)
+  prove channel(a, 2) == channel(b, 2) and channel(a, 3) == channel(b, 3)
 }
