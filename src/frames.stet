@@ -36,8 +36,21 @@ fn check_size(file: io.File, layout: Layout) {
   if size != layout.frame_size() { fail Problem.wrong_size(file.name, size, layout) }
 }
 
+// The name by which claims know a frame's file.
+pub spec fn Frames.is_named(self, frame: Frame, name: Str) -> Bool {
+  @files.get(frame) is some(file) and name == @folder.name_of(file)
+}
+
 pub fn Frames.read(self, area: Area) -> Block {
-  claim if succeeds { result.area == area }
+  claim if succeeds { result.area == area and @layout.is_whole(result) }
+
+  // It returns the bytes that the frame's file has in the area.
+  claim never uses files except [files.read]
+  claim every name: Text, contents: List<u8> {
+    if succeeds and @is_named(area.frame, name) and io.holds(name, contents) {
+      @layout.file_has(contents, result)
+    }
+  }
 
   file = @folder.open(@files[area.frame])
   check_size(file, @layout)
@@ -45,6 +58,11 @@ pub fn Frames.read(self, area: Area) -> Block {
   var bytes = List<u8>()
   bytes.reserve(@layout.block_size(area))
   for row in 0..area.height {
+    invariant bytes.size == row * @layout.row_size(area)
+    invariant every contents: List<u8> {
+      if io.holds(file.name, contents) { @layout.has_rows(contents, area, bytes, row) }
+    }
+
     at = @layout.row_offset(area, row)
     bytes.extend(file.read_exact(at, @layout.row_size(area)) else fail file.error(:changed))
   }
@@ -61,9 +79,40 @@ pub fn Frames.check_patchable(self, frame: Frame) {
 
 // The blocks are durable when this returns. A frame is synced once for each run of its blocks.
 pub fn Frames.write(self, blocks: [Block]) {
-  for run in blocks.chunks_by(block => block.area.frame) {
+  // It writes just these blocks, each to its own frame.
+  claim before write_block(file, layout, block) {
+    blocks.has(block) and layout == @layout and @is_named(block.area.frame, file.name)
+  }
+
+  claim if succeeds {
+    every block in blocks { write_block(block: block) returned _ }
+  }
+
+  claim if succeeds {
+    after write_block(written, _, _) returned _ {
+      any io.File.sync(synced) returned _ { synced.name == written.name }
+    }
+  }
+
+  runs = blocks.chunks_by(block => block.area.frame)
+  prove every block in blocks {
+    any run in runs { run.has(block) }
+  } by {
+    prove runs.flat_map(run => run) == blocks
+  }
+
+  for done, run in runs {
+    invariant every written in runs[..done] {
+      every block in written { write_block(block: block) returned _ }
+    }
+
     file = @open_to_write(run[0].area.frame)
-    for block in run { write_block(file, @layout, block) }
+    for at, block in run {
+      invariant every written in run[..at] { write_block(block: written) returned _ }
+
+      write_block(file, @layout, block)
+    }
+
     file.sync()
   }
 }
@@ -76,6 +125,18 @@ fn Frames.open_to_write(self, frame: Frame) -> io.File {
 
 fn write_block(file: io.File, layout: Layout, block: Block) {
   claim before io.File.write_at(_, at, data) { layout.is_within(block.area, at, data.size) }
+
+  // It writes every row of the block, in its place, and nothing else.
+  claim before io.File.write_at(written, at, data) {
+    written.name == file.name
+      and any row in 0..block.area.height { layout.is_row(block, row, at, data) }
+  }
+
+  claim if succeeds {
+    every row in 0..block.area.height {
+      any io.File.write_at(_, at, data) returned _ { layout.is_row(block, row, at, data) }
+    }
+  }
 
   size = layout.row_size(block.area)
   for row in 0..block.area.height {

@@ -115,6 +115,34 @@ pub spec fn Layout.is_within(self, area: Area, start: Int, size: Int) -> Bool {
   }
 }
 
+// Where a pixel's bytes begin in the frame file.
+pub spec fn Layout.offset_of(self, x: Int, y: Int) -> Int {
+  (y * @width + x) * @format.pixel_size()
+}
+
+// Whether these are the bytes of one of the block's rows, and this is their place in the frame
+// file.
+pub spec fn Layout.is_row(self, block: Block, row: Int, at: Int, data: [u8]) -> Bool {
+  size = block.area.width * @format.pixel_size()
+  at == @offset_of(block.area.left, block.area.top + row)
+    and data.size == size
+    and appears_at(block.bytes, data, row * size)
+}
+
+// Whether a frame file with these contents has the block's bytes in the block's area.
+pub spec fn Layout.file_has(self, contents: [u8], block: Block) -> Bool {
+  @is_whole(block) and @has_rows(contents, block.area, block.bytes, block.area.height)
+}
+
+pub spec fn Layout.has_rows(self, contents: [u8], area: Area, bytes: [u8], count: Int) -> Bool {
+  size = area.width * @format.pixel_size()
+  every row in 0..count {
+    every at in 0..size {
+      bytes.get(row * size + at) == contents.get(@offset_of(area.left, area.top + row) + at)
+    }
+  }
+}
+
 // Where one of the area's rows starts in the frame file.
 pub fn Layout.row_offset(self, area: Area, row: Int) -> Int {
   require @contains(area), 0 <= row < area.height
@@ -215,4 +243,30 @@ pub proof fn same_bytes_same_pixel(layout: Layout, block: Block, place: Place, a
 
   prove channel(a, 0) == channel(b, 0) and channel(a, 1) == channel(b, 1)
   prove channel(a, 2) == channel(b, 2) and channel(a, 3) == channel(b, 3)
+}
+
+// A block that's read from a frame file has the file's pixels, each in its own place.
+pub proof fn block_has_files_pixels(
+  layout: Layout,
+  contents: [u8],
+  block: Block,
+  place: Place,
+  pixel: Pixel,
+) {
+  require layout.file_has(contents, block), block.area.has(place)
+  claim layout.has_pixel(block, place, pixel)
+    == layout.format.spells(contents, layout.offset_of(place.x, place.y), pixel)
+
+  size = layout.format.pixel_size()
+  row = place.y - block.area.top
+  column = place.x - block.area.left
+  start = (row * block.area.width + column) * size
+  prove every at in 0..size {
+    block.bytes.get(start + at) == contents.get(layout.offset_of(place.x, place.y) + at)
+  } by {
+    prove 0 <= column * size + at < block.area.width * size
+    prove block.bytes.get(row * (block.area.width * size) + (column * size + at)) == contents.get(
+      layout.offset_of(block.area.left, block.area.top + row) + (column * size + at)
+    )
+  }
 }
