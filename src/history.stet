@@ -25,6 +25,11 @@ pub fn History.step_of(self, repair: Repair) -> Step {
 
 pub fn History.steps(self) -> List<Step> { @repairs.map(repair => @step_of(repair)) }
 
+// Whether the two differ only in their seals.
+pub spec fn History.has_repairs_of(self, other: History) -> Bool {
+  identical(self, History { ..other, seals: @seals })
+}
+
 // The spots in these frames, oldest first.
 pub fn History.spots_in(self, frames: Set<Frame>) -> List<Area> {
   @repairs.map(repair => repair.spot).filter(spot => frames.has(spot.frame))
@@ -52,6 +57,8 @@ pub fn decode(saved: [u8]) -> Journal? {
   if xxh.xxh64(saved[..end]) != checksum { return none }
   bytes.try_decode<Journal>(saved[..end])
 }
+
+pub proof fn journal_reads_back(journal: Journal) { claim decode(journal.encode()) == journal }
 
 test "a journal reads back, unless any byte of it has changed" (journal: Journal, position: u16) {
   var saved = journal.encode()

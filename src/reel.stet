@@ -53,6 +53,14 @@ fn Reel.frames(self) -> Frames {
   Frames { folder: @folder, layout: @history.layout, files: @history.film.files }
 }
 
+spec fn Reel.is_own(self, frames: Frames) -> Bool {
+  frames.layout == @history.layout and identical(frames.files, @history.film.files)
+}
+
+spec fn Reel.has_read(self, block: Block) -> Bool {
+  any Frames.read(from, _) returned got { got == block and @is_own(from) }
+}
+
 // The frames on the disk, with some layers on top.
 data Overlay { frames: Frames, layers: Layers }
 
@@ -98,6 +106,20 @@ pub fn Reel.save_originals(self, pack: Size, spots: [Area]) -> List<Receipt> {
 
 // Makes all of the change or none of it. `force` overwrites what other programs have changed.
 pub fn Reel.commit(self, take change: Change, force: Bool) {
+  claim before Reel.apply(_, applied, _) {
+    is_permutation(applied.blocks, (old change).blocks)
+      and applied.history.has_repairs_of((old change).history)
+  }
+
+  // Without force, no frame is written unless its seal was checked, and found whole.
+  claim before Reel.apply(_, applied, _) {
+    force or any seals.find_broken(_, sealed, checked) returned broken {
+      broken.is_empty()
+        and identical(sealed, @history)
+        and every block in applied.blocks { checked.has(block.area.frame) }
+    }
+  }
+
   change.blocks.sort_by(block => block.area.frame)
 
   // This comes first, since a frame that can't be patched can't be rolled back either.
@@ -141,12 +163,36 @@ fn Reel.apply(self, edit change: Change, intact: Set<Frame>) {
       and journal.undo.map(block => block.area) == blocks.map(block => block.area)
   }
 
+  // That journal holds the bytes that were read from those areas, before anything was written.
+  claim Frames.write.calls.size <= 1
+  claim before Frames.write(written, _) {
+    @is_own(written)
+      and last save(_, journal) returned _
+      and every saved in journal.undo { @has_read(saved) }
+  }
+
+  // What's written is the change's own blocks, and what's then saved is its history.
+  claim before Frames.write(_, blocks) { blocks == (old change).blocks }
+  claim change.history.has_repairs_of((old change).history)
+  claim if succeeds {
+    last save(_, journal) returned _
+      and journal.undo.is_empty()
+      and identical(journal.history, change.history)
+  }
+
   // Nothing replaces that journal, and the history stays the old one, until the writing succeeds.
   claim before save(_, journal) {
     Frames.write returned _ or (Frames.write never called and journal.history == @history)
   }
 
-  undo = change.blocks.map(block => @frames().read(block.area))
+  var undo = List<Block>()
+  for done, block in change.blocks {
+    invariant undo.map(saved => saved.area) == change.blocks[..done].map(next => next.area)
+    invariant every saved in undo { @has_read(saved) }
+
+    undo.push(@frames().read(block.area))
+  }
+
   save(@folder, Journal { history: @history, undo })
   @frames().write(change.blocks)
   seals.renew(@frames(), edit change.history, intact)
@@ -168,6 +214,16 @@ fn settle(folder: io.Folder, take journal: Journal) -> History {
     any Frames.write(_, blocks) returned _ { blocks == (old journal).undo }
   }
 
+  // Nothing else is written, and the history stays the one that they belong to.
+  claim before Frames.write(written, blocks) {
+    blocks == (old journal).undo
+      and written.layout == (old journal).history.layout
+      and identical(written.files, (old journal).history.film.files)
+  }
+
+  claim before save(_, settled) { identical(settled.history, (old journal).history) }
+  claim if succeeds { identical(result, (old journal).history) }
+
   Journal { history, undo } = take journal
   Frames { folder, layout: history.layout, files: history.film.files }.write(undo)
   save(folder, Journal { history })
@@ -179,6 +235,12 @@ fn settle(folder: io.Folder, take journal: Journal) -> History {
 }
 
 fn load(folder: io.Folder) -> Journal {
+  claim if succeeds {
+    any io.Folder.read(_, name, _) returned saved {
+      name == history_file and history.decode(saved) is some(journal) and identical(journal, result)
+    }
+  }
+
   saved = folder.read(history_file) catch io.Error { reason: :missing, .. } {
     fail Problem.not_set_up
   }
@@ -186,4 +248,12 @@ fn load(folder: io.Folder) -> Journal {
   history.decode(saved) else fail Problem.damaged(folder.name_of(history_file))
 }
 
-fn save(folder: io.Folder, journal: Journal) { folder.save(history_file, journal.encode()) }
+fn save(folder: io.Folder, journal: Journal) {
+  claim if succeeds {
+    any io.Folder.save(_, name, saved, _, durable) returned _ {
+      name == history_file and saved == journal.encode() and durable
+    }
+  }
+
+  folder.save(history_file, journal.encode())
+}
