@@ -1,6 +1,6 @@
 // Works out the pixels that a sequence of repairs leaves.
 import io
-import ./area { Area, Place }
+import ./area { Area, Place, covers }
 import ./film { Film, Step }
 import ./patch { Layers, Patch, Pixel }
 import ./problem { Problem }
@@ -27,55 +27,72 @@ pub spec fn pixel_after(start: Pixels, steps: [Step], place: Place) -> Pixel {
   )
 }
 
-// Each read so far gave what `start` has there.
-spec fn footage_is(start: Pixels) -> Bool {
-  every Footage.read(area) returned got { got.area == area and shows(got, start, []) }
+// Claims name this and not the port, so that they also hold under the program's own provider.
+fn fetch(area: Area) -> Patch { Footage.read(area) }
+
+// Each read so far gave what the earlier steps left on `start`.
+pub spec fn footage_is(start: Pixels, earlier: [Step]) -> Bool {
+  every fetch(_) returned got { shows(got, start, earlier) }
 }
 
-spec fn shows(shown: Patch, start: Pixels, steps: [Step]) -> Bool {
+pub spec fn shows(shown: Patch, start: Pixels, steps: [Step]) -> Bool {
   every place: Place {
     if shown.area.has(place) { shown.at(place) == pixel_after(start, steps, place) }
   }
 }
 
-spec fn are_fills_of(fills: Layers, start: Pixels, steps: [Step]) -> Bool {
+spec fn are_fills_of(fills: Layers, start: Pixels, earlier: [Step], steps: [Step]) -> Bool {
   every place: Place {
-    fills.at(place, pixel_in(start, place)) == pixel_after(start, steps, place)
+    fills.at(place, pixel_after(start, earlier, place))
+      == pixel_after(start, earlier + steps, place)
+  }
+}
+
+// Whether the place is in a target, or is borrowed by one of the steps.
+pub spec fn is_input(steps: [Step], targets: [Area], place: Place) -> Bool {
+  covers(targets, place) or any step in steps {
+    step.source_before().has(place) or step.source_after().has(place)
   }
 }
 
 // Returns what each target holds once the steps have been made, in order.
 pub fn render(steps: [Step], targets: [Area]) -> List<Patch> {
   claim if succeeds { result.map(rendered => rendered.area) == targets }
-  claim every start: Pixels {
-    if succeeds and footage_is(start) {
-      every rendered in result { shows(rendered, start, steps) }
+  claim every start: Pixels, earlier: [Step] {
+    if succeeds and footage_is(start, earlier) {
+      every rendered in result { shows(rendered, start, earlier + steps) }
+    }
+  }
+
+  claim every fetch(_) returned got {
+    every place: Place {
+      if got.area.has(place) { is_input(steps, targets, place) }
     }
   }
 
   var fills = Layers.new()
   for done, step in steps {
-    invariant every start: Pixels {
-      if footage_is(start) { are_fills_of(fills, start, steps[..done]) }
+    invariant every start: Pixels, earlier: [Step] {
+      if footage_is(start, earlier) { are_fills_of(fills, start, earlier, steps[..done]) }
     }
 
     // A step borrows from its neighbors as the earlier steps left them.
-    before = fills.over(Footage.read(step.source_before()))
-    after = fills.over(Footage.read(step.source_after()))
+    before = fills.over(fetch(step.source_before()))
+    after = fills.over(fetch(step.source_after()))
     fills.add(Patch.between(step.spot, before, after))
   }
 
   var patches = List<Patch>()
   for done, target in targets {
     invariant patches.map(rendered => rendered.area) == targets[..done]
-    invariant every start: Pixels {
-      if footage_is(start) {
-        are_fills_of(fills, start, steps)
-          and every rendered in patches { shows(rendered, start, steps) }
+    invariant every start: Pixels, earlier: [Step] {
+      if footage_is(start, earlier) {
+        are_fills_of(fills, start, earlier, steps)
+          and every rendered in patches { shows(rendered, start, earlier + steps) }
       }
     }
 
-    patches.push(fills.over(Footage.read(target)))
+    patches.push(fills.over(fetch(target)))
   }
 
   patches
@@ -111,24 +128,5 @@ pub proof fn scenes_are_separate(
       scenes_are_separate(film, start, other, earlier, place.in_frame(last.before))
       scenes_are_separate(film, start, other, earlier, place.in_frame(last.after))
     }
-  }
-}
-
-// New repairs can start from the frames as they are, and needn't go back to the scans.
-pub proof fn steps_add_up(
-  scans: Pixels,
-  earlier: [Step],
-  frames: Pixels,
-  later: [Step],
-  place: Place,
-) {
-  require every near: Place { pixel_in(frames, near) == pixel_after(scans, earlier, near) }
-  claim pixel_after(frames, later, place) == pixel_after(scans, earlier + later, place)
-
-  if later.last() is some(last) {
-    rest = later[..later.size - 1]
-    steps_add_up(scans, earlier, frames, rest, place)
-    steps_add_up(scans, earlier, frames, rest, place.in_frame(last.before))
-    steps_add_up(scans, earlier, frames, rest, place.in_frame(last.after))
   }
 }

@@ -3,7 +3,7 @@ part proofs/rework
 
 import ./area { Area, Place, Region, covers }
 import ./film { Step }
-import ./replay { Pixels, pixel_after }
+import ./replay { Pixels, is_input, pixel_after }
 
 // A repair as it was made, and as it should be now. That's none if it's withdrawn.
 pub data Revision { was: Step, now: Step? } where if now is some(step) { step.spot == was.spot }
@@ -44,6 +44,17 @@ pub fn plan(revisions: [Revision]) -> Plan {
     if covers(result.targets, place) and agree_in(result.inputs, scans, [], footage, []) {
       pixel_after(footage, result.steps, place) == pixel_after(scans, as_revised(revisions), place)
     }
+  }
+
+  // The scans themselves are such footage, and the inputs have all that the replay reads.
+  claim every scans: Pixels, place: Place {
+    if covers(result.targets, place) {
+      pixel_after(scans, result.steps, place) == pixel_after(scans, as_revised(revisions), place)
+    }
+  }
+
+  claim every place: Place {
+    if is_input(result.steps, result.targets, place) { result.inputs.has(place) }
   }
 
   // Only marked spots are written.
@@ -104,10 +115,17 @@ pub fn find_needed(steps: [Step], targets: [Area]) -> (List<Step>, Region) {
     }
   }
 
+  claim every place: Place {
+    if is_input(result.0, targets, place) { result.1.has(place) }
+  }
+
   var needed = List<Step>(), inputs = Region.of(targets)
   spec wanted = inputs
   for at, step in reverse steps {
     invariant suffices(inputs, steps[..at], needed.reversed(), wanted, steps)
+    invariant every place: Place {
+      if is_input(needed, targets, place) { inputs.has(place) }
+    }
 
     if inputs.overlaps(step.spot) {
       spec fewer = inputs
