@@ -25,6 +25,11 @@ pub fn History.step_of(self, repair: Repair) -> Step {
 
 pub fn History.steps(self) -> List<Step> { @repairs.map(repair => @step_of(repair)) }
 
+// The same, for claims.
+pub spec fn History.standing(self) -> [Step] {
+  @repairs.filter_map(repair => @film.step_for(repair.spot))
+}
+
 // Whether the two differ only in their seals.
 pub spec fn History.has_repairs_of(self, other: History) -> Bool {
   identical(self, History { ..other, seals: @seals })

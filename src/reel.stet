@@ -7,15 +7,16 @@
 //
 // Whoever finds such pixels in the history file writes them back before doing anything else.
 import io
-import ./area { Area, Frame, Region }
+import ./area { Area, Frame, Place, Region }
 import ./film { Film, Step }
 import ./frames { Frames }
 import ./history { History, Journal }
 import ./layout { Block, Layout }
 import ./originals { Receipt }
-import ./patch { Layers, Patch }
+import ./patch { Layers, Patch, Pixel }
+import ./picture { could_be_scans, shows }
 import ./problem { Problem }
-import ./replay { Footage }
+import ./replay { Footage, Pixels, pixel_after, pixel_in }
 import ./rework
 import ./seals
 
@@ -61,20 +62,79 @@ spec fn Reel.has_read(self, block: Block) -> Bool {
   any Frames.read(from, _) returned got { got == block and @is_own(from) }
 }
 
+// Whether what has been read so far is what the history says, for a reel with these scans. The
+// frames have what the standing repairs left, and each repair's receipt leads to the scan's pixels.
+pub spec fn Reel.is_from(self, scans: Pixels) -> Bool {
+  could_be_scans(@history.layout, scans)
+    and frames_show(@history.layout, @history.film.files, scans, @history.standing())
+    and @originals_show(scans)
+}
+
+spec fn frames_show(layout: Layout, files: Map<Frame, Text>, scans: Pixels, steps: [Step]) -> Bool {
+  every Frames.read(from, _) returned block {
+    if from.layout == layout and identical(from.files, files) { shows(layout, block, scans, steps) }
+  }
+}
+
+spec fn Reel.originals_show(self, scans: Pixels) -> Bool {
+  every originals.load(_, layout, spot, receipt) returned block {
+    is_saved = any repair in @history.repairs { repair.spot == spot and repair.original == receipt }
+    if is_saved and layout == @history.layout { shows(layout, block, scans, []) }
+  }
+}
+
 // The frames on the disk, with some layers on top.
 data Overlay { frames: Frames, layers: Layers }
 
 Overlay is Footage {
-  fn read(self, area: Area) -> Patch { @layers.over(@frames.layout.decode(@frames.read(area))) }
+  fn read(self, area: Area) -> Patch {
+    claim every scans: Pixels, steps: [Step], place: Place {
+      if succeeds and frames_show(@frames.layout, @frames.files, scans, steps) and area.has(place) {
+        result.at(place) == @layers.at(place, pixel_after(scans, steps, place))
+      }
+    }
+
+    @layers.over(@frames.layout.decode(@frames.read(area)))
+  }
 }
 
 // The frames as they were scanned. That's only so within the region.
 fn Reel.scans(self, region: Region) -> Overlay {
+  claim if succeeds { @is_own(result.frames) }
+  claim every scans: Pixels, place: Place {
+    if succeeds and @originals_show(scans) and region.has(place) {
+      result.layers.at(place, pixel_after(scans, @history.standing(), place))
+        == pixel_in(scans, place)
+    }
+  }
+
   var layers = Layers.new()
-  for repair in @history.repairs {
+  for done, repair in @history.repairs {
+    invariant every scans: Pixels, place: Place, under: Pixel {
+      is_covered = any earlier in @history.repairs[..done] { earlier.spot.has(place) }
+      if @originals_show(scans) and region.has(place) {
+        layers.at(place, under) == if is_covered { pixel_in(scans, place) } else { under }
+      }
+    }
+
     if not region.overlaps(repair.spot) { continue }
     original = originals.load(@folder, @history.layout, repair.spot, repair.original)
-    layers.add(@history.layout.decode(original))
+    patch = @history.layout.decode(original)
+    prove every scans: Pixels {
+      if @originals_show(scans) { replay.shows(patch, scans, []) }
+    } by {
+      picture.decoded_shows(@history.layout, original, patch, scans, [])
+    }
+
+    layers.add(patch)
+  }
+
+  prove every scans: Pixels, place: Place {
+    if every repair in @history.repairs { not repair.spot.has(place) } {
+      pixel_after(scans, @history.standing(), place) == pixel_in(scans, place)
+    }
+  } by {
+    replay.only_spots_change(scans, @history.standing(), place)
   }
 
   Overlay { frames: @frames(), layers }
@@ -82,26 +142,79 @@ fn Reel.scans(self, region: Region) -> Overlay {
 
 // Returns the pixels that new repairs leave in their spots.
 pub fn Reel.render_onto_frames(self, steps: [Step]) -> List<Block> {
-  with Footage = Overlay { frames: @frames(), layers: Layers.new() } {
-    replay.render(steps, steps.map(step => step.spot)).map(patch => @history.layout.encode(patch))
+  claim if succeeds {
+    result.map(block => block.area) == steps.map(step => step.spot)
   }
+
+  claim every scans: Pixels {
+    if succeeds and @is_from(scans) {
+      every block in result {
+        shows(@history.layout, block, scans, @history.standing() + steps)
+      }
+    }
+  }
+
+  patches = with Footage = Overlay { frames: @frames(), layers: Layers.new() } {
+    replay.render(steps, steps.map(step => step.spot))
+  }
+
+  prove every scans: Pixels {
+    if @is_from(scans) { replay.footage_is(scans, @history.standing()) }
+  }
+
+  picture.encode_all(@history.layout, patches)
 }
 
 // Returns the pixels that the steps leave in the targets. `inputs` is all that this has to read.
 pub fn Reel.render_onto_scans(self, steps: [Step], targets: [Area], inputs: Region) -> List<Block> {
-  with Footage = @scans(inputs) {
-    replay.render(steps, targets).map(patch => @history.layout.encode(patch))
+  proved require every place: Place {
+    if replay.is_input(steps, targets, place) { inputs.has(place) }
   }
+
+  claim if succeeds { result.map(block => block.area) == targets }
+  claim every scans: Pixels {
+    if succeeds and @is_from(scans) {
+      every block in result { shows(@history.layout, block, scans, steps) }
+    }
+  }
+
+  patches = with Footage = @scans(inputs) { replay.render(steps, targets) }
+  prove every scans: Pixels {
+    if @is_from(scans) {
+      every replay.fetch(_) returned got {
+        every place: Place {
+          if got.area.has(place) and inputs.has(place) { got.at(place) == pixel_in(scans, place) }
+        }
+      }
+    }
+  }
+
+  prove every scans: Pixels {
+    if @is_from(scans) { replay.footage_is(scans, []) }
+  }
+
+  spec no_steps: [Step] = []
+  prove every scans: Pixels {
+    if @is_from(scans) {
+      every patch in patches { replay.shows(patch, scans, no_steps + steps) }
+    }
+  }
+
+  picture.encode_all(@history.layout, patches)
 }
 
 // Saves the scan's own pixels, even where an earlier repair has covered them. So what's saved for
 // one repair stays right when another is withdrawn.
 pub fn Reel.save_originals(self, pack: Size, spots: [Area]) -> List<Receipt> {
-  blocks = with Footage = @scans(Region.of(spots)) {
-    spots.map(spot => @history.layout.encode(Footage.read(spot)))
+  claim before originals.save(_, _, blocks) {
+    blocks.map(block => block.area) == spots and every scans: Pixels {
+      if @is_from(scans) {
+        every block in blocks { shows(@history.layout, block, scans, []) }
+      }
+    }
   }
 
-  originals.save(@folder, pack, blocks)
+  originals.save(@folder, pack, @render_onto_scans([], spots, Region.of(spots)))
 }
 
 // Makes all of the change or none of it. `force` overwrites what other programs have changed.
