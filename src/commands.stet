@@ -1,12 +1,28 @@
 // What each command changes. None of them writes a frame: `Reel.commit` does that.
-import ./area { Area, Frame }
+part proofs/commands
+
+import ./area { Area, Frame, Place, covers }
 import ./film { Film, Step }
-import ./history { History, Repair, RepairId }
+import ./history { History, Repair, RepairId, steps_in }
+import ./picture
 import ./problem { Problem }
 import ./reel { Change, Reel }
-import ./rework { Revision }
+import ./replay { Pixels, pixel_after }
+import ./rework { Revision, as_made, as_revised }
 
 pub data Outcome { change: Change, report: Text }
+
+// The change writes only marked spots, and leaves the frames as its history says they should be.
+pub spec fn is_sound(change: Change, reel: Reel) -> Bool {
+  change.history.layout == reel.history.layout
+    and identical(change.history.film.files, reel.history.film.files)
+    and (every block in change.blocks {
+      reel.history.has_spot(block.area) or change.history.has_spot(block.area)
+    })
+    and every scans: Pixels {
+      if reel.is_from(scans) { change.is_right(reel.history, scans) }
+    }
+}
 
 pub fn repair(reel: Reel, spots: [Area]) -> Outcome {
   var history = reel.history, report = ""
@@ -30,6 +46,14 @@ fn step_for_new(history: History, spot: Area) -> Step {
 }
 
 pub fn withdraw(reel: Reel, ids: [RepairId]) -> Outcome {
+  claim if succeeds { is_sound(result.change, reel) }
+  claim if succeeds {
+    identical(result.change.history, History {
+      ..reel.history,
+      repairs: reel.history.repairs.filter(made => not ids.has(made.id)),
+    })
+  }
+
   standing = Set.of(reel.history.repairs.map(made => made.id))
   for id in ids {
     if not standing.has(id) { fail Problem.no_repair(id) }
@@ -39,10 +63,23 @@ pub fn withdraw(reel: Reel, ids: [RepairId]) -> Outcome {
 }
 
 pub fn withdraw_all(reel: Reel) -> Outcome {
+  claim if succeeds {
+    is_sound(result.change, reel) and result.change.history.repairs.is_empty()
+  }
+
   withdraw(reel, reel.history.repairs.map(made => made.id))
 }
 
 pub fn cut(reel: Reel, frames: [Frame]) -> Outcome {
+  claim if succeeds { is_sound(result.change, reel) }
+  claim if succeeds { result.change.history.repairs == reel.history.repairs }
+  claim every frame: Frame {
+    if succeeds {
+      result.change.history.film.cuts.has(frame)
+        == (reel.history.film.cuts.has(frame) or frames.has(frame))
+    }
+  }
+
   var film = reel.history.film
   for frame in frames {
     if not film.files.has(frame) { fail Problem.no_frame(frame) }
@@ -55,6 +92,15 @@ pub fn cut(reel: Reel, frames: [Frame]) -> Outcome {
 }
 
 pub fn uncut(reel: Reel, frames: [Frame]) -> Outcome {
+  claim if succeeds { is_sound(result.change, reel) }
+  claim if succeeds { result.change.history.repairs == reel.history.repairs }
+  claim every frame: Frame {
+    if succeeds {
+      result.change.history.film.cuts.has(frame)
+        == (reel.history.film.cuts.has(frame) and not frames.has(frame))
+    }
+  }
+
   var film = reel.history.film
   for frame in frames {
     if not film.cuts.has(frame) { fail Problem.no_cut(frame) }
@@ -67,6 +113,13 @@ pub fn uncut(reel: Reel, frames: [Frame]) -> Outcome {
 // Makes the frames what they'd be if the film had always been this one, and the withdrawn repairs
 // had never been made.
 fn revise(reel: Reel, film: Film, withdrawn: Set<RepairId>) -> Outcome {
+  proved require identical(film.files, reel.history.film.files)
+  claim if succeeds { is_sound(result.change, reel) }
+  claim if succeeds {
+    kept = reel.history.repairs.filter(made => not withdrawn.has(made.id))
+    identical(result.change.history, History { ..reel.history, film, repairs: kept })
+  }
+
   repairs = reel.history.repairs
   var history = History { ..reel.history, film }, report = ""
   history.repairs.retain(made => not withdrawn.has(made.id))
@@ -74,6 +127,10 @@ fn revise(reel: Reel, film: Film, withdrawn: Set<RepairId>) -> Outcome {
     was: reel.history.step_of(made),
     now: if withdrawn.has(made.id) { none } else { history.step_of(made) },
   })
+
+  proof revisions_match(repairs, revisions, reel.history.film, film, withdrawn)
+  prove as_made(revisions) == reel.history.standing()
+    and as_revised(revisions) == history.standing()
 
   plan = rework.plan(revisions)
   for at, made in repairs {
@@ -85,6 +142,21 @@ fn revise(reel: Reel, film: Film, withdrawn: Set<RepairId>) -> Outcome {
   }
 
   blocks = reel.render_onto_scans(plan.steps, plan.targets, plan.inputs)
+  prove every scans: Pixels {
+    if reel.is_from(scans) {
+      every block in blocks {
+        picture.shows(history.layout, block, scans, history.standing())
+      }
+    }
+  } by {
+    prove every block in blocks {
+      picture.shows(history.layout, block, scans, history.standing())
+    } by {
+      prove plan.targets.has(block.area)
+      picture.shows_the_same(history.layout, block, scans, plan.steps, history.standing())
+    }
+  }
+
   Outcome { change: Change { history, blocks }, report }
 }
 

@@ -26,8 +26,14 @@ pub fn History.step_of(self, repair: Repair) -> Step {
 pub fn History.steps(self) -> List<Step> { @repairs.map(repair => @step_of(repair)) }
 
 // The same, for claims.
-pub spec fn History.standing(self) -> [Step] {
-  @repairs.filter_map(repair => @film.step_for(repair.spot))
+pub spec fn History.standing(self) -> [Step] { steps_in(@film, @repairs) }
+
+pub spec fn steps_in(film: Film, repairs: [Repair]) -> [Step] {
+  repairs.filter_map(repair => film.step_for(repair.spot))
+}
+
+pub spec fn History.has_spot(self, area: Area) -> Bool {
+  any repair in @repairs { repair.spot == area }
 }
 
 // Whether the two differ only in their seals.

@@ -1,7 +1,7 @@
 // Ties the bytes in the files to what repairs mean.
 import ./area { Place }
 import ./film { Step }
-import ./layout { Block, Layout }
+import ./layout { Block, Layout, same_pixels_same_bytes }
 import ./patch { Patch }
 import ./replay { Pixels, pixel_after, pixel_in }
 
@@ -71,4 +71,22 @@ proof fn rendered_fits(layout: Layout, patch: Patch, scans: Pixels, steps: [Step
   prove every place: Place { layout.format.fits(pixel_after(scans, steps, place)) } by {
     repairs_fit(layout, scans, steps, place)
   }
+}
+
+pub proof fn shows_the_same(layout: Layout, block: Block, scans: Pixels, a: [Step], b: [Step]) {
+  require shows(layout, block, scans, a)
+  require every place: Place {
+    if block.area.has(place) { pixel_after(scans, a, place) == pixel_after(scans, b, place) }
+  }
+
+  claim shows(layout, block, scans, b)
+}
+
+// Once no repair stands, a block that's written has the very bytes that were scanned.
+pub proof fn scans_come_back(layout: Layout, scans: Pixels, scanned: Block, written: Block) {
+  require scanned.area == written.area
+  require shows(layout, scanned, scans, []), shows(layout, written, scans, [])
+  claim written.bytes == scanned.bytes
+
+  same_pixels_same_bytes(layout, scanned, written)
 }

@@ -7,7 +7,7 @@
 //
 // Whoever finds such pixels in the history file writes them back before doing anything else.
 import io
-import ./area { Area, Frame, Place, Region }
+import ./area { Area, Frame, Place, Region, covers }
 import ./film { Film, Step }
 import ./frames { Frames }
 import ./history { History, Journal }
@@ -27,6 +27,17 @@ pub type Reel { folder: io.Folder, pub readonly history: History, lock: io.Lock 
 
 // The next history, and the pixels that make the frames agree with it.
 pub data Change { history: History, blocks: List<Block> }
+
+// Whether the blocks take frames that agree with the history `was`, for a reel with these scans, to
+// frames that agree with the change's history.
+pub spec fn Change.is_right(self, was: History, scans: Pixels) -> Bool {
+  (every block in @blocks { shows(@history.layout, block, scans, @history.standing()) })
+    and every place: Place {
+      if not covers(@blocks.map(block => block.area), place) {
+        pixel_after(scans, was.standing(), place) == pixel_after(scans, @history.standing(), place)
+      }
+    }
+}
 
 fn Change.touched(self) -> Set<Frame> { Set.of(@blocks.map(block => block.area.frame)) }
 

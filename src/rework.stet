@@ -15,9 +15,9 @@ pub data Plan {
   inputs: Region,        // the scanned pixels which that reads
 }
 
-spec fn as_made(revisions: [Revision]) -> [Step] { revisions.map(revision => revision.was) }
+pub spec fn as_made(revisions: [Revision]) -> [Step] { revisions.map(revision => revision.was) }
 
-spec fn as_revised(revisions: [Revision]) -> [Step] {
+pub spec fn as_revised(revisions: [Revision]) -> [Step] {
   revisions.filter_map(revision => revision.now)
 }
 

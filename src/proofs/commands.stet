@@ -1,0 +1,24 @@
+// Why the steps that the commands work with are those of the old history and the new one.
+part of commands
+
+proof fn revisions_match(
+  repairs: [Repair],
+  revisions: [Revision],
+  was: Film,
+  now: Film,
+  withdrawn: Set<RepairId>,
+) {
+  require revisions.size == repairs.size
+  require every at, made in repairs {
+    was.step_for(made.spot) == revisions[at].was
+      and revisions[at].now == if withdrawn.has(made.id) { none } else { now.step_for(made.spot) }
+  }
+
+  claim as_made(revisions) == steps_in(was, repairs)
+  claim as_revised(revisions) == steps_in(now, repairs.filter(made => not withdrawn.has(made.id)))
+
+  if not repairs.is_empty() {
+    last = repairs.size - 1
+    revisions_match(repairs[..last], revisions[..last], was, now, withdrawn)
+  }
+}
