@@ -4,16 +4,24 @@ part proofs/commands
 import ./area { Area, Frame, Place, covers }
 import ./film { Film, Step }
 import ./history { History, Repair, RepairId, steps_in }
+import ./originals { Receipt }
 import ./picture
 import ./problem { Problem }
 import ./reel { Change, Reel }
 import ./replay { Pixels, pixel_after }
 import ./rework { Revision, as_made, as_revised }
 
+pub type Request =
+  | repair(List<Area>)
+  | withdraw(List<RepairId>)
+  | withdraw_all
+  | cut(List<Frame>)
+  | uncut(List<Frame>)
+
 pub data Outcome { change: Change, report: Text }
 
 // The change writes only marked spots, and leaves the frames as its history says they should be.
-pub spec fn is_sound(change: Change, reel: Reel) -> Bool {
+spec fn is_sound(change: Change, reel: Reel) -> Bool {
   change.history.layout == reel.history.layout
     and identical(change.history.film.files, reel.history.film.files)
     and (every block in change.blocks {
@@ -24,28 +32,81 @@ pub spec fn is_sound(change: Change, reel: Reel) -> Bool {
     }
 }
 
-pub fn repair(reel: Reel, spots: [Area]) -> Outcome {
+// Every change is decided here, so that these claims also cover a command that's added later.
+pub fn decide(reel: Reel, request: Request) -> Outcome {
+  claim if succeeds { is_sound(result.change, reel) }
+  claim never uses files except [files.read, Reel.save_originals]
+
+  match request {
+    :repair(spots) => repair(reel, spots)
+    :withdraw(ids) => withdraw(reel, ids)
+    :withdraw_all => withdraw_all(reel)
+    :cut(frames) => cut(reel, frames)
+    :uncut(frames) => uncut(reel, frames)
+  }
+}
+
+fn repair(reel: Reel, spots: [Area]) -> Outcome {
+  claim if succeeds { is_sound(result.change, reel) }
+  claim if succeeds { identical(result.change.history.film, reel.history.film) }
+
+  // It adds a repair for each spot, with a new number and the receipt for that spot's own pixels.
+  claim if succeeds {
+    any Reel.save_originals(_, _, saved) returned receipts {
+      saved == spots and has_added(result.change.history, reel.history, spots, receipts)
+    }
+  }
+
+  // The pack that it saves is named by a number that hasn't been used.
+  claim before Reel.save_originals(_, pack, _) { pack == reel.history.next_id }
+
   var history = reel.history, report = ""
   steps = spots.map(spot => step_for_new(history, spot))
   blocks = reel.render_onto_frames(steps)
   receipts = reel.save_originals(pack: history.next_id, spots: spots)
   for at, step in steps {
+    invariant has_added(history, reel.history, spots[..at], receipts)
+    invariant history.standing() == reel.history.standing() + steps[..at]
+
     made = Repair { id: history.next_id, spot: step.spot, original: receipts[at] }
     report.add(describe(made, step))
     history.repairs.push(made)
     history.next_id += 1
   }
 
+  prove every scans: Pixels, place: Place {
+    if not covers(spots, place) {
+      pixel_after(scans, history.standing(), place)
+        == pixel_after(scans, reel.history.standing(), place)
+    }
+  } by {
+    later_steps_miss(scans, reel.history.standing(), steps, place)
+  }
+
   Outcome { change: Change { history, blocks }, report }
 }
 
+spec fn has_added(now: History, was: History, spots: [Area], receipts: [Receipt]) -> Bool {
+  now.repairs.size == was.repairs.size + spots.size
+    and was.repairs.is_prefix_of(now.repairs)
+    and now.next_id == was.next_id + spots.size
+    and every at, spot in spots {
+      made = now.repairs[was.repairs.size + at]
+      made.id == was.next_id + at and made.spot == spot and receipts.get(at) == made.original
+    }
+}
+
 fn step_for_new(history: History, spot: Area) -> Step {
+  claim if succeeds {
+    history.film.step_for(spot) == result and history.layout.contains(spot)
+  }
+
   if not history.film.files.has(spot.frame) { fail Problem.no_frame(spot.frame) }
   if not history.layout.contains(spot) { fail Problem.outside_frame(spot, history.layout) }
   history.film.step_for(spot) else fail Problem.no_neighbor(spot.frame)
 }
 
-pub fn withdraw(reel: Reel, ids: [RepairId]) -> Outcome {
+fn withdraw(reel: Reel, ids: [RepairId]) -> Outcome {
   claim if succeeds { is_sound(result.change, reel) }
   claim if succeeds {
     identical(result.change.history, History {
@@ -62,7 +123,7 @@ pub fn withdraw(reel: Reel, ids: [RepairId]) -> Outcome {
   revise(reel, reel.history.film, withdrawn: Set.of(ids))
 }
 
-pub fn withdraw_all(reel: Reel) -> Outcome {
+fn withdraw_all(reel: Reel) -> Outcome {
   claim if succeeds {
     is_sound(result.change, reel) and result.change.history.repairs.is_empty()
   }
@@ -70,7 +131,7 @@ pub fn withdraw_all(reel: Reel) -> Outcome {
   withdraw(reel, reel.history.repairs.map(made => made.id))
 }
 
-pub fn cut(reel: Reel, frames: [Frame]) -> Outcome {
+fn cut(reel: Reel, frames: [Frame]) -> Outcome {
   claim if succeeds { is_sound(result.change, reel) }
   claim if succeeds { result.change.history.repairs == reel.history.repairs }
   claim every frame: Frame {
@@ -91,7 +152,7 @@ pub fn cut(reel: Reel, frames: [Frame]) -> Outcome {
   revise(reel, film, withdrawn: Set())
 }
 
-pub fn uncut(reel: Reel, frames: [Frame]) -> Outcome {
+fn uncut(reel: Reel, frames: [Frame]) -> Outcome {
   claim if succeeds { is_sound(result.change, reel) }
   claim if succeeds { result.change.history.repairs == reel.history.repairs }
   claim every frame: Frame {

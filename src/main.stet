@@ -3,7 +3,7 @@ import cli
 import io
 import sockets { Signals }
 import ./area { Area, Extent, Frame }
-import ./commands { Outcome }
+import ./commands { Outcome, Request }
 import ./frames
 import ./originals
 import ./history { RepairId }
@@ -47,6 +47,13 @@ Init is cli.Cli { format as "--format" }
 Repair is cli.Cli { spots as "SPOT", from as "--from FILE" }
 Withdraw is cli.Cli { repairs as "REPAIR" }
 
+// The only change that's made is the one that was decided on, from the history that was found.
+claim before Reel.commit(opened, change, _) inside change_reel {
+  Reel.commit never called and any commands.decide(asked, _) returned outcome {
+    identical(asked.history, opened.history) and identical(outcome.change, change)
+  }
+}
+
 // Frames are only written under a journal, and only through `write_block`.
 claim never uses frames.Frames.write except [reel.Reel.apply, reel.settle]
 
@@ -75,13 +82,13 @@ fn run(path: Path, command: Command) -> Text {
     :repair(options) => {
       var spots = options.spots.map(text => parse_spot(text))
       if options.from is some(file) { spots.append(read_spots(file.path())) }
-      change_reel(path, opened => commands.repair(opened, spots))
+      change_reel(path, :repair(spots))
     }
-    :withdraw(Withdraw { repairs, all, force }) => change_reel(path, force, opened => {
-      if all { commands.withdraw_all(opened) } else { commands.withdraw(opened, repairs) }
-    })
-    :cut(frames) => change_reel(path, opened => commands.cut(opened, frames))
-    :uncut(frames) => change_reel(path, opened => commands.uncut(opened, frames))
+    :withdraw(Withdraw { repairs, all, force }) => {
+      change_reel(path, if all { :withdraw_all } else { :withdraw(repairs) }, force)
+    }
+    :cut(frames) => change_reel(path, :cut(frames))
+    :uncut(frames) => change_reel(path, :uncut(frames))
     :list => commands.listing(reel.open(path).history)
     :recover => {
       reel.recover(path)
@@ -106,13 +113,9 @@ fn read_spots(path: Path?) -> List<Area> {
   spots
 }
 
-fn change_reel(
-  path: Path,
-  force: Bool = false,
-  command: fn(Reel) -> Outcome fails io.Error | Problem,
-) -> Text {
+fn change_reel(path: Path, request: Request, force: Bool = false) -> Text {
   opened = reel.open(path)
-  Outcome { change, report } = command(opened)
+  Outcome { change, report } = commands.decide(opened, request)
 
   // Other programs read the frames without rolling anything back, so don't leave them torn.
   sockets.receive_signals([:int, :term, :hup], signals => {

@@ -22,3 +22,12 @@ proof fn revisions_match(
     revisions_match(repairs[..last], revisions[..last], was, now, withdrawn)
   }
 }
+
+proof fn later_steps_miss(scans: Pixels, earlier: [Step], later: [Step], place: Place) {
+  require every step in later { not step.spot.has(place) }
+  claim pixel_after(scans, earlier + later, place) == pixel_after(scans, earlier, place)
+
+  if not later.is_empty() {
+    later_steps_miss(scans, earlier, later[..later.size - 1], place)
+  }
+}
