@@ -35,6 +35,7 @@ spec fn is_sound(change: Change, reel: Reel) -> Bool {
 // Every change is decided here, so that these claims also cover a command that's added later.
 pub fn decide(reel: Reel, request: Request) -> Outcome {
   claim if succeeds { is_sound(result.change, reel) }
+  claim if succeeds and reel.history.is_next_id_free() { result.change.history.is_next_id_free() }
   claim never uses files except [files.read, Reel.save_originals]
 
   match request {
@@ -57,7 +58,8 @@ fn repair(reel: Reel, spots: [Area]) -> Outcome {
     }
   }
 
-  // The pack that it saves is named by a number that hasn't been used.
+  // The pack that it saves is named by a number that hasn't been used, and isn't used again.
+  claim if succeeds and reel.history.is_next_id_free() { result.change.history.is_next_id_free() }
   claim before Reel.save_originals(_, pack, _) { pack == reel.history.next_id }
 
   var history = reel.history, report = ""

@@ -36,6 +36,11 @@ pub spec fn History.has_spot(self, area: Area) -> Bool {
   any repair in @repairs { repair.spot == area }
 }
 
+// Whether the next number is new, so that a pack of that name holds nothing that's needed.
+pub spec fn History.is_next_id_free(self) -> Bool {
+  every repair in @repairs { repair.id < @next_id and repair.original.pack < @next_id }
+}
+
 // Whether the two differ only in their seals.
 pub spec fn History.has_repairs_of(self, other: History) -> Bool {
   identical(self, History { ..other, seals: @seals })

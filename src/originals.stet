@@ -16,22 +16,51 @@ pub Receipt is Bytes
 
 fn pack_file(pack: Size) -> Text { "{pack_folder}/{pack}" }
 
+spec fn size_of(blocks: [Block]) -> Int { blocks.sum(block => block.bytes.size) }
+
+// Whether each receipt has its block's checksum, and its place when the blocks are laid end to end.
+pub spec fn are_receipts(receipts: [Receipt], pack: Size, blocks: [Block]) -> Bool {
+  receipts.size == blocks.size and every at, receipt in receipts {
+    receipt.pack == pack
+      and receipt.offset == size_of(blocks[..at])
+      and receipt.checksum == xxh.xxh64(blocks[at].bytes)
+  }
+}
+
 // Returns a receipt for each block, once they're all durable.
 pub fn save(folder: io.Folder, pack: Size, blocks: [Block]) -> List<Receipt> {
+  claim if succeeds { are_receipts(result, pack, blocks) }
+  claim if succeeds {
+    any io.Folder.save_with(_, name, _, durable, _) returned _ {
+      name == pack_file(pack) and durable
+    }
+  }
+
+  folder.save_with(pack_file(pack), add => for block in blocks { add(block.bytes) })
+
   var receipts = List<Receipt>(), offset: Size = 0
-  folder.save_with(
-    pack_file(pack),
-    add => for block in blocks {
-      add(block.bytes)
-      receipts.push(Receipt { pack, offset, checksum: xxh.xxh64(block.bytes) })
-      offset += block.bytes.size
-    },
-  )
+  for done, block in blocks {
+    invariant are_receipts(receipts, pack, blocks[..done]) and offset == size_of(blocks[..done])
+
+    receipts.push(Receipt { pack, offset, checksum: xxh.xxh64(block.bytes) })
+    offset += block.bytes.size
+  }
 
   receipts
 }
 
 pub fn load(folder: io.Folder, layout: Layout, spot: Area, receipt: Receipt) -> Block {
+  claim if succeeds {
+    result.area == spot and layout.is_whole(result) and xxh.xxh64(result.bytes) == receipt.checksum
+  }
+
+  claim never uses files except [files.read]
+  claim every contents: List<u8> {
+    if succeeds and io.holds(folder.name_of(pack_file(receipt.pack)), contents) {
+      appears_at(contents, result.bytes, receipt.offset)
+    }
+  }
+
   file = folder.open(pack_file(receipt.pack))
   saved =
     file.read_exact(receipt.offset, layout.block_size(spot)) else fail Problem.damaged(file.name)
@@ -43,6 +72,10 @@ pub fn load(folder: io.Folder, layout: Layout, spot: Area, receipt: Receipt) -> 
 // This also clears away what a killed command left. A removal that a power cut undoes is just made
 // again after the next change.
 pub fn remove_all_but(folder: io.Folder, packs: Set<Size>) {
+  claim before io.Folder.remove(_, removed, _) {
+    every pack in packs { removed != pack_file(pack) }
+  }
+
   kept = Set.of(packs.map(pack => pack_file(pack)))
   for name in folder.list_names(pack_folder) {
     file = "{pack_folder}/{name}"

@@ -225,6 +225,12 @@ pub fn Reel.save_originals(self, pack: Size, spots: [Area]) -> List<Receipt> {
     }
   }
 
+  claim if succeeds {
+    any originals.save(_, _, blocks) returned _ { originals.are_receipts(result, pack, blocks) }
+  }
+
+  claim originals.save.calls.size <= 1
+
   originals.save(@folder, pack, @render_onto_scans([], spots, Region.of(spots)))
 }
 
@@ -242,6 +248,14 @@ pub fn Reel.commit(self, take change: Change, force: Bool) {
         and identical(sealed, @history)
         and every block in applied.blocks { checked.has(block.area.frame) }
     }
+  }
+
+  // It only succeeds once the new history is in place. Only then are saved pixels freed, and never
+  // those of a repair that stands.
+  claim if succeeds { is_made((old change).history) }
+  claim before originals.remove_all_but(_, kept) {
+    is_made((old change).history)
+      and every repair in (old change).history.repairs { kept.has(repair.original.pack) }
   }
 
   change.blocks.sort_by(block => block.area.frame)
@@ -268,6 +282,13 @@ pub fn Reel.commit(self, take change: Change, force: Bool) {
   _ = originals.remove_all_but(@folder, packs) catch e {
     Log.line("retouch: the change was made, but some saved pixels that it freed are left: {e}")
   }
+}
+
+// Whether the latest save left a history with these repairs, and nothing to roll back.
+spec fn is_made(next: History) -> Bool {
+  last save(_, journal) returned _
+    and journal.undo.is_empty()
+    and journal.history.repairs == next.repairs
 }
 
 // A forced change may leave some of the other program's pixels in spots that it doesn't write. If
@@ -346,7 +367,7 @@ fn settle(folder: io.Folder, take journal: Journal) -> History {
   }
 
   claim before save(_, settled) { identical(settled.history, (old journal).history) }
-  claim if succeeds { identical(result, (old journal).history) }
+  claim if succeeds { identical(result, (old journal).history) and is_made(result) }
 
   Journal { history, undo } = take journal
   Frames { folder, layout: history.layout, files: history.film.files }.write(undo)
