@@ -1,5 +1,6 @@
 // These tests run the real main on a simulated machine.
 import sim
+import unix { SignalKind }
 import server/scenarios {
   CommandResult, check_all_or_nothing, check_concurrent, kill, main_host, power_loss, remove_file,
   read_file_bytes, run_command, start_command, write_file,
@@ -151,6 +152,17 @@ test "withdrawing every repair restores the scans, and frees the saved pixels" w
     expect read_file_bytes("reel/.retouch/originals/1") is none
     expect_output("withdraw --all", "")
     expect_output("repair 1:1x1+0+0", "repair 3: 1:1x1+0+0 from 2\n")
+  })
+}
+
+test "a command's saved pixels are freed with the last of its repairs" with scenarios {
+  with_repaired_reel(() => {
+    expect run_command("reel repair 5:1x1+0+0").exit_code == 0
+    expect run_command("reel withdraw 2").exit_code == 0
+    expect read_file_bytes("reel/.retouch/originals/1") is not none
+    expect run_command("reel withdraw 1").exit_code == 0
+    expect read_file_bytes("reel/.retouch/originals/1") is none
+    expect read_file_bytes("reel/.retouch/originals/3") == [200]
   })
 }
 
@@ -331,25 +343,38 @@ test "whatever fails, recovery leaves frames that agree with the list" with scen
     result = simulate(() => run_command("reel {command}"))
     recovered = state("reel")
     expect recovered == finished or (recovered == untouched and result.exit_code != 0)
+
+    // A command that says it failed has changed nothing, unless it says that it may have.
+    if result.exit_code == 1 and not result.stderr.contains("may be torn") {
+      expect recovered == untouched
+    }
+  })
+}
+
+test "whatever fails, a forced withdrawal is made whole or not at all" with scenarios {
+  with_repaired_reel(() => {
+    write_file("reel/f3.raw", "rescan!!")
+    check_all_or_nothing("reel withdraw 1 --force", reads: ["reel list"])
   })
 }
 
 test "a signal waits until the frames are whole" with scenarios {
   with_reel(() => {
     operation = each(1..=150)
+    (signal, number) = each((SignalKind.hup, 1), (SignalKind.int, 2), (SignalKind.term, 15))
     process = start_command("reel repair 1:1x2+0+0 5:1x2+0+0")
     (exit_code, signaled) = sim.pause_at_file_operation(
       operation,
       1m,
       () => process.wait_for_exit(1m),
-      _ => process.signal(:term),
+      _ => process.signal(signal),
     )
 
     if operation == 150 { expect signaled is none }  // So no operation was left out.
     is_repaired = pixels(1) == [20, 10, 10, 10, 20, 10, 10, 10]
       and pixels(5) == [120, 200, 200, 200, 120, 200, 200, 200]
     expect is_repaired or is_as_scanned()
-    expect exit_code == if signaled is none { 0 } else { 143 }
+    expect exit_code == if signaled is none { 0 } else { 128 + number }
     expect run_command("reel recover") == CommandResult {}
   })
 }
@@ -368,6 +393,14 @@ test "two commands at once act as if one ran after the other" with scenarios {
   first = each(Writer.all).command
   second = each(each(Writer.all).command, "list")
   with_repaired_reel(() => check_concurrent("reel {first}", "reel {second}"))
+}
+
+test "recovery doesn't roll back a change that's still being made" with scenarios {
+  with_repaired_reel(() => check_concurrent("reel {each(Writer.all).command}", "reel recover"))
+}
+
+test "of two that set up a reel at once, only one does" with scenarios {
+  with_scans(() => check_concurrent("reel {init}", "reel init --width 2 --height 4 --format gray"))
 }
 
 test "a damaged history is refused" with scenarios {

@@ -9,8 +9,35 @@ import ./layout { Block }
 
 // Returns the touched frames that aren't as the history left them.
 pub fn find_broken(frames: Frames, history: History, touched: Set<Frame>) -> Set<Frame> {
+  // No spot of those frames is left out of the comparison.
+  claim if succeeds {
+    every repair in history.repairs {
+      frame = repair.spot.frame
+      if touched.has(frame) and not result.has(frame) {
+        any seal(_, spots) returned found {
+          spots.has(repair.spot) and history.seals.get(frame) == found
+        }
+      }
+    }
+  }
+
   var broken = Set<Frame>()
-  for frame, spots in history.spots_in(touched).group_by(spot => spot.frame) {
+  by_frame = history.spots_in(touched).group_by(spot => spot.frame)
+  prove every repair in history.repairs {
+    if touched.has(repair.spot.frame) {
+      by_frame.get(repair.spot.frame) is some(spots) and spots.has(repair.spot)
+    }
+  }
+
+  for frame, spots in by_frame {
+    invariant every checked, group in by_frame {
+      if not _rest.has(checked) and not broken.has(checked) {
+        any seal(_, sealed) returned found {
+          sealed == group and history.seals.get(checked) == found
+        }
+      }
+    }
+
     if history.seals.get(frame) != seal(frames, spots) { broken.add(frame) }
   }
 
@@ -36,6 +63,14 @@ pub fn renew_from(blocks: [Block], edit history: History, broken: Set<Frame>) {
 }
 
 fn seal(frames: Frames, spots: [Area]) -> u64 {
+  claim if succeeds {
+    every spot in spots {
+      any Frames.read(_, area) returned block {
+        area == spot and xxh.Xxh64.add(d: block.bytes) called
+      }
+    }
+  }
+
   var hash = xxh.Xxh64.new()
   for spot in spots { hash.add(frames.read(spot).bytes) }
   hash.digest()
