@@ -97,8 +97,6 @@ pub fn Frames.write(self, blocks: [Block]) {
   runs = blocks.chunks_by(block => block.area.frame)
   prove every block in blocks {
     any run in runs { run.has(block) }
-  } by {
-    prove runs.flat_map(run => run) == blocks
   }
 
   for done, run in runs {
@@ -107,11 +105,7 @@ pub fn Frames.write(self, blocks: [Block]) {
     }
 
     file = @open_to_write(run[0].area.frame)
-    for at, block in run {
-      invariant every written in run[..at] { write_block(block: written) returned _ }
-
-      write_block(file, @layout, block)
-    }
+    for block in run { write_block(file, @layout, block) }
 
     file.sync()
   }

@@ -190,9 +190,8 @@ pub fn Layout.encode(self, patch: Patch) -> Block {
   var bytes = List<u8>()
   bytes.reserve(@block_size(patch.area))
   for y, row in patch.rows {
-    invariant @has_encoded(bytes, patch, y * patch.area.width)
-
     for x, pixel in row {
+      // The rows above have been written, and so has this one up to x.
       invariant @has_encoded(bytes, patch, y * patch.area.width + x)
 
       spec earlier = bytes
@@ -240,9 +239,6 @@ pub proof fn same_bytes_same_pixel(layout: Layout, block: Block, place: Place, a
   require layout.has_pixel(block, place, a), layout.has_pixel(block, place, b)
 
   claim a == b
-
-  prove channel(a, 0) == channel(b, 0) and channel(a, 1) == channel(b, 1)
-  prove channel(a, 2) == channel(b, 2) and channel(a, 3) == channel(b, 3)
 }
 
 // A block that's read from a frame file has the file's pixels, each in its own place.
@@ -256,17 +252,4 @@ pub proof fn block_has_files_pixels(
   require layout.file_has(contents, block), block.area.has(place)
   claim layout.has_pixel(block, place, pixel)
     == layout.format.spells(contents, layout.offset_of(place.x, place.y), pixel)
-
-  size = layout.format.pixel_size()
-  row = place.y - block.area.top
-  column = place.x - block.area.left
-  start = (row * block.area.width + column) * size
-  prove every at in 0..size {
-    block.bytes.get(start + at) == contents.get(layout.offset_of(place.x, place.y) + at)
-  } by {
-    prove 0 <= column * size + at < block.area.width * size
-    prove block.bytes.get(row * (block.area.width * size) + (column * size + at)) == contents.get(
-      layout.offset_of(block.area.left, block.area.top + row) + (column * size + at)
-    )
-  }
 }

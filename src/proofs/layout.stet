@@ -26,11 +26,6 @@ proof fn same_spelling(format: Format, a: [u8], b: [u8], start: Int, pixel: Pixe
   require 0 <= start, start + format.pixel_size() <= a.size, a.size == b.size
   require format.spells(a, start, pixel), format.spells(b, start, pixel)
   claim every at in start..start + format.pixel_size() { a[at] == b[at] }
-
-  prove format.sample_at(a, start, 0) == format.sample_at(b, start, 0)
-  prove format.sample_at(a, start, 1) == format.sample_at(b, start, 1)
-  prove format.sample_at(a, start, 2) == format.sample_at(b, start, 2)
-  prove format.sample_at(a, start, 3) == format.sample_at(b, start, 3)
 }
 
 proof fn same_byte(layout: Layout, a: Block, b: Block, at: Int) {
