@@ -284,11 +284,12 @@ pub fn Reel.commit(self, take change: Change, force: Bool) {
   }
 }
 
-// Whether the latest save left a history with these repairs, and nothing to roll back.
+// Whether the latest save left a history with these repairs and cuts, and nothing to roll back.
 spec fn is_made(next: History) -> Bool {
   last save(_, journal) returned _
     and journal.undo.is_empty()
     and journal.history.repairs == next.repairs
+    and journal.history.film == next.film
 }
 
 // A forced change may leave some of the other program's pixels in spots that it doesn't write. If
