@@ -50,28 +50,56 @@ once took 50 s, and withdrawing them 26 s and 1 GB, which is about seven times t
 
 ## What's proved
 
-These are about the pixels that are worked out in memory, given that reads return the right ones.
+**What a repair means.**
 
 - A repair borrows only from the adjacent frames of its own scene. Nothing in another scene has any
   effect on a pixel, even through a chain of repairs.
-- The pixels worked out for a spot are those of making the repairs one after another. Each channel
-  of a fill is the rounded average of its neighbors', and a pixel outside every spot keeps its value.
-- The plan for a withdrawal or a cut misses nothing: rewriting just the spots that it names, from the
-  repairs that it names, gives the same frames as making only the remaining repairs on the scans.
+- Each channel of a fill is the rounded average of its neighbors', and a pixel outside every spot
+  keeps its value.
+- In every format, bytes turn into pixels and back unchanged, and the same pixels always have the
+  same bytes.
 
-These are about the files.
+**What each command decides to write.** These hold for a command that succeeds, provided that it
+finds the reel as its history says: the frames that it reads have what the standing repairs left on
+the scans, and the saved pixels that it reads are the scans' own.
 
-- Each write to a frame lies within the rectangle that's being written.
-- A change writes no rectangle until a journal that lists it has been saved, and its new history
-  isn't saved until the writing has succeeded. Recovery keeps the journal until it's written back.
+- The bytes that `repair`, `withdraw`, `cut` and `uncut` set out to write give the same frames as
+  making just the standing repairs on the scans, in order, under the cuts that are now marked. They
+  write only marked spots, and miss no pixel that has to change.
+- A withdrawal takes away just the repairs that it names. So the frames are as if those had never
+  been made, and after `withdraw --all` they have the scans' own bytes.
+- What's saved for a new repair is the scan's own pixels in its spot and no others, even where an
+  earlier repair has covered them.
+
+**What's done to the files.**
+
+- A spot is read from its own place in its own frame's file. It's written there row for row, nothing
+  else in the file is written, and the file is then synced.
+- A repair's original pixels are saved before its change is begun. They aren't freed while it
+  stands, and a later command saves its own under a new name.
+- A change writes nothing until a journal has been saved with the bytes that it read from those
+  spots. Its new history isn't saved until the writing has succeeded.
+- A journal reads back as it was saved. Rolling back writes just its bytes, and keeps the journal
+  until they're written.
+- Without `--force`, a change writes no frame until every repaired spot in it has been read into a
+  checksum that matched the saved one.
+
+**Where the proofs stop.** Each is about one run of the program. That the next run finds what this
+one left is only tested, and so is byte-for-byte restoration over a whole series of commands. The
+proofs of what's written say nothing once another program has changed a pixel that's read. They
+would also allow a command that always refused.
 
 ## What's only tested
 
-- That the commands join those parts up rightly: turning bytes into pixels and back, saving and
-  finding the original pixels, and so restoring every frame byte for byte. Random sequences of
-  commands are compared with a model that keeps whole frames, and a script uses real 4K frames.
-- That the journal holds the right bytes and is synced, so that recovery works. Simulations try a
-  kill, a power cut and a failing disk at the file operations of a repair, a withdrawal and a cut.
-- Commands that run at the same time, signals, and reading the command line.
+- That series of commands leave the right frames, that valid commands are accepted, and that the
+  reports and `list` name the right repairs. Random series are compared with a model that keeps whole
+  frames, in every format and with gaps in the frame numbers. A script uses real 4K frames.
+- That each format has the right channels and byte order, and that the file of saved pixels is
+  written as its receipts say.
+- That a crash leaves all of a change or none, and that a torn one is found. Simulations try a kill,
+  a power cut and a failing disk at the file operations of a repair, a withdrawal and a cut.
+- That the checksum which is saved for a frame is the right one, also after `--force`.
+- Commands that run at the same time, signals, links, `init`, and reading the command line.
 
-Checksums on the history, the saved pixels and the repaired pixels are checked at run time.
+Checksums on the history, the saved pixels and the repaired pixels are checked at run time, as is
+each frame's size.
