@@ -77,7 +77,7 @@ the scans, and the saved pixels that it reads are the scans' own.
   else in the file is written, and the file is then synced.
 - A repair's original pixels are saved before its change is begun. They aren't freed while it
   stands, and a later command saves its own under a new name.
-- A change writes nothing until a journal has been saved with the bytes that it read from those
+- A change writes no spot until a journal has been saved with the bytes that it read from all its
   spots. Its new history isn't saved until the writing has succeeded.
 - A journal reads back as it was saved. Rolling back writes just its bytes, and keeps the journal
   until they're written.
