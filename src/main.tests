@@ -1,4 +1,5 @@
 // These tests run the real main on a simulated machine.
+import file_details
 import sim
 import unix { SignalKind }
 import server/scenarios {
@@ -355,6 +356,40 @@ test "whatever fails, a forced withdrawal is made whole or not at all" with scen
   with_repaired_reel(() => {
     write_file("reel/f3.raw", "rescan!!")
     check_all_or_nothing("reel withdraw 1 --force", reads: ["reel list"])
+  })
+}
+
+// Kills a repair once it has patched frame 1 and one row of frame 2.
+fn tear_a_repair() {
+  _ = simulate(
+    replay: "crash(Disk.write_at, 6)",
+    () => run_command("reel repair 1:2x2+0+0 2:2x2+0+0"),
+  )
+  expect pixels(2) == [40, 40, 20, 20, 20, 20, 20, 20]
+}
+
+fn make_hard_link(from: Path, at: Path) {
+  main_host().edit_disk(disk => with Fs, Disk, FileInfo, FileControl = edit disk {
+    file_details.make_hard_link(from, at) catch e { panic("{e}") }
+  })
+}
+
+test "recovery doesn't write through a hard link, and works once that's gone" with scenarios {
+  with_reel(() => {
+    tear_a_repair()
+    torn = pixels(2)
+    remove_file("reel/f2.raw")
+    make_hard_link("reel/f3.raw", "reel/f2.raw")
+    expect_refusal(
+      each("recover", "list"),
+      "reel/f2.raw has another hard link, which would change along with it",
+    )
+    expect pixels(3) == List.filled(8, shades[2])
+
+    remove_file("reel/f2.raw")
+    write_file("reel/f2.raw", torn)
+    expect run_command("reel recover").exit_code == 0
+    expect is_as_scanned()
   })
 }
 
