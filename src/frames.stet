@@ -74,14 +74,21 @@ pub fn Frames.read(self, area: Area) -> Block {
 // a backup.
 pub fn Frames.check_patchable(self, frame: Frame) {
   file = @open_to_write(frame)
-  if file_details.metadata_of(file).links > 1 { fail Problem.hard_linked(file.name) }
+  if link_count(file) > 1 { fail Problem.hard_linked(file.name) }
 }
+
+fn link_count(file: io.File) -> Int { file_details.metadata_of(file).links }
 
 // The blocks are durable when this returns. A frame is synced once for each run of its blocks.
 pub fn Frames.write(self, blocks: [Block]) {
   // It writes just these blocks, each to its own frame.
   claim before write_block(file, layout, block) {
     blocks.has(block) and layout == @layout and @is_named(block.area.frame, file.name)
+  }
+
+  // No file is written unless it was just found to have no other name.
+  claim before write_block(file, _, _) {
+    last link_count(counted) returned links and counted.name == file.name and links <= 1
   }
 
   claim if succeeds {
