@@ -26,7 +26,7 @@
   start again. Hidden files and those that don't end in .raw are ignored.
 - A gap in the frame numbers acts as a cut.
 - A frame that's a symbolic link is refused. One with a second hard link can lend pixels, but isn't
-  patched, since its other name would change too.
+  patched, since its other name would change too. Nor is it rolled back, until that link is gone.
 - If another program has changed the pixels in a frame's spots, nothing is written to that frame,
   except by `withdraw --force` and by recovery. Force only overwrites the spots that it withdraws or
   redoes, and is needed again for as long as any other spot isn't what its repair would give.

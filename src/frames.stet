@@ -70,14 +70,8 @@ pub fn Frames.read(self, area: Area) -> Block {
   Block { area, bytes }
 }
 
-// Fails unless the frame can be patched. A hard link would carry the patch to another frame, or to
-// a backup.
-pub fn Frames.check_patchable(self, frame: Frame) {
-  file = @open_to_write(frame)
-  if link_count(file) > 1 { fail Problem.hard_linked(file.name) }
-}
-
-fn link_count(file: io.File) -> Int { file_details.metadata_of(file).links }
+// Fails unless the frame can be patched.
+pub fn Frames.check_patchable(self, frame: Frame) { _ = @open_to_write(frame) }
 
 // The blocks are durable when this returns. A frame is synced once for each run of its blocks.
 pub fn Frames.write(self, blocks: [Block]) {
@@ -118,11 +112,15 @@ pub fn Frames.write(self, blocks: [Block]) {
   }
 }
 
+// A hard link would carry the patch to another frame, or to a backup.
 fn Frames.open_to_write(self, frame: Frame) -> io.File {
   file = @folder.open_to_write(@files[frame], create: false)
   check_size(file, @layout)
+  if link_count(file) > 1 { fail Problem.hard_linked(file.name) }
   file
 }
+
+fn link_count(file: io.File) -> Int { file_details.metadata_of(file).links }
 
 fn write_block(file: io.File, layout: Layout, block: Block) {
   claim before io.File.write_at(_, at, data) { layout.is_within(block.area, at, data.size) }

@@ -374,17 +374,25 @@ fn make_hard_link(from: Path, at: Path) {
   })
 }
 
-test "recovery doesn't write through a hard link, and works once that's gone" with scenarios {
+const hard_linked = "reel/f2.raw has another hard link, which would change along with it"
+
+test "recovery doesn't write through a hard link" with scenarios {
+  with_reel(() => {
+    tear_a_repair()
+    remove_file("reel/f2.raw")
+    make_hard_link("reel/f3.raw", "reel/f2.raw")
+    expect_refusal(each("recover", "list"), hard_linked)
+    expect pixels(3) == List.filled(8, shades[2])
+  })
+}
+
+test "recovery works once a linked frame has been replaced by a copy" with scenarios {
   with_reel(() => {
     tear_a_repair()
     torn = pixels(2)
-    remove_file("reel/f2.raw")
-    make_hard_link("reel/f3.raw", "reel/f2.raw")
-    expect_refusal(
-      each("recover", "list"),
-      "reel/f2.raw has another hard link, which would change along with it",
-    )
-    expect pixels(3) == List.filled(8, shades[2])
+    make_hard_link("reel/f2.raw", "backup")
+    expect_refusal("recover", hard_linked)
+    expect pixels(2) == torn
 
     remove_file("reel/f2.raw")
     write_file("reel/f2.raw", torn)
