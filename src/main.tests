@@ -453,6 +453,24 @@ test "a damaged history is refused" with scenarios {
   })
 }
 
+test "saved pixels outlast a missing history, so a backup of it still restores the scans"
+    with scenarios {
+  with_repaired_reel(() => {
+    backup = read_file_bytes("reel/.retouch/history") else panic("the reel is set up")
+    remove_file("reel/.retouch/history")
+    results =
+      [init, each(Writer.all).command, "recover"].map(command => run_command("reel {command}"))
+
+    write_file("reel/.retouch/history", backup)
+    expect run_command("reel withdraw --all").stderr == ""
+    expect is_as_scanned()
+    stderr =
+      "retouch: reel/.retouch/history is missing, but the pixels that its repairs covered are "
+        + "still saved. Restore it from a backup\n"
+    expect results.all(result => result == CommandResult { exit_code: 1, stderr })
+  })
+}
+
 test "a wrong command line exits with 2" with scenarios {
   with_scans(() => {
     expect run_command(
