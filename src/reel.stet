@@ -42,6 +42,11 @@ pub spec fn Change.is_right(self, was: History, scans: Pixels) -> Bool {
 fn Change.touched(self) -> Set<Frame> { Set.of(@blocks.map(block => block.area.frame)) }
 
 pub fn create(path: Path, layout: Layout) -> Reel {
+  // A new history replaces no other, and leaves no saved pixels for the next change to free.
+  claim before save(_, _) {
+    is_absent(history_file) and (is_absent(originals.pack_folder) or is_bare(originals.pack_folder))
+  }
+
   folder = io.Folder.open_to_edit(path)
   lock = folder.lock()
   if folder.exists(history_file) { fail Problem.already_set_up }
@@ -50,6 +55,14 @@ pub fn create(path: Path, layout: Layout) -> Reel {
   folder.make_folders(originals.pack_folder)
   save(folder, Journal { history: created })
   Reel { folder, history: created, lock }
+}
+
+spec fn is_absent(name: Str) -> Bool {
+  any io.Folder.exists(_, asked) returned false { asked == name }
+}
+
+spec fn is_bare(name: Str) -> Bool {
+  any io.Folder.list_names(_, listed) returned names { listed == name and names.is_empty() }
 }
 
 // Rolls back a torn change, if there is one.
