@@ -24,6 +24,7 @@
   pixels come out the same.
 - `init` fixes the set of frames. To add or rename some, withdraw everything, remove .retouch, and
   start again. Hidden files and those that don't end in .raw are ignored.
+- If the history is missing but saved pixels are left, every command is refused, `init` too.
 - A gap in the frame numbers acts as a cut.
 - A frame that's a symbolic link is refused. One with a second hard link can lend pixels, but isn't
   patched, since its other name would change too. Nor is it rolled back, until that link is gone.

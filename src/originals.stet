@@ -69,6 +69,10 @@ pub fn load(folder: io.Folder, layout: Layout, spot: Area, receipt: Receipt) -> 
   Block { area: spot, bytes: saved }
 }
 
+pub fn are_any_saved(folder: io.Folder) -> Bool {
+  folder.exists(pack_folder) and not folder.list_names(pack_folder).is_empty()
+}
+
 // This also clears away what a killed command left. A removal that a power cut undoes is just made
 // again after the next change.
 pub fn remove_all_but(folder: io.Folder, packs: Set<Size>) {

@@ -13,6 +13,7 @@ pub type Problem =
   | hard_linked(name: Text)
   | changed_outside(Frame)
   | damaged(name: Text)
+  | lost_history(name: Text)
   | bad_spot(text: Text)
   | bad_spot_line(line_number: Int)
   | no_frame(Frame)
@@ -44,6 +45,10 @@ fn Problem.message(self) -> Text {
         + "withdraw --force to overwrite them"
     }
     :damaged(name) => "{name} is damaged"
+    :lost_history(name) => {
+      "{name} is missing, but the pixels that its repairs covered are still saved. Restore it "
+        + "from a backup"
+    }
     :bad_spot(text) => "'{text}' isn't a spot, which looks like {spot_form}"
     :bad_spot_line(number) => "line {number} isn't a spot, which looks like {spot_form}"
     :no_frame(frame) => "there's no frame {frame}"

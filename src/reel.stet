@@ -50,11 +50,17 @@ pub fn create(path: Path, layout: Layout) -> Reel {
   folder = io.Folder.open_to_edit(path)
   lock = folder.lock()
   if folder.exists(history_file) { fail Problem.already_set_up }
+  check_nothing_saved(folder)
 
   created = History { layout, film: Film { files: frames.find(folder, layout) } }
   folder.make_folders(originals.pack_folder)
   save(folder, Journal { history: created })
   Reel { folder, history: created, lock }
+}
+
+// For a folder with no history. If it has saved pixels, it had a history and lost it.
+fn check_nothing_saved(folder: io.Folder) {
+  if originals.are_any_saved(folder) { fail Problem.lost_history(folder.name_of(history_file)) }
 }
 
 spec fn is_absent(name: Str) -> Bool {
@@ -401,6 +407,7 @@ fn load(folder: io.Folder) -> Journal {
   }
 
   saved = folder.read(history_file) catch io.Error { reason: :missing, .. } {
+    check_nothing_saved(folder)
     fail Problem.not_set_up
   }
 
