@@ -113,6 +113,23 @@ test "spots can come from a file or from standard input" with scenarios {
   })
 }
 
+test "every file of spots is repaired, in order, after the spots that are named" with scenarios {
+  with_reel(() => {
+    write_file("dust", "1:1x1+0+0\n")
+    write_file("hairs", "5:1x1+0+0\n")
+    expect run_command(
+      "reel repair --from hairs --from - --from dust 1:1x1+1+1",
+      input: "5:1x1+1+1",
+    ).stdout == """
+      repair 1: 1:1x1+1+1 from 2
+      repair 2: 5:1x1+0+0 from 4
+      repair 3: 5:1x1+1+1 from 4
+      repair 4: 1:1x1+0+0 from 2
+
+      """
+  })
+}
+
 test "one bad spot refuses them all" with scenarios {
   with_reel(() => {
     expect_refusal("repair 2:1x1+0+0 6:1x1+0+0", "there's no frame 6")
