@@ -36,6 +36,7 @@ frames are 4x2 gray pixels, so that `cat` can show them.
   rows of pixels from the top down, with no header. The formats are `gray`, `gray16le`, `gray16be`,
   `rgb24`, `rgb48le`, `rgb48be`, `rgba`, `rgba64le` and `rgba64be`.
 - **A spot** is `FRAME:WIDTHxHEIGHT+LEFT+TOP`. A file has one on each line, and `#` starts a comment.
+  `--from` can be repeated, and the files' spots come after any on the command line.
   A spot is filled with the average of the frames before and after it, or with a copy of one if the
   other is missing or across a cut.
 - **A command makes all of its change or none.** Commands on one reel take turns. After a crash, run

@@ -33,8 +33,8 @@ data Init {
 
 data Repair {
   spots: List<Text>,
-  from: cli.FileOrDash?,  // read more spots from this file, one on each line
-} where not spots.is_empty() or from is not none, "name some spots, or pass --from"
+  from: List<cli.FileOrDash>,  // read more spots from this file, one on each line
+} where not spots.is_empty() or not from.is_empty(), "name some spots, or pass --from"
 
 data Withdraw {
   repairs: List<RepairId>,
@@ -81,7 +81,7 @@ fn run(path: Path, command: Command) -> Text {
     }
     :repair(options) => {
       var spots = options.spots.map(text => parse_spot(text))
-      if options.from is some(file) { spots.append(read_spots(file.path())) }
+      for file in options.from { spots.append(read_spots(file.path())) }
       change_reel(path, :repair(spots))
     }
     :withdraw(Withdraw { repairs, all, force }) => {
