@@ -418,6 +418,24 @@ test "recovery works once a linked frame has been replaced by a copy" with scena
   })
 }
 
+fn free_bytes() -> Int { main_host().edit_disk(disk => disk.free_bytes) }
+
+test "a repair that doesn't fit on the disk gives back the room that it took" with scenarios {
+  scenarios.run(main, autostart: false, () => {
+    for frame in 1..=2 {
+      write_file("reel/f{frame}.raw", List.filled(1000, u8(frame)))
+    }
+
+    expect run_command("reel init --width 100 --height 10 --format gray").exit_code == 0
+    main_host().edit_disk(disk => { disk.free_bytes = 1010 })
+
+    result = run_command("reel repair 1:100x10+0+0")
+    expect_output("recover", "")
+    expect free_bytes() == 1010
+    expect result.exit_code == 1 and not result.stderr.contains("torn")
+  })
+}
+
 test "a signal waits until the frames are whole" with scenarios {
   with_reel(() => {
     operation = each(1..=150)
