@@ -33,17 +33,33 @@ fn expect_output(command: Str, stdout: Str) {
   expect run_command("reel {command}") == CommandResult { stdout }
 }
 
+// The name and size of each file that the program keeps in a reel's folder.
+fn kept_files(folder: Str) -> List<(Text, Int)> {
+  var kept = List<(Text, Int)>()
+  for path, contents in main_host().edit_disk(disk => copy disk.files) {
+    if path.strip_prefix("{folder}/.retouch/") is some(name) { kept.push((name, contents.size)) }
+  }
+
+  kept.sorted()
+}
+
 fn expect_refusal(command: Str, message: Str) {
+  kept = kept_files("reel")
   expect run_command("reel {command}")
     == CommandResult { exit_code: 1, stderr: "retouch: {message}\n" }
+  expect kept_files("reel") == kept
 }
 
 fn pixels(frame: Int, folder: Str = "reel") -> List<u8> {
   read_file_bytes("{folder}/f{frame}.raw") else panic("the frame is missing")
 }
 
+fn all_pixels(folder: Str) -> List<List<u8>> {
+  List.filled_by(shades.size, at => pixels(at + 1, folder))
+}
+
 fn is_as_scanned() -> Bool {
-  List.filled_by(shades.size, at => pixels(at + 1)) == shades.map(shade => List.filled(8, shade))
+  all_pixels("reel") == shades.map(shade => List.filled(8, shade))
 }
 
 test "a reel is set up once, and other files are left out of it" with scenarios {
@@ -186,8 +202,8 @@ test "a command's saved pixels are freed with the last of its repairs" with scen
 
 test "damaged saved pixels are never written to a frame" with scenarios {
   with_repaired_reel(() => {
-    before = state("reel")
     write_file("reel/.retouch/originals/1", each("", "123456"))
+    before = state("reel")
     expect_refusal("withdraw --all", "reel/.retouch/originals/1 is damaged")
     expect state("reel") == before
   })
@@ -317,10 +333,10 @@ test "a cut that's marked late, or unmarked, redoes the repairs beside it" with 
   })
 }
 
-// What a restorer sees after recovery: the list of repairs, and the frames.
-fn state(folder: Str) -> (CommandResult, List<List<u8>>) {
+// What a restorer sees after recovery: the list of repairs, the frames, and the room that's taken.
+fn state(folder: Str) -> (CommandResult, List<List<u8>>, List<(Text, Int)>) {
   expect run_command("{folder} recover").exit_code == 0
-  (run_command("{folder} list"), List.filled_by(shades.size, at => pixels(at + 1, folder)))
+  (run_command("{folder} list"), all_pixels(folder), kept_files(folder))
 }
 
 fn make_repaired_reel(folder: Str) {
@@ -420,7 +436,8 @@ test "recovery works once a linked frame has been replaced by a copy" with scena
 
 fn free_bytes() -> Int { main_host().edit_disk(disk => disk.free_bytes) }
 
-test "a repair that doesn't fit on the disk gives back the room that it took" with scenarios {
+// The disk has room to save one whole frame's pixels, but not to journal them too.
+fn with_tight_disk(scene: fn()) {
   scenarios.run(main, autostart: false, () => {
     for frame in 1..=2 {
       write_file("reel/f{frame}.raw", List.filled(1000, u8(frame)))
@@ -428,11 +445,44 @@ test "a repair that doesn't fit on the disk gives back the room that it took" wi
 
     expect run_command("reel init --width 100 --height 10 --format gray").exit_code == 0
     main_host().edit_disk(disk => { disk.free_bytes = 1010 })
+    scene()
+  })
+}
 
+test "a repair that doesn't fit on the disk gives back the room that it took" with scenarios {
+  with_tight_disk(() => {
     result = run_command("reel repair 1:100x10+0+0")
     expect_output("recover", "")
     expect free_bytes() == 1010
     expect result.exit_code == 1 and not result.stderr.contains("torn")
+  })
+}
+
+test "recovery works on a disk that a killed repair has filled" with scenarios {
+  with_tight_disk(() => {
+    _ = sim.pause_at_file_operation(
+      each(1..=100),
+      1m,
+      () => run_command("reel repair 1:100x10+0+0"),
+      _ => kill(),
+    )
+    expect_output("recover", "")
+    expect free_bytes() == 1010
+  })
+}
+
+test "however little room there is, a change is made or leaves no trace" with scenarios {
+  with_repaired_reel(() => {
+    untouched = (all_pixels("reel"), kept_files("reel"))
+    room = 10 * each(0..=50)
+    main_host().edit_disk(disk => { disk.free_bytes = room })
+    result = run_command("reel {each(Writer.all).command}")
+    if room == 500 { expect result.exit_code == 0 }  // So no way to run out was left out.
+    if result.exit_code == 0 { return }
+
+    expect result.exit_code == 1
+    expect result.stderr.lines() is [line] and line.ends_with("the disk is full")
+    expect (all_pixels("reel"), kept_files("reel")) == untouched
   })
 }
 
