@@ -36,4 +36,7 @@
 - If a command says that its change may be torn, `recover` leaves all of it or none, and `list` shows
   which.
 - The pixels that one `repair` command saved are freed when the last of its repairs is withdrawn.
+  If they were never made, the command frees them as it gives up, or else `recover` does.
+- Every change, even a withdrawal, needs free room for the history and the pixels that it overwrites.
+  Without that it fails, and changes nothing.
 - The lock is on the reel's folder, so on a network disk it may only hold on one machine.

@@ -68,7 +68,12 @@ claim never uses files except [
   reel.save,
   originals.save,
   originals.remove_all_but,
+  originals.remove_unmade,
 ]
+
+// Saved pixels are only freed by the functions whose claims say which.
+claim never uses originals.remove_all_but except [reel.Reel.commit, reel.recover]
+claim never uses originals.remove_unmade except [reel.Reel.back_out, reel.settle]
 
 const exit_failed = 1
 const exit_output_lost = 3

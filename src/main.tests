@@ -481,7 +481,8 @@ test "however little room there is, a change is made or leaves no trace" with sc
     if result.exit_code == 0 { return }
 
     expect result.exit_code == 1
-    expect result.stderr.lines() is [line] and line.ends_with("the disk is full")
+    reason = result.stderr.trim_prefix("retouch: rolled back a change that wasn't finished\n")
+    expect reason.lines() is [line] and line.ends_with("the disk is full")
     expect (all_pixels("reel"), kept_files("reel")) == untouched
   })
 }

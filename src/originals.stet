@@ -73,8 +73,23 @@ pub fn are_any_saved(folder: io.Folder) -> Bool {
   folder.exists(pack_folder) and not folder.list_names(pack_folder).is_empty()
 }
 
-// This also clears away what a killed command left. A removal that a power cut undoes is just made
-// again after the next change.
+// Removes a pack that no repair came to use, whether or not it was saved to its end.
+pub fn remove_unmade(folder: io.Folder, pack: Size) {
+  claim before io.Folder.remove(_, removed, _) {
+    every other: Size {
+      if other != pack { removed != pack_file(other) }
+    }
+  }
+
+  for name in folder.list_names(pack_folder) {
+    // A file is hidden until its save has finished.
+    if name == "{pack}" or name.starts_with(".") {
+      folder.remove("{pack_folder}/{name}", durable: false)
+    }
+  }
+}
+
+// This also clears away what a killed command left.
 pub fn remove_all_but(folder: io.Folder, packs: Set<Size>) {
   claim before io.Folder.remove(_, removed, _) {
     every pack in packs { removed != pack_file(pack) }
@@ -85,4 +100,6 @@ pub fn remove_all_but(folder: io.Folder, packs: Set<Size>) {
     file = "{pack_folder}/{name}"
     if not kept.has(file) { folder.remove(file, durable: false) }
   }
+
+  folder.sync(pack_folder)
 }

@@ -278,7 +278,19 @@ pub fn Reel.commit(self, take change: Change, force: Bool) {
   }
 
   change.blocks.sort_by(block => block.area.frame)
+  @check_and_apply(edit change, force) catch failure {
+    is_made_anyway = @back_out(change.history) catch e {
+      Log.line("retouch: the change may be torn until you run recover, which just failed: {e}")
+      fail failure
+    }
 
+    if not is_made_anyway { fail failure }
+  }
+
+  free_unneeded(@folder, change.history)
+}
+
+fn Reel.check_and_apply(self, edit change: Change, force: Bool) {
   // This comes first, since a frame that can't be patched can't be rolled back either.
   for frame in change.touched() { @frames().check_patchable(frame) }
   broken = seals.find_broken(@frames(), @history, change.touched())
@@ -287,20 +299,39 @@ pub fn Reel.commit(self, take change: Change, force: Bool) {
     @reseal(edit change.history, broken)
   }
 
-  @apply(edit change, intact: change.touched().difference(broken)) catch failure {
-    settled = settle(@folder, load(@folder)) catch e {
-      Log.line("retouch: the change may be torn until you run recover, which just failed: {e}")
-      fail failure
-    }
+  @apply(edit change, intact: change.touched().difference(broken))
+}
 
-    // If only the last sync failed, the change has been made after all.
-    if settled != change.history { fail failure }
+// Undoes a change that failed. If only its last sync failed, it's made after all, and this returns
+// true.
+fn Reel.back_out(self, next: History) -> Bool {
+  claim if succeeds and result { is_made(next) }
+  claim before originals.remove_unmade(_, pack) {
+    any load(_) returned found { pack == found.history.next_id }
   }
 
-  packs = Set.of(change.history.repairs.map(repair => repair.original.pack))
-  _ = originals.remove_all_but(@folder, packs) catch e {
-    Log.line("retouch: the change was made, but some saved pixels that it freed are left: {e}")
-  }
+  journal = load(@folder)
+  has_begun = not journal.undo.is_empty() or journal.history != @history
+  if has_begun { return settle(@folder, journal) == next }
+
+  free_unmade(@folder, @history)
+  false
+}
+
+// Frees all the saved pixels that the history doesn't need. It has to be durable by now, or a power
+// cut could bring back one that needs them.
+fn free_unneeded(folder: io.Folder, history: History) {
+  packs = Set.of(history.repairs.map(repair => repair.original.pack))
+  _ = originals.remove_all_but(folder, packs) catch e { warn_not_freed(e) }
+}
+
+// Frees what was saved for repairs that were never made. No earlier history needs that either.
+fn free_unmade(folder: io.Folder, history: History) {
+  _ = originals.remove_unmade(folder, pack: history.next_id) catch e { warn_not_freed(e) }
+}
+
+fn warn_not_freed(error: io.Error) {
+  Log.line("retouch: some saved pixels that aren't needed are left: {error}")
 }
 
 // Whether the latest save left a history with these repairs and cuts, and nothing to roll back.
@@ -366,9 +397,15 @@ fn Reel.apply(self, edit change: Change, intact: Set<Frame>) {
 
 // Rolls back a torn change, if there is one, and makes the outcome durable.
 pub fn recover(path: Path) {
+  claim before originals.remove_all_but(_, kept) {
+    any settle(_, _) returned settled {
+      is_made(settled) and every repair in settled.repairs { kept.has(repair.original.pack) }
+    }
+  }
+
   folder = io.Folder.open_to_edit(path)
   _lock = folder.lock()
-  _ = settle(folder, load(folder))
+  free_unneeded(folder, settle(folder, load(folder)))
 }
 
 // Returns the journal's history, once the frames agree with it. What already reads right is written
@@ -386,11 +423,13 @@ fn settle(folder: io.Folder, take journal: Journal) -> History {
       and identical(written.files, (old journal).history.film.files)
   }
 
+  claim before originals.remove_unmade(_, pack) { pack == (old journal).history.next_id }
   claim before save(_, settled) { identical(settled.history, (old journal).history) }
   claim if succeeds { identical(result, (old journal).history) and is_made(result) }
 
   Journal { history, undo } = take journal
   Frames { folder, layout: history.layout, files: history.film.files }.write(undo)
+  free_unmade(folder, history)  // The save may need the room.
   save(folder, Journal { history })
   if not undo.is_empty() {
     Log.line("retouch: rolled back a change that wasn't finished")
