@@ -32,9 +32,30 @@ spec fn is_sound(change: Change, reel: Reel) -> Bool {
     }
 }
 
+// The repairs and the cuts have changed as the request says, and in no other way.
+spec fn is_as_asked(now: History, was: History, request: Request) -> Bool {
+  has_right_repairs = match request {
+    :repair(spots) => was.repairs.is_prefix_of(now.repairs)
+      and now.repairs.size == was.repairs.size + spots.size
+      and every at, spot in spots { now.repairs[was.repairs.size + at].spot == spot }
+    :withdraw(ids) => now.repairs == was.repairs.filter(made => not ids.has(made.id))
+    :withdraw_all => now.repairs.is_empty()
+    :cut(_) | :uncut(_) => now.repairs == was.repairs
+  }
+
+  has_right_repairs and every frame: Frame {
+    now.film.cuts.has(frame) == match request {
+      :cut(frames) => was.film.cuts.has(frame) or frames.has(frame)
+      :uncut(frames) => was.film.cuts.has(frame) and not frames.has(frame)
+      else => was.film.cuts.has(frame)
+    }
+  }
+}
+
 // Every change is decided here, so that these claims also cover a command that's added later.
 pub fn decide(reel: Reel, request: Request) -> Outcome {
   claim if succeeds { is_sound(result.change, reel) }
+  claim if succeeds { is_as_asked(result.change.history, reel.history, request) }
   claim if succeeds and reel.history.is_next_id_free() { result.change.history.is_next_id_free() }
   claim never uses files except [files.read, Reel.save_originals]
 

@@ -54,6 +54,11 @@ claim before Reel.commit(opened, change, _) inside change_reel {
   }
 }
 
+// There's no other way to make a change, or to save a history.
+claim never uses Reel.commit except [change_reel]
+claim never uses reel.Reel.apply except [Reel.commit]
+claim never uses reel.save except [reel.create, reel.Reel.apply, reel.settle]
+
 // Frames are only written under a journal, and only through `write_block`.
 claim never uses frames.Frames.write except [reel.Reel.apply, reel.settle]
 
@@ -119,6 +124,10 @@ fn read_spots(path: Path?) -> List<Area> {
 }
 
 fn change_reel(path: Path, request: Request, force: Bool = false) -> Text {
+  claim before commands.decide(_, asked) { asked == request }
+  claim before Reel.commit(_, _, forced) { forced == force }
+  claim if succeeds { Reel.commit returned _ }
+
   opened = reel.open(path)
   Outcome { change, report } = commands.decide(opened, request)
 

@@ -73,6 +73,17 @@ spec fn is_bare(name: Str) -> Bool {
 
 // Rolls back a torn change, if there is one.
 pub fn open(path: Path) -> Reel {
+  claim before load(_) { io.Folder.lock(shared: false) returned _ }
+
+  // A command starts from the saved history, and only once any torn pixels have been written back.
+  claim if succeeds {
+    any load(_) returned found {
+      identical(result.history, found.history)
+        and (found.undo.is_empty()
+          or any Frames.write(_, blocks) returned _ { blocks == found.undo })
+    }
+  }
+
   folder = io.Folder.open_to_edit(path)
   lock = folder.lock()
   journal = load(folder)
@@ -397,6 +408,13 @@ fn Reel.apply(self, edit change: Change, intact: Set<Frame>) {
 
 // Rolls back a torn change, if there is one, and makes the outcome durable.
 pub fn recover(path: Path) {
+  claim before load(_) { io.Folder.lock(shared: false) returned _ }
+  claim if succeeds {
+    any load(_) returned found {
+      is_made(found.history) and any Frames.write(_, blocks) returned _ { blocks == found.undo }
+    }
+  }
+
   claim before originals.remove_all_but(_, kept) {
     any settle(_, _) returned settled {
       is_made(settled) and every repair in settled.repairs { kept.has(repair.original.pack) }
