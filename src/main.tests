@@ -1,4 +1,5 @@
 // These tests run the real main on a simulated machine.
+import codec
 import file_details
 import sim
 import unix { SignalKind }
@@ -304,6 +305,30 @@ test "another program's change outside the spots is kept" with scenarios {
   })
 }
 
+test "the scans come back even if another program changed what the repairs borrowed"
+    with scenarios {
+  with_repaired_reel(() => {
+    lender = each(1, 4)
+    write_file("reel/f{lender}.raw", "painted!")
+    expect run_command("reel {each(Writer.all).command}").exit_code == 0
+    expect run_command("reel withdraw --all").exit_code == 0
+    expect pixels(lender) == "painted!".bytes
+    expect [2, 3].all(frame => pixels(frame) == List.filled(8, shades[frame - 1]))
+  })
+}
+
+test "withdrawing all of a frame's repairs by force needs no neighbor" with scenarios {
+  with_reel(() => {
+    expect run_command("reel repair 2:1x1+0+0 2:1x1+3+1").exit_code == 0
+    write_file("reel/f2.raw", "rescan!!")
+    remove_file("reel/f1.raw")
+    expect_refusal("withdraw 1 --force", `"reel/f1.raw": no such file or folder`)
+    expect pixels(2) == "rescan!!".bytes
+    expect run_command("reel withdraw 1 2 --force").exit_code == 0
+    expect pixels(2) == concat([[20], "escan!", [20]])
+  })
+}
+
 test "a repair beside a cut borrows only from its own scene" with scenarios {
   with_reel(() => {
     expect_output("cut 5 3", "")
@@ -389,6 +414,40 @@ test "whatever fails, a forced withdrawal is made whole or not at all" with scen
   with_repaired_reel(() => {
     write_file("reel/f3.raw", "rescan!!")
     check_all_or_nothing("reel withdraw 1 --force", reads: ["reel list"])
+  })
+}
+
+test "whatever fails, a reel is set up whole or not at all" with scenarios {
+  with_scans(() => check_all_or_nothing("reel {init}", reads: ["reel list"]))
+}
+
+// An earlier build left this on a real disk, when it was killed during `withdraw 1`.
+const torn_history =
+  "gn8PrsuiArW1S7pEIyMjI4X/bix7rKOY+zr+AgACAgBCTkaF/24se6yjmPs6/gEBAwIBhQs8bVlRdz62"
+    + "MdEDogNZIthdeNWDs16HqwLHAR/GFd7ZQYqSkAABhf9uLHuso5j7Ov4CAAICAIOzXoerAscBH3XyYSfa"
+    + "AnKyBAKF/24se6yjmPs6/gEBAwIBZAIfq7ogoawoeQwDHwipEC4Nl2DKg888/26Y+8AACQIEgnd+uZVq"
+    + "AUZmMS5yYXcCRmYyLnJhdwNGZjMucmF3BEZmNC5yYXcFRmY1LnJhd2EFVVQxUlHz6KA="
+
+test "a torn change that an earlier build left is rolled back" with scenarios {
+  with_scans(() => {
+    write_file("reel/.retouch/history", codec.from_base64(torn_history) else panic("it's base64"))
+    write_file("reel/.retouch/originals/1", [20, 20, 20, 20, 60, 60])
+    write_file("reel/f2.raw", [20, 20, 20, 20, 35, 35, 20, 20])
+    write_file("reel/f3.raw", [60, 60, 60, 60, 60, 78, 70, 60])
+    expect run_command("reel list") == CommandResult {
+      stderr: "retouch: rolled back a change that wasn't finished\n",
+      stdout: """
+        5 frames of 4x2 gray
+        cut before frame 5
+        repair 1: 2:2x2+0+0 from 1 and 3
+        repair 2: 3:2x1+1+1 from 2 and 4
+
+        """,
+    }
+
+    expect pixels(2) == [35, 35, 20, 20, 35, 35, 20, 20]
+    expect run_command("reel withdraw --all").exit_code == 0
+    expect is_as_scanned()
   })
 }
 
