@@ -40,7 +40,7 @@ frames are 4x2 gray pixels, so that `cat` can show them.
   A spot is filled with the average of the frames before and after it, or with a copy of one if the
   other is missing or across a cut.
 - **A command makes all of its change or none.** Commands on one reel take turns. After a crash, run
-  `recover` before any other program reads the frames.
+  `recover` before any other program reads or replaces the frames.
 - **REEL/.retouch** holds the history and the only copy of the covered pixels. Keep it with the frames.
 - **The exit code** is 1 if the command was refused or failed, 2 for a wrong option, and 3 if the work
   was done but its report couldn't be written.
@@ -48,6 +48,8 @@ frames are 4x2 gray pixels, so that `cat` can show them.
 Time and memory go by the spots, and not by the size of the frames. On 2,000 4K frames (sparse files)
 with 100,000 repairs, one more repair or a simple withdrawal took under 0.1 s. Making all 100,000 at
 once took 50 s, and withdrawing them 26 s and 1 GB, which is about seven times the covered pixels.
+In `gray` it can be over twenty times. The time also grows with the square of the spots in one frame:
+30,000 of them took 3 s.
 
 ## What's proved
 
@@ -67,17 +69,22 @@ the scans, and the saved pixels that it reads are the scans' own.
 - The bytes that `repair`, `withdraw`, `cut` and `uncut` set out to write give the same frames as
   making just the standing repairs on the scans, in order, under the cuts that are now marked. They
   write only marked spots, and miss no pixel that has to change.
-- A withdrawal takes away just the repairs that it names. So the frames are as if those had never
-  been made, and after `withdraw --all` they have the scans' own bytes.
+- Each adds or takes away just the repairs or the cuts that it's asked to. So after a withdrawal the
+  frames are as if those repairs had never been made, and after `withdraw --all` they have the
+  scans' own bytes.
 - What's saved for a new repair is the scan's own pixels in its spot and no others, even where an
   earlier repair has covered them.
 
 **What's done to the files.**
 
 - A spot is read from its own place in its own frame's file. It's written there row for row, nothing
-  else in the file is written, and the file is then synced.
-- A repair's original pixels are saved before its change is begun. They aren't freed while it
-  stands, and a later command saves its own under a new name.
+  else in the file is written, and the file is then synced. No file is written, even by recovery,
+  unless it was just found to have no other hard link.
+- A repair's original pixels are saved before its change is begun. A later command saves its own
+  under a new name. Cleaning up frees only what no standing repair needs, or what has that new name.
+- `init` saves nothing unless it found no history and no saved pixels.
+- A command takes the reel's lock before it reads the history, and doesn't go on until it has rolled
+  back any journal that it finds there.
 - A change writes no spot until a journal has been saved with the bytes that it read from all its
   spots. Its new history isn't saved until the writing has succeeded.
 - A journal reads back as it was saved. Rolling back writes just its bytes, and keeps the journal
@@ -97,10 +104,13 @@ would also allow a command that always refused.
   frames, in every format and with gaps in the frame numbers. A script uses real 4K frames.
 - That each format has the right channels and byte order, and that the file of saved pixels is
   written as its receipts say.
-- That a crash leaves all of a change or none, and that a torn one is found. Simulations try a kill,
-  a power cut and a failing disk at the file operations of a repair, a withdrawal and a cut.
+- That a crash leaves all of a change or none, and that recovery frees what's left over.
+  Simulations try a kill, a power cut and a failing disk at the file operations of `init`, a repair,
+  a withdrawal and a cut.
+- That a change which is refused, or runs out of room, leaves nothing behind.
 - That the checksum which is saved for a frame is the right one, also after `--force`.
-- Commands that run at the same time, signals, links, `init`, and reading the command line.
+- Commands that run at the same time, signals, symbolic links, finding the frames, and reading the
+  command line.
 
 Checksums on the history, the saved pixels and the repaired pixels are checked at run time, as is
 each frame's size.
