@@ -78,7 +78,7 @@ the scans, and the saved pixels that it reads are the scans' own.
 **What's done to the files.**
 
 - A spot is read from its own place in its own frame's file. It's written there row for row, nothing
-  else in the file is written, and the file is then synced. No file is written, even by recovery,
+  else in the file is written, and the file is then synced. No frame is written, even by recovery,
   unless it was just found to have no other hard link.
 - A repair's original pixels are saved before its change is begun. A later command saves its own
   under a new name. Cleaning up frees only what no standing repair needs, or what has that new name.
