@@ -1,4 +1,5 @@
 // Frames that are scanned again, on reels whose pixels are letters.
+import random
 import server/scenarios { CommandResult, read_file, run_command, write_file }
 import ./main as retouch
 
@@ -34,5 +35,51 @@ test "recovery leaves a new scan alone" with scenarios {
     result = run_command("reel list")
     expect pixels(2) == "gggggggg"
     expect result.exit_code == 1
+  })
+}
+
+// All the frames, end to end.
+fn reel_bytes() -> List<u8> {
+  List.filled_by(scans.size, at => pixels(at + 1)).join("").into_bytes()
+}
+
+// Changes to a reel with two repairs. Each is torn if it's killed at one of these writes, and it
+// writes the bytes of frames 2 and 3 that aren't dots.
+table Tear | command: Str                           | first: Int | last: Int | writes: Str {
+  repair   | "repair 2:2x2+0+0 3:2x1+1+1 2:1x1+1+1" | 3          | 7         | "eb..ee.......hc."
+  withdraw | "withdraw 1"                           | 2          | 5         | ".ee.....ii..ii.."
+  cut      | "cut 3"                                | 2          | 5         | ".aa.....mm..mm.."
+}
+
+test "recovery overwrites a byte if and only if the torn change could have left it" (seed: u64)
+    with scenarios {
+  var rng = random.new(seed)
+  tear = each(Tear.all)
+  with_reel(() => {
+    expect run_command("reel repair 3:2x2+0+0 2:2x1+1+0").exit_code == 0
+    before = reel_bytes()
+    kill_at_write(tear.first + rng.below(tear.last - tear.first + 1), tear.command)
+
+    // Another program sets a few bytes, each to its old value, its new one, or any letter.
+    var found = reel_bytes(), recovered = copy before, is_refused = false
+    for _ in 0..rng.below(4) {
+      at = 8 + rng.below(16)
+      found[at] = [before[at], tear.writes[at - 8], "Xabcehim"[rng.below(8)]][rng.below(3)]
+    }
+
+    for at in 8..24 {
+      written = tear.writes[at - 8]
+      if written == '.' {
+        recovered[at] = found[at]
+      } else if found[at] != before[at] and found[at] != written {
+        is_refused = true
+      }
+    }
+
+    write_file("reel/2.raw", found[8..16])
+    write_file("reel/3.raw", found[16..24])
+    result = run_command("reel {["list", "recover", "repair --from -"][rng.below(3)]}")
+    expect reel_bytes() == if is_refused { found } else { recovered }
+    expect result.exit_code == if is_refused { 1 } else { 0 }
   })
 }
