@@ -6,15 +6,11 @@
 - **What shape is a spot?** The spec doesn't say. It's a rectangle, and each one is its own repair.
 - **What if both neighbors are across a cut?** The repair is refused, since nothing can fill it.
 - **May other programs write to the frames while repairs stand?** The spec doesn't say. They may,
-  and three cases then go unnoticed:
+  and two cases then go unnoticed:
   - *Pixels that a repair borrowed are changed.* A withdrawal works out again the repairs that it
     redoes or uncovers, from the neighbors as they are now, or from the saved pixels in a neighbor's
     own spots. So it can break rule 4, though not rule 1. Saving the borrowed pixels too would mend
     that, at three times the room. Or a checksum of them could refuse the withdrawal.
-  - *A frame is replaced between a crash and its recovery.* Any command, even `list`, rolls the old
-    pixels back into the new frame's spots, which breaks rule 5. Recovery could refuse pixels that
-    are neither old nor new, but that would double the journal, and would also refuse a spot that a
-    power cut had garbled.
   - *A frame is replaced while a command runs.* What's saved may then be the old frame's, which
     breaks rule 5. A program that runs under `flock REEL` takes its turn instead.
 - **Should there be a way to forget a repair without restoring it?** There's none. So a repair whose
@@ -29,6 +25,7 @@
 4. Withdrawing one repair gives the same frames as if it had never been made.
 5. No pixel is overwritten until it has been saved, and a torn repair is rolled back whole.
 6. Only the covered pixels are saved, and a frame is patched in place, never copied.
+7. Without `--force`, recovery never overwrites a byte that the torn change can't have left there.
 
 ## Other rules
 - A repair borrows its neighbors as earlier repairs left them. If a neighbor has dust in the same
@@ -50,11 +47,13 @@
   redoes, and is needed again for as long as any other spot isn't what its repair would give.
   It has to work those spots out, so it fails if what they borrow is lost, unless they're withdrawn too.
   Changes outside the spots are kept, and a repair that's redone borrows them.
+- A change that a build without `recover --force` left torn is rolled back whatever the frames hold,
+  since its journal doesn't say what it was writing.
 - Once a command has begun to write, SIGINT, SIGTERM and SIGHUP wait until it has finished.
 - If a command says that its change may be torn, `recover` leaves all of it or none, and `list` shows
   which.
 - The pixels that one `repair` command saved are freed when the last of its repairs is withdrawn.
   If they were never made, the command frees them as it gives up, or else `recover` does.
-- Every change, even a withdrawal, needs free room for the history and the pixels that it overwrites.
-  Without that it fails, and changes nothing.
+- Every change, even a withdrawal, needs free room for the history and twice the pixels that it
+  overwrites. Without that it fails, and changes nothing.
 - The lock is on the reel's folder, so on a network disk it may only hold on one machine.

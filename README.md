@@ -30,7 +30,7 @@ frames are 4x2 gray pixels, so that `cat` can show them.
 | `withdraw NUMBER...`, `withdraw --all` | Takes repairs back, and redoes the later ones that overlapped or borrowed from them |
 | `cut FRAME...`, `uncut FRAME...` | Marks or unmarks the first frame of a scene, and redoes the repairs that this affects |
 | `list` | Shows the cuts and the repairs |
-| `recover` | Rolls back a torn change. The other commands do that first by themselves |
+| `recover [--force]` | Rolls back a torn change. The other commands do that first by themselves, without force |
 
 - **A frame** is a file whose name ends in its number and `.raw`, such as `scan.0086400.raw`. It has
   rows of pixels from the top down, with no header. The formats are `gray`, `gray16le`, `gray16be`,
@@ -41,6 +41,9 @@ frames are 4x2 gray pixels, so that `cat` can show them.
   other is missing or across a cut.
 - **A command makes all of its change or none.** Commands on one reel take turns. After a crash, run
   `recover` before any other program reads or replaces the frames.
+- **Recovery is refused** if a byte that it would overwrite is neither what it was before the torn
+  change nor what that was writing. `recover --force` rolls back regardless, as a spot that a power
+  cut has garbled needs, but never through a hard link. It spoils a new scan, so keep a copy first.
 - **REEL/.retouch** holds the history and the only copy of the covered pixels. Keep it with the frames.
 - **The exit code** is 1 if the command was refused or failed, 2 for a wrong option, and 3 if the work
   was done but its report couldn't be written.

@@ -53,7 +53,11 @@ pub fn History.spots_in(self, frames: Set<Frame>) -> List<Area> {
 
 // What the history file holds. Unless `undo` is empty, a change is under way or was torn, and the
 // frames only agree with the history once those blocks have been written back.
-pub data Journal { history: History, undo: List<Block> = [] }
+pub data Journal {
+  history: History,
+  undo: List<Block> = [],
+  intended: List<Block> = [],  // what the change writes over each, which earlier builds left out
+}
 
 pub Journal is Bytes { is_saved = true }
 

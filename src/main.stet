@@ -21,7 +21,7 @@ type Command =
   | cut(frames: Frames)    // mark each frame as the first of a new scene
   | uncut(frames: Frames)  // remove such marks
   | list                   // show the repairs
-  | recover                // roll back a torn change, as every command does first
+  | recover(Recover)       // roll back a torn change, as every command does first
 
 type Frames = List<Frame> where it.size > 0
 
@@ -42,10 +42,15 @@ data Withdraw {
   force: Bool,  // even where another program has changed the repaired pixels
 } where all == repairs.is_empty(), "name the repairs to withdraw, or else pass --all"
 
+data Recover {
+  force: Bool,  // even over pixels that the torn change didn't write, such as a new scan's
+}
+
 Options is cli.Cli { reel as "REEL", command as "COMMAND" }
 Init is cli.Cli { format as "--format" }
 Repair is cli.Cli { spots as "SPOT", from as "--from FILE" }
 Withdraw is cli.Cli { repairs as "REPAIR" }
+Recover is cli.Cli
 
 // The only change that's made is the one that was decided on, from the history that was found.
 claim before Reel.commit(opened, change, _) inside change_reel {
@@ -100,8 +105,8 @@ fn run(path: Path, command: Command) -> Text {
     :cut(frames) => change_reel(path, :cut(frames))
     :uncut(frames) => change_reel(path, :uncut(frames))
     :list => commands.listing(reel.open(path).history)
-    :recover => {
-      reel.recover(path)
+    :recover(Recover { force }) => {
+      reel.recover(path, force)
       ""
     }
   }

@@ -473,7 +473,7 @@ test "recovery doesn't write through a hard link" with scenarios {
     tear_a_repair()
     remove_file("reel/f2.raw")
     make_hard_link("reel/f3.raw", "reel/f2.raw")
-    expect_refusal(each("recover", "list"), hard_linked)
+    expect_refusal(each("recover", "recover --force", "list"), hard_linked)
     expect pixels(3) == List.filled(8, shades[2])
   })
 }

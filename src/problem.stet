@@ -12,6 +12,7 @@ pub type Problem =
   | wrong_size(name: Text, size: Int, layout: Layout)
   | hard_linked(name: Text)
   | changed_outside(Frame)
+  | changed_while_torn(frames: List<Frame>)
   | damaged(name: Text)
   | lost_history(name: Text)
   | bad_spot(text: Text)
@@ -43,6 +44,11 @@ fn Problem.message(self) -> Text {
     :changed_outside(frame) => {
       "another program has changed the repaired pixels of frame {frame}. Put them back, or use "
         + "withdraw --force to overwrite them"
+    }
+    :changed_while_torn(frames) => {
+      list = frames.map(frame => "frame {frame}").join(", ")
+      "rolling back a torn change would overwrite pixels that it didn't write, so keep a copy of "
+        + "any new scan before you run recover --force. Those pixels are in {list}"
     }
     :damaged(name) => "{name} is damaged"
     :lost_history(name) => {

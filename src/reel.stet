@@ -1,11 +1,13 @@
 // A folder of frames, with its history in a hidden folder beside them.
 //
 // A change is made in three durable steps:
-// 1. The old history is saved with the pixels that are about to be overwritten.
+// 1. The old history is saved with the pixels that are about to be overwritten, and their new
+//    values.
 // 2. The frames are patched.
 // 3. The new history is saved, without those pixels. This is the moment when the change is made.
 //
-// Whoever finds such pixels in the history file writes them back before doing anything else.
+// Whoever finds such pixels in the history file writes them back before doing anything else, so
+// long as the frames have only old and new values there.
 import io
 import ./area { Area, Frame, Place, Region, covers }
 import ./film { Film, Step }
@@ -39,7 +41,9 @@ pub spec fn Change.is_right(self, was: History, scans: Pixels) -> Bool {
     }
 }
 
-fn Change.touched(self) -> Set<Frame> { Set.of(@blocks.map(block => block.area.frame)) }
+fn Change.touched(self) -> Set<Frame> { frames_of(@blocks) }
+
+fn frames_of(blocks: [Block]) -> Set<Frame> { Set.of(blocks.map(block => block.area.frame)) }
 
 pub fn create(path: Path, layout: Layout) -> Reel {
   // A new history replaces no other, and leaves no saved pixels for the next change to free.
@@ -87,7 +91,12 @@ pub fn open(path: Path) -> Reel {
   folder = io.Folder.open_to_edit(path)
   lock = folder.lock()
   journal = load(folder)
-  settled = if journal.undo.is_empty() { take journal.history } else { settle(folder, journal) }
+  settled = if journal.undo.is_empty() {
+    take journal.history
+  } else {
+    settle(folder, journal, force: false)
+  }
+
   Reel { folder, history: settled, lock }
 }
 
@@ -323,7 +332,7 @@ fn Reel.back_out(self, next: History) -> Bool {
 
   journal = load(@folder)
   has_begun = not journal.undo.is_empty() or journal.history != @history
-  if has_begun { return settle(@folder, journal) == next }
+  if has_begun { return settle(@folder, journal, force: false) == next }
 
   free_unmade(@folder, @history)
   false
@@ -400,14 +409,15 @@ fn Reel.apply(self, edit change: Change, intact: Set<Frame>) {
     undo.push(@frames().read(block.area))
   }
 
-  save(@folder, Journal { history: @history, undo })
+  save(@folder, Journal { history: @history, undo, intended: change.blocks })
   @frames().write(change.blocks)
   seals.renew(@frames(), edit change.history, intact)
   save(@folder, Journal { history: change.history })
 }
 
-// Rolls back a torn change, if there is one, and makes the outcome durable.
-pub fn recover(path: Path) {
+// Rolls back a torn change, if there is one, and makes the outcome durable. `force` overwrites
+// what the change can't have left.
+pub fn recover(path: Path, force: Bool) {
   claim before load(_) { io.Folder.lock(shared: false) returned _ }
   claim if succeeds {
     any load(_) returned found {
@@ -416,19 +426,19 @@ pub fn recover(path: Path) {
   }
 
   claim before originals.remove_all_but(_, kept) {
-    any settle(_, _) returned settled {
+    any settle(_, _, _) returned settled {
       is_made(settled) and every repair in settled.repairs { kept.has(repair.original.pack) }
     }
   }
 
   folder = io.Folder.open_to_edit(path)
   _lock = folder.lock()
-  free_unneeded(folder, settle(folder, load(folder)))
+  free_unneeded(folder, settle(folder, load(folder), force))
 }
 
 // Returns the journal's history, once the frames agree with it. What already reads right is written
 // again too, since a kill or a failed sync may have kept it from the disk.
-fn settle(folder: io.Folder, take journal: Journal) -> History {
+fn settle(folder: io.Folder, take journal: Journal, force: Bool) -> History {
   // The saved pixels aren't dropped until they've been written back.
   claim before save(_, _) {
     any Frames.write(_, blocks) returned _ { blocks == (old journal).undo }
@@ -445,8 +455,14 @@ fn settle(folder: io.Folder, take journal: Journal) -> History {
   claim before save(_, settled) { identical(settled.history, (old journal).history) }
   claim if succeeds { identical(result, (old journal).history) and is_made(result) }
 
-  Journal { history, undo } = take journal
-  Frames { folder, layout: history.layout, files: history.film.files }.write(undo)
+  Journal { history, undo, intended } = take journal
+  torn = Frames { folder, layout: history.layout, files: history.film.files }
+  for frame in frames_of(undo) { torn.check_patchable(frame) }
+
+  // An earlier build's journal doesn't say what was being written, so that may have been anything.
+  if not force and not intended.is_empty() { check_only_torn(torn, undo, intended) }
+
+  torn.write(undo)
   free_unmade(folder, history)  // The save may need the room.
   save(folder, Journal { history })
   if not undo.is_empty() {
@@ -454,6 +470,22 @@ fn settle(folder: io.Folder, take journal: Journal) -> History {
   }
 
   history
+}
+
+// Fails unless each byte in these areas is its old value or its new one. A write can stop at any
+// byte, even within a pixel, and a power cut can keep any part of it.
+fn check_only_torn(torn: Frames, undo: [Block], intended: [Block]) {
+  var changed = Set<Frame>()
+  for index, saved in undo {
+    for at, byte in torn.read(saved.area).bytes {
+      if byte != saved.bytes[at] and byte != intended[index].bytes[at] {
+        changed.add(saved.area.frame)
+        break
+      }
+    }
+  }
+
+  if not changed.is_empty() { fail Problem.changed_while_torn(changed.keys()) }
 }
 
 fn load(folder: io.Folder) -> Journal {

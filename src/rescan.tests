@@ -1,6 +1,6 @@
 // Frames that are scanned again, on reels whose pixels are letters.
 import random
-import server/scenarios { CommandResult, read_file, run_command, write_file }
+import server/scenarios { CommandResult, main_host, read_file, run_command, write_file }
 import ./main as retouch
 
 const scans: List<Text> = ["aaaaaaaa", "eXXeeXXe", "iiiiiiii", "mmmmmmmm", "qqqqqqqq"]
@@ -17,6 +17,15 @@ fn expect_output(command: Str, stdout: Str) {
   expect run_command("reel {command}") == CommandResult { stdout }
 }
 
+fn expect_refusal(command: Str, message: Str) {
+  files = all_files()
+  expect run_command("reel {command}")
+    == CommandResult { exit_code: 1, stderr: "retouch: {message}\n" }
+  expect all_files() == files
+}
+
+fn all_files() -> Map<Text, List<u8>> { main_host().edit_disk(disk => copy disk.files) }
+
 fn pixels(frame: Int) -> Text {
   read_file("reel/{frame}.raw") else panic("the frame is missing")
 }
@@ -27,14 +36,35 @@ fn kill_at_write(number: Int, command: Str) {
   _ = simulate(replay: "crash(Disk.write_at, {number})", () => run_command("reel {command}"))
 }
 
-test "recovery leaves a new scan alone" with scenarios {
+fn changed_while_torn(frames: Str) -> Text {
+  "rolling back a torn change would overwrite pixels that it didn't write, so keep a copy of any "
+    + "new scan before you run recover --force. Those pixels are in {frames}"
+}
+
+test "recovery leaves a new scan alone, unless it's forced" with scenarios {
   with_reel(() => {
     kill_at_write(5, "repair 2:2x2+1+0")
     expect pixels(2) == "eeeeeeee"
     write_file("reel/2.raw", "gggggggg")
-    result = run_command("reel list")
+    expect_refusal(
+      each("list", "recover", "repair 4:1x1+0+0", "cut 5", "withdraw --all --force"),
+      changed_while_torn("frame 2"),
+    )
+
     expect pixels(2) == "gggggggg"
-    expect result.exit_code == 1
+    expect run_command("reel recover --force")
+      == CommandResult { stderr: "retouch: rolled back a change that wasn't finished\n" }
+    expect pixels(2) == "gXXggXXg"
+    expect_output("list", "5 frames of 4x2 gray\n")
+  })
+}
+
+test "recovery names every new scan, and doesn't roll back the other frames" with scenarios {
+  with_reel(() => {
+    kill_at_write(5, "repair 1:1x1+0+0 2:1x1+1+0 2:1x1+2+0 5:1x1+0+0")
+    for frame in [2, 5] { write_file("reel/{frame}.raw", "gggggggg") }
+    expect_refusal("recover", changed_while_torn("frame 2, frame 5"))
+    expect pixels(1) == "eaaaaaaa"
   })
 }
 
