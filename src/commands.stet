@@ -216,7 +216,7 @@ fn revise(reel: Reel, film: Film, withdrawn: Set<RepairId>) -> Outcome {
   prove as_made(revisions) == reel.history.standing()
     and as_revised(revisions) == history.standing()
 
-  plan = rework.plan(revisions)
+  plan = rework.plan(revisions, adopted: Set())
   for at, made in repairs {
     if not plan.is_stale[at] { continue }
     report.add(match revisions[at].now {

@@ -1,7 +1,8 @@
-// Finds what has to be worked out again when repairs are withdrawn, or borrow from other frames.
+// Finds what has to be worked out again when repairs are withdrawn, or borrow from other frames or
+// from new scans.
 part proofs/rework
 
-import ./area { Area, Place, Region, covers }
+import ./area { Area, Frame, Place, Region, covers }
 import ./film { Step }
 import ./replay { Pixels, is_input, pixel_after }
 
@@ -30,7 +31,8 @@ spec fn agree_in(region: Region, a: Pixels, a_steps: [Step], b: Pixels, b_steps:
   }
 }
 
-pub fn plan(revisions: [Revision]) -> Plan {
+// `adopted` is the frames whose scans have been replaced.
+pub fn plan(revisions: [Revision], adopted: Set<Frame>) -> Plan {
   // Outside the targets, the frames are already as if the revised repairs had been the only ones.
   claim every scans: Pixels, place: Place {
     if not covers(result.targets, place) {
@@ -62,14 +64,14 @@ pub fn plan(revisions: [Revision]) -> Plan {
     any revision in revisions { revision.was.spot == target }
   }
 
-  (is_stale, targets) = find_stale(revisions)
+  (is_stale, targets) = find_stale(revisions, adopted)
   (steps, inputs) = find_needed(revisions.filter_map(revision => revision.now), targets)
   Plan { is_stale, targets, steps, inputs }
 }
 
-// Goes forward in time. A repair is stale if it's revised itself, or if it overlapped or borrowed
-// from an earlier one that's stale.
-fn find_stale(revisions: [Revision]) -> (List<Bool>, List<Area>) {
+// Goes forward in time. A repair is stale if it's revised itself, if it borrowed from an adopted
+// frame, or if it overlapped or borrowed from an earlier one that's stale.
+fn find_stale(revisions: [Revision], adopted: Set<Frame>) -> (List<Bool>, List<Area>) {
   claim every scans: Pixels, place: Place {
     if not covers(result.1, place) {
       pixel_after(scans, as_made(revisions), place)
@@ -93,6 +95,8 @@ fn find_stale(revisions: [Revision]) -> (List<Bool>, List<Area>) {
 
     step = revision.was
     is_hit = revision.now != step
+      or adopted.has(step.before)
+      or adopted.has(step.after)
       or stale.overlaps(step.spot)
       or stale.overlaps(step.source_before())
       or stale.overlaps(step.source_after())

@@ -5,9 +5,11 @@ fn step(text: Str) -> Step {
 }
 
 fn plan_to_withdraw(withdrawn: Int, spots: [Str]) -> Plan {
-  plan(List.filled_by(spots.size, at => {
+  revisions = List.filled_by(spots.size, at => {
     Revision { was: step(spots[at]), now: if at == withdrawn { none } else { step(spots[at]) } }
-  }))
+  })
+
+  plan(revisions, adopted: Set())
 }
 
 test "later repairs are stale if they overlapped or borrowed, even through another" {
@@ -25,4 +27,10 @@ test "a repair that has nothing to do with the targets isn't replayed" {
   planned = plan_to_withdraw(0, ["5:1x1+0+0", "6:2x1+0+0", "7:1x1+1+1"])
   expect planned.targets.map(target => target.frame) == [5, 6]
   expect planned.steps == [step("6:2x1+0+0")]
+}
+
+test "repairs are stale if they borrowed from an adopted frame, even through another" {
+  spots: [Str] = ["7:1x1+0+0", "6:1x1+0+0", "4:1x1+3+3", "7:1x1+0+0", "7:1x1+1+1"]
+  revisions = spots.map(spot => Revision { was: step(spot), now: step(spot) })
+  expect plan(revisions, adopted: Set.of([5])).is_stale == [false, true, true, true, false]
 }
