@@ -29,6 +29,7 @@ frames are 4x2 gray pixels, so that `cat` can show them.
 | `repair SPOT...`, `repair --from FILE` | Fills each spot, in order, and gives each repair a number |
 | `withdraw NUMBER...`, `withdraw --all` | Takes repairs back, and redoes the later ones that overlapped or borrowed from them |
 | `cut FRAME...`, `uncut FRAME...` | Marks or unmarks the first frame of a scene, and redoes the repairs that this affects |
+| `adopt FRAME... [--force]` | Takes each frame, as it is now, for its scan. Drops its repairs, and redoes all that depend on it |
 | `list` | Shows the cuts and the repairs |
 | `recover [--force]` | Rolls back a torn change. The other commands do that first by themselves, without force |
 

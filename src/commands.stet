@@ -10,6 +10,7 @@ import ./problem { Problem }
 import ./reel { Change, Reel }
 import ./replay { Pixels, pixel_after }
 import ./rework { Revision, as_made, as_revised }
+import ./seals
 
 pub type Request =
   | repair(List<Area>)
@@ -17,6 +18,7 @@ pub type Request =
   | withdraw_all
   | cut(List<Frame>)
   | uncut(List<Frame>)
+  | adopt(frames: List<Frame>, even_if_repaired: Bool)
 
 pub data Outcome { change: Change, report: Text }
 
@@ -41,6 +43,7 @@ spec fn is_as_asked(now: History, was: History, request: Request) -> Bool {
     :withdraw(ids) => now.repairs == was.repairs.filter(made => not ids.has(made.id))
     :withdraw_all => now.repairs.is_empty()
     :cut(_) | :uncut(_) => now.repairs == was.repairs
+    :adopt(frames, _) => now.repairs == was.repairs.filter(made => not frames.has(made.spot.frame))
   }
 
   has_right_repairs and every frame: Frame {
@@ -65,6 +68,7 @@ pub fn decide(reel: Reel, request: Request) -> Outcome {
     :withdraw_all => withdraw_all(reel)
     :cut(frames) => cut(reel, frames)
     :uncut(frames) => uncut(reel, frames)
+    :adopt(frames, even_if_repaired) => adopt(reel, frames, even_if_repaired)
   }
 }
 
@@ -194,38 +198,64 @@ fn uncut(reel: Reel, frames: [Frame]) -> Outcome {
   revise(reel, film, withdrawn: Set())
 }
 
-// Makes the frames what they'd be if the film had always been this one, and the withdrawn repairs
-// had never been made.
-fn revise(reel: Reel, film: Film, withdrawn: Set<RepairId>) -> Outcome {
+fn adopt(reel: Reel, frames: [Frame], even_if_repaired: Bool) -> Outcome {
+  adopted = Set.of(frames)
+  for frame in adopted {
+    if not reel.history.film.files.has(frame) { fail Problem.no_frame(frame) }
+    reel.check_readable(frame)
+  }
+
+  if not even_if_repaired and reel.find_still_repaired(adopted) is some(frame) {
+    fail Problem.still_repaired(frame)
+  }
+
+  var outcome = revise(reel, reel.history.film, withdrawn: Set(), adopted: adopted)
+  seals.remove(edit outcome.change.history, adopted)
+  outcome
+}
+
+fn is_kept(made: Repair, withdrawn: Set<RepairId>, adopted: Set<Frame>) -> Bool {
+  not withdrawn.has(made.id) and not adopted.has(made.spot.frame)
+}
+
+// Makes the frames what they'd be if the film had always been this one, the withdrawn repairs had
+// never been made, and the adopted frames had been scanned as they are now and never repaired.
+fn revise(
+  reel: Reel,
+  film: Film,
+  withdrawn: Set<RepairId>,
+  adopted: Set<Frame> = Set(),
+) -> Outcome {
   proved require identical(film.files, reel.history.film.files)
   claim if succeeds { is_sound(result.change, reel) }
   claim if succeeds {
-    kept = reel.history.repairs.filter(made => not withdrawn.has(made.id))
+    kept = reel.history.repairs.filter(made => is_kept(made, withdrawn, adopted))
     identical(result.change.history, History { ..reel.history, film, repairs: kept })
   }
 
   repairs = reel.history.repairs
   var history = History { ..reel.history, film }, report = ""
-  history.repairs.retain(made => not withdrawn.has(made.id))
+  history.repairs.retain(made => is_kept(made, withdrawn, adopted))
   revisions = repairs.map(made => Revision {
     was: reel.history.step_of(made),
-    now: if withdrawn.has(made.id) { none } else { history.step_of(made) },
+    now: if is_kept(made, withdrawn, adopted) { history.step_of(made) } else { none },
   })
 
   proof revisions_match(repairs, revisions, reel.history.film, film, withdrawn)
   prove as_made(revisions) == reel.history.standing()
     and as_revised(revisions) == history.standing()
 
-  plan = rework.plan(revisions, adopted: Set())
+  plan = rework.plan(revisions, adopted)
   for at, made in repairs {
     if not plan.is_stale[at] { continue }
     report.add(match revisions[at].now {
       some(step) => "redid {describe(made, step)}"
+      none if adopted.has(made.spot.frame) => "dropped repair {made.id}: {made.spot}\n"
       none => "withdrew repair {made.id}: {made.spot}\n"
     })
   }
 
-  blocks = reel.render_onto_scans(plan.steps, plan.targets, plan.inputs)
+  blocks = reel.render_onto_scans(plan.steps, plan.targets, plan.inputs, adopted)
   prove every scans: Pixels {
     if reel.is_from(scans) {
       every block in blocks {

@@ -70,6 +70,11 @@ pub fn Frames.read(self, area: Area) -> Block {
   Block { area, bytes }
 }
 
+// Fails unless the frame's file is there, and has the right size.
+pub fn Frames.check_readable(self, frame: Frame) {
+  check_size(@folder.open(@files[frame]), @layout)
+}
+
 // Fails unless the frame can be patched.
 pub fn Frames.check_patchable(self, frame: Frame) { _ = @open_to_write(frame) }
 

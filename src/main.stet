@@ -20,6 +20,7 @@ type Command =
   | withdraw(Withdraw)     // take repairs back, and redo the later ones that depended on them
   | cut(frames: Frames)    // mark each frame as the first of a new scene
   | uncut(frames: Frames)  // remove such marks
+  | adopt(Adopt)           // take each frame as its new scan, and drop its repairs
   | list                   // show the repairs
   | recover(Recover)       // roll back a torn change, as every command does first
 
@@ -42,6 +43,11 @@ data Withdraw {
   force: Bool,  // even where another program has changed the repaired pixels
 } where all == repairs.is_empty(), "name the repairs to withdraw, or else pass --all"
 
+data Adopt {
+  frames: Frames,
+  force: Bool,  // even a frame that still holds what its repairs left
+}
+
 data Recover {
   force: Bool,  // even over pixels that the torn change didn't write, such as a new scan's
 }
@@ -50,6 +56,7 @@ Options is cli.Cli { reel as "REEL", command as "COMMAND" }
 Init is cli.Cli { format as "--format" }
 Repair is cli.Cli { spots as "SPOT", from as "--from FILE" }
 Withdraw is cli.Cli { repairs as "REPAIR" }
+Adopt is cli.Cli { frames as "FRAME" }
 Recover is cli.Cli
 
 // The only change that's made is the one that was decided on, from the history that was found.
@@ -104,6 +111,7 @@ fn run(path: Path, command: Command) -> Text {
     }
     :cut(frames) => change_reel(path, :cut(frames))
     :uncut(frames) => change_reel(path, :uncut(frames))
+    :adopt(Adopt { frames, force }) => change_reel(path, :adopt(frames, force))
     :list => commands.listing(reel.open(path).history)
     :recover(Recover { force }) => {
       reel.recover(path, force)

@@ -212,7 +212,7 @@ test "damaged saved pixels are never written to a frame" with scenarios {
 
 fn changed_outside(frame: Int) -> Text {
   "another program has changed the repaired pixels of frame {frame}. Put them back, or use "
-    + "withdraw --force to overwrite them"
+    + "withdraw --force to overwrite them. If it's a new scan, adopt it"
 }
 
 test "repaired pixels that another program changed are only overwritten by force" with scenarios {
@@ -310,10 +310,12 @@ test "the scans come back even if another program changed what the repairs borro
   with_repaired_reel(() => {
     lender = each(1, 4)
     write_file("reel/f{lender}.raw", "painted!")
-    expect run_command("reel {each(Writer.all).command}").exit_code == 0
+    writer = each(Writer.all)
+    second_scan = if writer is :adopt { pixels(2) } else { List.filled(8, shades[1]) }
+    expect run_command("reel {writer.command}").exit_code == 0
     expect run_command("reel withdraw --all").exit_code == 0
     expect pixels(lender) == "painted!".bytes
-    expect [2, 3].all(frame => pixels(frame) == List.filled(8, shades[frame - 1]))
+    expect pixels(2) == second_scan and pixels(3) == List.filled(8, shades[2])
   })
 }
 
@@ -383,6 +385,7 @@ table Writer   | command: Str {
   withdraw     | "withdraw 1"
   withdraw_all | "withdraw --all"
   cut          | "cut 2"
+  adopt        | "adopt 2 --force"
 }
 
 test "whatever fails, a change is made whole or not at all" with scenarios {
@@ -626,6 +629,8 @@ test "a wrong command line exits with 2" with scenarios {
         "reel init --width 0",
         "reel withdraw",
         "reel withdraw 1 --all",
+        "reel adopt",
+        "reel adopt --force",
       )
     ).exit_code == 2
   })

@@ -23,6 +23,7 @@ pub type Problem =
   | no_repair(id: Size)
   | no_cut(Frame)
   | stranded(ids: List<Size>)
+  | still_repaired(Frame)
 
 pub Problem is Shown {
   fn text(self) -> LogLine { system.unquoted_line(@message()) }
@@ -43,7 +44,7 @@ fn Problem.message(self) -> Text {
     :hard_linked(name) => "{name} has another hard link, which would change along with it"
     :changed_outside(frame) => {
       "another program has changed the repaired pixels of frame {frame}. Put them back, or use "
-        + "withdraw --force to overwrite them"
+        + "withdraw --force to overwrite them. If it's a new scan, adopt it"
     }
     :changed_while_torn(frames) => {
       list = frames.map(frame => "frame {frame}").join(", ")
@@ -65,6 +66,10 @@ fn Problem.message(self) -> Text {
     :stranded(ids) => {
       list = ids.map(id => "{id}").join(" ")
       "these repairs would have no neighbor to borrow from, so withdraw them first: {list}"
+    }
+    :still_repaired(frame) => {
+      "frame {frame} still holds what its repairs left, so it doesn't look like a new scan. Use "
+        + "adopt --force to give up the pixels that they covered"
     }
   }
 }

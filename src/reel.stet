@@ -104,6 +104,14 @@ fn Reel.frames(self) -> Frames {
   Frames { folder: @folder, layout: @history.layout, files: @history.film.files }
 }
 
+pub fn Reel.check_readable(self, frame: Frame) { @frames().check_readable(frame) }
+
+// Returns one of these frames that has repairs, and still holds all that they left.
+pub fn Reel.find_still_repaired(self, among: Set<Frame>) -> Frame? {
+  broken = seals.find_broken(@frames(), @history, among)
+  @history.spots_in(among).first_where(spot => not broken.has(spot.frame))?.frame
+}
+
 spec fn Reel.is_own(self, frames: Frames) -> Bool {
   frames.layout == @history.layout and identical(frames.files, @history.film.files)
 }
@@ -148,8 +156,9 @@ Overlay is Footage {
   }
 }
 
-// The frames as they were scanned. That's only so within the region.
-fn Reel.scans(self, region: Region) -> Overlay {
+// The frames as they were scanned. That's only so within the region. An adopted frame is its own
+// scan, so what was saved for it isn't read.
+fn Reel.scans(self, region: Region, adopted: Set<Frame>) -> Overlay {
   claim if succeeds { @is_own(result.frames) }
   claim every scans: Pixels, place: Place {
     if succeeds and @originals_show(scans) and region.has(place) {
@@ -167,7 +176,7 @@ fn Reel.scans(self, region: Region) -> Overlay {
       }
     }
 
-    if not region.overlaps(repair.spot) { continue }
+    if adopted.has(repair.spot.frame) or not region.overlaps(repair.spot) { continue }
     original = originals.load(@folder, @history.layout, repair.spot, repair.original)
     patch = @history.layout.decode(original)
     prove every scans: Pixels {
@@ -216,7 +225,13 @@ pub fn Reel.render_onto_frames(self, steps: [Step]) -> List<Block> {
 }
 
 // Returns the pixels that the steps leave in the targets. `inputs` is all that this has to read.
-pub fn Reel.render_onto_scans(self, steps: [Step], targets: [Area], inputs: Region) -> List<Block> {
+pub fn Reel.render_onto_scans(
+  self,
+  steps: [Step],
+  targets: [Area],
+  inputs: Region,
+  adopted: Set<Frame> = Set(),
+) -> List<Block> {
   proved require every place: Place {
     if replay.is_input(steps, targets, place) { inputs.has(place) }
   }
@@ -228,7 +243,7 @@ pub fn Reel.render_onto_scans(self, steps: [Step], targets: [Area], inputs: Regi
     }
   }
 
-  patches = with Footage = @scans(inputs) { replay.render(steps, targets) }
+  patches = with Footage = @scans(inputs, adopted) { replay.render(steps, targets) }
   prove every scans: Pixels {
     if @is_from(scans) {
       every replay.fetch(_) returned got {
@@ -331,8 +346,11 @@ fn Reel.back_out(self, next: History) -> Bool {
   }
 
   journal = load(@folder)
-  has_begun = not journal.undo.is_empty() or journal.history != @history
-  if has_begun { return settle(@folder, journal, force: false) == next }
+  is_torn = not journal.undo.is_empty()
+  if is_torn or journal.history != @history {
+    // The history alone can't tell, since adopting a frame with no repairs may leave it the same.
+    return settle(@folder, journal, force: false) == next and not is_torn
+  }
 
   free_unmade(@folder, @history)
   false

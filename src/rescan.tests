@@ -1,6 +1,8 @@
 // Frames that are scanned again, on reels whose pixels are letters.
 import random
-import server/scenarios { CommandResult, main_host, read_file, run_command, write_file }
+import server/scenarios {
+  CommandResult, main_host, read_file, remove_file, run_command, write_file,
+}
 import ./main as retouch
 
 const scans: List<Text> = ["aaaaaaaa", "eXXeeXXe", "iiiiiiii", "mmmmmmmm", "qqqqqqqq"]
@@ -47,7 +49,14 @@ test "recovery leaves a new scan alone, unless it's forced" with scenarios {
     expect pixels(2) == "eeeeeeee"
     write_file("reel/2.raw", "gggggggg")
     expect_refusal(
-      each("list", "recover", "repair 4:1x1+0+0", "cut 5", "withdraw --all --force"),
+      each(
+        "list",
+        "recover",
+        "repair 4:1x1+0+0",
+        "cut 5",
+        "withdraw --all --force",
+        "adopt 2 --force",
+      ),
       changed_while_torn("frame 2"),
     )
 
@@ -111,5 +120,155 @@ test "recovery overwrites a byte if and only if the torn change could have left 
     result = run_command("reel {["list", "recover", "repair --from -"][rng.below(3)]}")
     expect reel_bytes() == if is_refused { found } else { recovered }
     expect result.exit_code == if is_refused { 1 } else { 0 }
+  })
+}
+
+// Frames 2 to 4. The tests that use this never change the other two.
+fn middle_frames() -> Text {
+  expect pixels(1) == scans[0] and pixels(5) == scans[4]
+  "{pixels(2)} {pixels(3)} {pixels(4)}"
+}
+
+fn packs() -> List<Text> {
+  all_files().keys().filter(path => path.starts_with("reel/.retouch/originals/"))
+}
+
+fn with_repaired_reel(scene: fn()) {
+  with_reel(() => {
+    expect_output(
+      "repair 3:1x1+0+0 2:2x2+1+0 4:1x1+0+0 4:1x1+3+1",
+      """
+        repair 1: 3:1x1+0+0 from 2 and 4
+        repair 2: 2:2x2+1+0 from 1 and 3
+        repair 3: 4:1x1+0+0 from 3 and 5
+        repair 4: 4:1x1+3+1 from 3 and 5
+
+        """,
+    )
+
+    scene()
+  })
+}
+
+const adopted_2 = """
+  redid repair 1: 3:1x1+0+0 from 2 and 4
+  dropped repair 2: 2:2x2+1+0
+  redid repair 3: 4:1x1+0+0 from 3 and 5
+
+  """
+
+fn still_repaired(frame: Int) -> Text {
+  "frame {frame} still holds what its repairs left, so it doesn't look like a new scan. Use adopt "
+    + "--force to give up the pixels that they covered"
+}
+
+test "an adopted frame counts as if it had always been the scan" with scenarios {
+  with_repaired_reel(() => {
+    expect_refusal("adopt 2", still_repaired(2))
+    write_file("reel/2.raw", "gggggggY")
+    expect_refusal("adopt 2 9", "there's no frame 9")
+    expect_output("adopt 2", adopted_2)
+    expect middle_frames() == "gggggggY jiiiiiii nmmmmmmm"
+
+    expect_output("repair 2:1x1+3+1", "repair 5: 2:1x1+3+1 from 1 and 3\n")
+    expect_output(
+      "adopt 4 4 --force",
+      """
+        redid repair 1: 3:1x1+0+0 from 2 and 4
+        dropped repair 3: 4:1x1+0+0
+        dropped repair 4: 4:1x1+3+1
+
+        """,
+    )
+
+    expect middle_frames() == "ggggggge kiiiiiii nmmmmmmm"
+    expect_output("withdraw --all", "withdrew repair 1: 3:1x1+0+0\nwithdrew repair 5: 2:1x1+3+1\n")
+    expect middle_frames() == "gggggggY iiiiiiii nmmmmmmm"
+    expect packs().is_empty()
+  })
+}
+
+test "dropped repairs leave no more behind than withdrawn ones" with scenarios {
+  with_reel(() => {
+    expect run_command("reel repair 2:2x2+1+0").exit_code == 0
+    repaired = all_files()
+    expect run_command("reel withdraw 1").exit_code == 0
+    withdrawn = all_files()
+
+    for path, contents in repaired { write_file(path, contents) }
+    write_file("reel/2.raw", scans[1])
+    expect_output("adopt 2", "dropped repair 1: 2:2x2+1+0\n")
+    expect all_files() == withdrawn
+  })
+}
+
+test "a repaired frame is adopted without force if and only if a spot has changed" with scenarios {
+  with_repaired_reel(() => {
+    write_file("reel/2.raw", "gggggggY")
+    at = each(0..8)
+    var painted = pixels(4).into_bytes()
+    painted[at] = '!'
+    write_file("reel/4.raw", painted)
+    if at is 0 | 7 {
+      expect run_command("reel adopt 2 4").exit_code == 0
+      expect pixels(4).bytes == painted
+    } else {
+      expect_refusal("adopt 2 4", still_repaired(4))
+    }
+  })
+}
+
+test "a frame that's missing or has the wrong size isn't adopted, even by force" with scenarios {
+  with_repaired_reel(() => {
+    frame = each(1, 2)
+    command = "adopt {frame}{each("", " --force")}"
+    write_file("reel/{frame}.raw", "short")
+    expect_refusal(command, "reel/{frame}.raw has 5 bytes, but a 4x2 gray frame has 8")
+    remove_file("reel/{frame}.raw")
+    expect_refusal(command, "\"reel/{frame}.raw\": no such file or folder")
+  })
+}
+
+test "adopting one frame doesn't spoil another new scan, even by force" with scenarios {
+  with_repaired_reel(() => {
+    for frame in [2, 4] { write_file("reel/{frame}.raw", "gggggggY") }
+    expect_refusal(
+      each("adopt 2", "adopt 2 --force"),
+      "another program has changed the repaired pixels of frame 4. Put them back, or use "
+        + "withdraw --force to overwrite them. If it's a new scan, adopt it",
+    )
+
+    expect run_command("reel adopt 2 4").exit_code == 0
+    expect middle_frames() == "gggggggY giiiiiii gggggggY"
+  })
+}
+
+test "repairs whose saved pixels are lost can be given up" with scenarios {
+  with_reel(() => {
+    expect run_command("reel repair 3:1x1+1+0").exit_code == 0
+    expect run_command("reel repair 2:2x2+1+0").exit_code == 0
+    pack = "reel/.retouch/originals/2"
+    if each(true, false) { remove_file(pack) } else { write_file(pack, "junk") }
+    expect run_command("reel withdraw --all").exit_code == 1
+
+    expect run_command("reel adopt 2 --force").exit_code == 0
+    expect packs() == ["reel/.retouch/originals/1"]
+    expect_output("withdraw --all", "withdrew repair 1: 3:1x1+1+0\n")
+    expect middle_frames() == "ebeeeeee iiiiiiii mmmmmmmm"
+  })
+}
+
+test "whatever fails, adopting a frame with no repairs is done whole or not at all" with scenarios {
+  with_repaired_reel(() => {
+    write_file("reel/5.raw", "zzzzzzzz")
+    result = simulate(() => run_command("reel adopt 5"))
+    expect run_command("reel recover").exit_code == 0
+    expect pixels(4) == "rmmmmmmr" or (pixels(4) == "mmmmmmmm" and result.exit_code != 0)
+    if result.exit_code == 1 and not result.stderr.contains("may be torn") {
+      expect pixels(4) == "mmmmmmmm"
+    }
+
+    expect run_command("reel withdraw --all").exit_code == 0
+    expect reel_bytes() == concat([scans[..4].join(""), "zzzzzzzz"])
   })
 }

@@ -10,8 +10,8 @@ import ./replay { Pixels, is_input, pixel_after }
 pub data Revision { was: Step, now: Step? } where if now is some(step) { step.spot == was.spot }
 
 pub data Plan {
-  is_stale: List<Bool>,  // for each revision, whether its spot has to be written again
-  targets: List<Area>,   // those spots
+  is_stale: List<Bool>,  // for each revision, whether it's withdrawn or has to be redone
+  targets: List<Area>,   // their spots, except in adopted frames
   steps: List<Step>,     // what to replay on the scans, to find the targets' pixels
   inputs: Region,        // the scanned pixels which that reads
 }
@@ -101,7 +101,7 @@ fn find_stale(revisions: [Revision], adopted: Set<Frame>) -> (List<Bool>, List<A
       or stale.overlaps(step.source_before())
       or stale.overlaps(step.source_after())
     is_stale.push(is_hit)
-    if is_hit {
+    if is_hit and not adopted.has(step.spot.frame) {
       spots.push(step.spot)
       stale.add(step.spot)
     }

@@ -44,9 +44,13 @@ pub fn find_broken(frames: Frames, history: History, touched: Set<Frame>) -> Set
   broken
 }
 
+pub fn remove(edit history: History, unsealed: Set<Frame>) {
+  history.seals.retain((frame, _) => not unsealed.has(frame))
+}
+
 // Seals what the touched frames hold now.
 pub fn renew(frames: Frames, edit history: History, touched: Set<Frame>) {
-  history.seals.retain((frame, _) => not touched.has(frame))
+  remove(edit history, touched)
   for frame, spots in history.spots_in(touched).group_by(spot => spot.frame) {
     history.seals[frame] = seal(frames, spots)
   }
@@ -54,7 +58,7 @@ pub fn renew(frames: Frames, edit history: History, touched: Set<Frame>) {
 
 // Seals what the broken frames ought to hold, given a block for each of their spots.
 pub fn renew_from(blocks: [Block], edit history: History, broken: Set<Frame>) {
-  history.seals.retain((frame, _) => not broken.has(frame))
+  remove(edit history, broken)
   for frame, expected in blocks.group_by(block => block.area.frame) {
     var hash = xxh.Xxh64.new()
     for block in expected { hash.add(block.bytes) }
