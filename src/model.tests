@@ -85,16 +85,20 @@ fn Model.listing(self) -> Text {
 }
 
 // What the command that leads to `next` prints. A repair is redone if it now has other lenders, or
-// if it covered or borrowed a pixel of an earlier one that's withdrawn or redone.
-fn Model.report(self, next: Model) -> Text {
+// an adopted one, or if it covered or borrowed a pixel of an earlier one that's gone or redone.
+fn Model.report(self, next: Model, adopted: [Int] = []) -> Text {
   var report = "", disturbed = Set<(Int, Int, Int)>()
   for repair in @repairs {
     spot = repair.spot
     lenders = @lenders(spot.frame)
     used = spot.pixels_in(spot.frame) + lenders.flat_map(lender => spot.pixels_in(lender))
-    if not next.repairs.has(repair) {
+    has_new_lender =
+      next.lenders(spot.frame) != lenders or lenders.any(lender => adopted.has(lender))
+    if adopted.has(spot.frame) {
+      report.add("dropped repair {repair.id}: {spot.text()}\n")
+    } else if not next.repairs.has(repair) {
       report.add("withdrew repair {repair.id}: {spot.text()}\n")
-    } else if next.lenders(spot.frame) != lenders or used.any(pixel => disturbed.has(pixel)) {
+    } else if has_new_lender or used.any(pixel => disturbed.has(pixel)) {
       report.add("redid {next.describe(repair)}")
     } else {
       continue
@@ -118,6 +122,10 @@ fn Kind.file_of(self, samples: [Int]) -> List<u8> {
   }
 
   file
+}
+
+fn Kind.random_scan(self, edit rng: random.Rng) -> List<Int> {
+  List.filled_by(width * height * @channels, _ => rng.below(1 << (8 * @sample_size)))
 }
 
 fn random_span(edit rng: random.Rng, size: Int) -> (Int, Int) {
@@ -182,14 +190,54 @@ fn expect_output(command: Str, stdout: Str) {
   expect run_command("reel {command}") == CommandResult { stdout }
 }
 
+fn expect_refusal(command: Str) {
+  refused = run_command("reel {command}")
+  expect refused.exit_code == 1 and refused.stdout == ""
+}
+
+// Whether the frame has repairs, and these samples have what they left in all their spots.
+fn Model.is_still_repaired(self, frame: Int, samples: [Int]) -> Bool {
+  left = @frames()[frame]
+  covered = @repairs
+    .filter(repair => repair.spot.frame == frame)
+    .flat_map(repair => repair.spot.pixels_in(frame))
+  not covered.is_empty() and covered.all(((_, x, y)) => {
+    start = (y * width + x) * @kind.channels
+    samples[start..start + @kind.channels] == left[start..start + @kind.channels]
+  })
+}
+
+// Adopts one or two frames, most of which have been scanned again.
+fn Model.adopt_some(edit self, edit rng: random.Rng) {
+  adopted = List.filled_by(1 + rng.below(2), _ => @scans.keys()[rng.below(@scans.size)])
+  var next = self
+  next.repairs.retain(repair => not adopted.has(repair.spot.frame))
+  for frame in adopted {
+    next.scans[frame] = if rng.below(4) == 0 {
+      @frames()[frame]
+    } else {
+      @kind.random_scan(edit rng)
+    }
+
+    write_file("reel/{frame}.raw", @kind.file_of(next.scans[frame]))
+  }
+
+  var command = "adopt " + adopted.map(frame => "{frame}").join(" ")
+  if adopted.any(frame => @is_still_repaired(frame, next.scans[frame])) {
+    expect_refusal(command)
+    command.add(" --force")
+  }
+
+  expect_output(command, @report(next, adopted))
+  expect_files(@kind, next.frames())
+  self = next
+}
+
 test "the frames and reports always follow from the standing repairs alone" (kind: Kind, seed: u64)
     with scenarios {
   set_time_limit(120s)
   var rng = random.new(seed), scans = Map<Int, List<Int>>()
-  for number in random_frame_numbers(edit rng) {
-    scans[number] =
-      List.filled_by(width * height * kind.channels, _ => rng.below(1 << (8 * kind.sample_size)))
-  }
+  for number in random_frame_numbers(edit rng) { scans[number] = kind.random_scan(edit rng) }
 
   scenarios.run(retouch.main, autostart: false, () => {
     for number, samples in scans { write_file("reel/{number}.raw", kind.file_of(samples)) }
@@ -197,14 +245,15 @@ test "the frames and reports always follow from the standing repairs alone" (kin
     expect_output("init --width {width} --height {height} --format {kind.name}", model.listing())
 
     for _ in 0..24 {
+      if rng.below(6) == 0 { model.adopt_some(edit rng) }
+
       var next = model
       command = next.take_step(edit rng)
       if next.is_possible() {
         expect_output(command, model.report(next))
         model = next
       } else {
-        refused = run_command("reel {command}")
-        expect refused.exit_code == 1 and refused.stdout == ""
+        expect_refusal(command)
       }
 
       expect_files(kind, model.frames())
@@ -212,6 +261,6 @@ test "the frames and reports always follow from the standing repairs alone" (kin
     }
 
     expect_output("withdraw --all", model.report(Model { ..model, repairs: [] }))
-    expect_files(kind, scans)
+    expect_files(kind, model.scans)
   })
 }
