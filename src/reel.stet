@@ -388,7 +388,7 @@ fn Reel.reseal(self, edit next: History, broken: Set<Frame>) {
   seals.renew_from(@render_onto_scans(steps, spots, inputs), edit next, broken)
 }
 
-// `intact` is the frames to seal once they've been written.
+// Uses up the change's blocks. `intact` is the frames to seal once they've been written.
 fn Reel.apply(self, edit change: Change, intact: Set<Frame>) {
   // No area is written until it's in a saved journal, beside the old history.
   claim before Frames.write(_, blocks) {
@@ -427,8 +427,9 @@ fn Reel.apply(self, edit change: Change, intact: Set<Frame>) {
     undo.push(@frames().read(block.area))
   }
 
-  save(@folder, Journal { history: @history, undo, intended: change.blocks })
-  @frames().write(change.blocks)
+  begun = Journal { history: @history, undo, intended: replace(edit change.blocks, []) }
+  save(@folder, begun)
+  @frames().write(begun.intended)
   seals.renew(@frames(), edit change.history, intact)
   save(@folder, Journal { history: change.history })
 }
