@@ -8,7 +8,7 @@ import ./originals { Receipt }
 import ./picture
 import ./problem { Problem }
 import ./reel { Change, Reel }
-import ./replay { Pixels, pixel_after }
+import ./replay { Pixels, pixel_after, pixel_in }
 import ./rework { Revision, as_made, as_revised }
 import ./seals
 
@@ -22,15 +22,29 @@ pub type Request =
 
 pub data Outcome { change: Change, report: Text }
 
-// The change writes only marked spots, and leaves the frames as its history says they should be.
-spec fn is_sound(change: Change, reel: Reel) -> Bool {
+spec fn keeps_to_spots(change: Change, reel: Reel) -> Bool {
   change.history.layout == reel.history.layout
     and identical(change.history.film.files, reel.history.film.files)
-    and (every block in change.blocks {
+    and every block in change.blocks {
       reel.history.has_spot(block.area) or change.history.has_spot(block.area)
-    })
-    and every scans: Pixels {
-      if reel.is_from(scans) { change.is_right(reel.history, scans) }
+    }
+}
+
+// The change writes only marked spots, and leaves the frames as its history says they should be.
+spec fn is_sound(change: Change, reel: Reel) -> Bool {
+  keeps_to_spots(change, reel) and every scans: Pixels {
+    if reel.is_from(scans) { change.is_right(reel.history, scans, scans, Set()) }
+  }
+}
+
+// The same, whatever new scans the adopted frames hold, and it writes to none of those frames.
+spec fn is_sound_adopting(change: Change, reel: Reel, adopted: Set<Frame>) -> Bool {
+  keeps_to_spots(change, reel)
+    and (every block in change.blocks { not adopted.has(block.area.frame) })
+    and every former: Pixels, scans: Pixels {
+      if reel.is_rescanned(former, scans, adopted) {
+        change.is_right(reel.history, former, scans, adopted)
+      }
     }
 }
 
@@ -57,7 +71,13 @@ spec fn is_as_asked(now: History, was: History, request: Request) -> Bool {
 
 // Every change is decided here, so that these claims also cover a command that's added later.
 pub fn decide(reel: Reel, request: Request) -> Outcome {
-  claim if succeeds { is_sound(result.change, reel) }
+  claim if succeeds {
+    match request {
+      :adopt(frames, _) => is_sound_adopting(result.change, reel, Set.of(frames))
+      else => is_sound(result.change, reel)
+    }
+  }
+
   claim if succeeds { is_as_asked(result.change.history, reel.history, request) }
   claim if succeeds and reel.history.is_next_id_free() { result.change.history.is_next_id_free() }
   claim never uses files except [files.read, Reel.save_originals]
@@ -199,6 +219,17 @@ fn uncut(reel: Reel, frames: [Frame]) -> Outcome {
 }
 
 fn adopt(reel: Reel, frames: [Frame], even_if_repaired: Bool) -> Outcome {
+  claim if succeeds { is_sound_adopting(result.change, reel, Set.of(frames)) }
+  claim if succeeds {
+    result.change.history.has_repairs_of(History {
+      ..reel.history,
+      repairs: reel.history.repairs.filter(made => not frames.has(made.spot.frame)),
+    })
+  }
+
+  // The dropped repairs' saved pixels may be lost, so they aren't read.
+  claim before originals.load(_, _, spot, _) { not frames.has(spot.frame) }
+
   adopted = Set.of(frames)
   for frame in adopted {
     if not reel.history.film.files.has(frame) { fail Problem.no_frame(frame) }
@@ -227,7 +258,7 @@ fn revise(
   adopted: Set<Frame> = Set(),
 ) -> Outcome {
   proved require identical(film.files, reel.history.film.files)
-  claim if succeeds { is_sound(result.change, reel) }
+  claim if succeeds { is_sound_adopting(result.change, reel, adopted) }
   claim if succeeds {
     kept = reel.history.repairs.filter(made => is_kept(made, withdrawn, adopted))
     identical(result.change.history, History { ..reel.history, film, repairs: kept })
@@ -241,7 +272,7 @@ fn revise(
     now: if is_kept(made, withdrawn, adopted) { history.step_of(made) } else { none },
   })
 
-  proof revisions_match(repairs, revisions, reel.history.film, film, withdrawn)
+  proof revisions_match(repairs, revisions, reel.history.film, film, withdrawn, adopted)
   prove as_made(revisions) == reel.history.standing()
     and as_revised(revisions) == history.standing()
 
@@ -256,8 +287,8 @@ fn revise(
   }
 
   blocks = reel.render_onto_scans(plan.steps, plan.targets, plan.inputs, adopted)
-  prove every scans: Pixels {
-    if reel.is_from(scans) {
+  prove every former: Pixels, scans: Pixels {
+    if reel.is_rescanned(former, scans, adopted) {
       every block in blocks {
         picture.shows(history.layout, block, scans, history.standing())
       }
@@ -269,6 +300,14 @@ fn revise(
       prove plan.targets.has(block.area)
       picture.shows_the_same(history.layout, block, scans, plan.steps, history.standing())
     }
+  }
+
+  prove every scans: Pixels, place: Place {
+    if adopted.has(place.frame) {
+      pixel_after(scans, history.standing(), place) == pixel_in(scans, place)
+    }
+  } by {
+    replay.only_spots_change(scans, history.standing(), place)
   }
 
   Outcome { change: Change { history, blocks }, report }

@@ -18,7 +18,7 @@ import ./originals { Receipt }
 import ./patch { Layers, Patch, Pixel }
 import ./picture { could_be_scans, shows }
 import ./problem { Problem }
-import ./replay { Footage, Pixels, pixel_after, pixel_in }
+import ./replay { Footage, Pixels, differ_only_in, pixel_after, pixel_in }
 import ./rework
 import ./seals
 
@@ -30,13 +30,20 @@ pub type Reel { folder: io.Folder, pub readonly history: History, lock: io.Lock 
 // The next history, and the pixels that make the frames agree with it.
 pub data Change { history: History, blocks: List<Block> }
 
-// Whether the blocks take frames that agree with the history `was`, for a reel with these scans, to
-// frames that agree with the change's history.
-pub spec fn Change.is_right(self, was: History, scans: Pixels) -> Bool {
+// Whether the blocks take frames that agree with the history `was`, on the `former` scans, to
+// frames that agree with the change's history, on `scans`. Adopted frames start out as `scans`.
+pub spec fn Change.is_right(
+  self,
+  was: History,
+  former: Pixels,
+  scans: Pixels,
+  adopted: Set<Frame>,
+) -> Bool {
   (every block in @blocks { shows(@history.layout, block, scans, @history.standing()) })
     and every place: Place {
       if not covers(@blocks.map(block => block.area), place) {
-        pixel_after(scans, was.standing(), place) == pixel_after(scans, @history.standing(), place)
+        pixel_found(was, former, scans, adopted, place)
+          == pixel_after(scans, @history.standing(), place)
       }
     }
 }
@@ -122,15 +129,41 @@ spec fn Reel.has_read(self, block: Block) -> Bool {
 
 // Whether what has been read so far is what the history says, for a reel with these scans. The
 // frames have what the standing repairs left, and each repair's receipt leads to the scan's pixels.
-pub spec fn Reel.is_from(self, scans: Pixels) -> Bool {
+pub spec fn Reel.is_from(self, scans: Pixels) -> Bool { @is_rescanned(scans, scans, Set()) }
+
+// The same, for a reel that was repaired on the `former` scans, and whose adopted frames have since
+// been replaced by those of `scans`.
+pub spec fn Reel.is_rescanned(self, former: Pixels, scans: Pixels, adopted: Set<Frame>) -> Bool {
   could_be_scans(@history.layout, scans)
-    and frames_show(@history.layout, @history.film.files, scans, @history.standing())
-    and @originals_show(scans)
+    and differ_only_in(adopted, former, scans)
+    and @originals_show(former)
+    and frames_show(@history, former, scans, adopted)
 }
 
-spec fn frames_show(layout: Layout, files: Map<Frame, Text>, scans: Pixels, steps: [Step]) -> Bool {
-  every Frames.read(from, _) returned block {
-    if from.layout == layout and identical(from.files, files) { shows(layout, block, scans, steps) }
+// What such a reel's frames hold at a place.
+spec fn pixel_found(
+  was: History,
+  former: Pixels,
+  scans: Pixels,
+  adopted: Set<Frame>,
+  place: Place,
+) -> Pixel {
+  if adopted.has(place.frame) {
+    pixel_in(scans, place)
+  } else {
+    pixel_after(former, was.standing(), place)
+  }
+}
+
+spec fn frames_show(was: History, former: Pixels, scans: Pixels, adopted: Set<Frame>) -> Bool {
+  every Frames.read(from, area) returned block {
+    if from.layout == was.layout and identical(from.files, was.film.files) {
+      if adopted.has(area.frame) {
+        shows(was.layout, block, scans, [])
+      } else {
+        shows(was.layout, block, former, was.standing())
+      }
+    }
   }
 }
 
@@ -146,9 +179,10 @@ data Overlay { frames: Frames, layers: Layers }
 
 Overlay is Footage {
   fn read(self, area: Area) -> Patch {
-    claim every scans: Pixels, steps: [Step], place: Place {
-      if succeeds and frames_show(@frames.layout, @frames.files, scans, steps) and area.has(place) {
-        result.at(place) == @layers.at(place, pixel_after(scans, steps, place))
+    claim every was: History, former: Pixels, scans: Pixels, adopted: Set<Frame>, place: Place {
+      is_own = @frames.layout == was.layout and identical(@frames.files, was.film.files)
+      if succeeds and is_own and frames_show(was, former, scans, adopted) and area.has(place) {
+        result.at(place) == @layers.at(place, pixel_found(was, former, scans, adopted, place))
       }
     }
 
@@ -160,9 +194,12 @@ Overlay is Footage {
 // scan, so what was saved for it isn't read.
 fn Reel.scans(self, region: Region, adopted: Set<Frame>) -> Overlay {
   claim if succeeds { @is_own(result.frames) }
-  claim every scans: Pixels, place: Place {
-    if succeeds and @originals_show(scans) and region.has(place) {
-      result.layers.at(place, pixel_after(scans, @history.standing(), place))
+  claim every former: Pixels, scans: Pixels, place: Place {
+    if succeeds
+        and @originals_show(former)
+        and differ_only_in(adopted, former, scans)
+        and region.has(place) {
+      result.layers.at(place, pixel_found(@history, former, scans, adopted, place))
         == pixel_in(scans, place)
     }
   }
@@ -171,9 +208,13 @@ fn Reel.scans(self, region: Region, adopted: Set<Frame>) -> Overlay {
   for done, repair in @history.repairs {
     invariant every scans: Pixels, place: Place, under: Pixel {
       is_covered = any earlier in @history.repairs[..done] { earlier.spot.has(place) }
-      if @originals_show(scans) and region.has(place) {
+      if @originals_show(scans) and region.has(place) and not adopted.has(place.frame) {
         layers.at(place, under) == if is_covered { pixel_in(scans, place) } else { under }
       }
+    }
+
+    invariant every place: Place, under: Pixel {
+      if adopted.has(place.frame) { layers.at(place, under) == under }
     }
 
     if adopted.has(repair.spot.frame) or not region.overlaps(repair.spot) { continue }
@@ -237,15 +278,15 @@ pub fn Reel.render_onto_scans(
   }
 
   claim if succeeds { result.map(block => block.area) == targets }
-  claim every scans: Pixels {
-    if succeeds and @is_from(scans) {
+  claim every former: Pixels, scans: Pixels {
+    if succeeds and @is_rescanned(former, scans, adopted) {
       every block in result { shows(@history.layout, block, scans, steps) }
     }
   }
 
   patches = with Footage = @scans(inputs, adopted) { replay.render(steps, targets) }
-  prove every scans: Pixels {
-    if @is_from(scans) {
+  prove every former: Pixels, scans: Pixels {
+    if @is_rescanned(former, scans, adopted) {
       every replay.fetch(_) returned got {
         every place: Place {
           if got.area.has(place) and inputs.has(place) { got.at(place) == pixel_in(scans, place) }
@@ -254,13 +295,13 @@ pub fn Reel.render_onto_scans(
     }
   }
 
-  prove every scans: Pixels {
-    if @is_from(scans) { replay.footage_is(scans, []) }
+  prove every former: Pixels, scans: Pixels {
+    if @is_rescanned(former, scans, adopted) { replay.footage_is(scans, []) }
   }
 
   spec no_steps: [Step] = []
-  prove every scans: Pixels {
-    if @is_from(scans) {
+  prove every former: Pixels, scans: Pixels {
+    if @is_rescanned(former, scans, adopted) {
       every patch in patches { replay.shows(patch, scans, no_steps + steps) }
     }
   }

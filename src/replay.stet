@@ -1,6 +1,6 @@
 // Works out the pixels that a sequence of repairs leaves.
 import io
-import ./area { Area, Place, covers }
+import ./area { Area, Frame, Place, covers }
 import ./film { Film, Step }
 import ./patch { Layers, Patch, Pixel }
 import ./problem { Problem }
@@ -15,6 +15,12 @@ pub port Footage {
 pub type Pixels = SpecMap<Place, Pixel>
 
 pub spec fn pixel_in(pixels: Pixels, place: Place) -> Pixel { pixels.get(place) else 0 }
+
+pub spec fn differ_only_in(frames: Set<Frame>, a: Pixels, b: Pixels) -> Bool {
+  every place: Place {
+    frames.has(place.frame) or pixel_in(a, place) == pixel_in(b, place)
+  }
+}
 
 // What repairs mean: the pixel at a place once the steps have been made, in order, on `start`.
 pub spec fn pixel_after(start: Pixels, steps: [Step], place: Place) -> Pixel {

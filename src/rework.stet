@@ -4,7 +4,7 @@ part proofs/rework
 
 import ./area { Area, Frame, Place, Region, covers }
 import ./film { Step }
-import ./replay { Pixels, is_input, pixel_after }
+import ./replay { Pixels, differ_only_in, is_input, pixel_after }
 
 // A repair as it was made, and as it should be now. That's none if it's withdrawn.
 pub data Revision { was: Step, now: Step? } where if now is some(step) { step.spot == was.spot }
@@ -33,10 +33,13 @@ spec fn agree_in(region: Region, a: Pixels, a_steps: [Step], b: Pixels, b_steps:
 
 // `adopted` is the frames whose scans have been replaced.
 pub fn plan(revisions: [Revision], adopted: Set<Frame>) -> Plan {
-  // Outside the targets, the frames are already as if the revised repairs had been the only ones.
-  claim every scans: Pixels, place: Place {
-    if not covers(result.targets, place) {
-      pixel_after(scans, as_made(revisions), place)
+  // Outside the targets, the frames are already as if the revised repairs had been the only ones,
+  // and had been made on the new scans.
+  claim every former: Pixels, scans: Pixels, place: Place {
+    if differ_only_in(adopted, former, scans)
+        and not adopted.has(place.frame)
+        and not covers(result.targets, place) {
+      pixel_after(former, as_made(revisions), place)
         == pixel_after(scans, as_revised(revisions), place)
     }
   }
@@ -59,7 +62,8 @@ pub fn plan(revisions: [Revision], adopted: Set<Frame>) -> Plan {
     if is_input(result.steps, result.targets, place) { result.inputs.has(place) }
   }
 
-  // Only marked spots are written.
+  // Only marked spots are written, and none in an adopted frame.
+  claim every target in result.targets { not adopted.has(target.frame) }
   claim every target in result.targets {
     any revision in revisions { revision.was.spot == target }
   }
@@ -72,23 +76,27 @@ pub fn plan(revisions: [Revision], adopted: Set<Frame>) -> Plan {
 // Goes forward in time. A repair is stale if it's revised itself, if it borrowed from an adopted
 // frame, or if it overlapped or borrowed from an earlier one that's stale.
 fn find_stale(revisions: [Revision], adopted: Set<Frame>) -> (List<Bool>, List<Area>) {
-  claim every scans: Pixels, place: Place {
-    if not covers(result.1, place) {
-      pixel_after(scans, as_made(revisions), place)
+  claim every former: Pixels, scans: Pixels, place: Place {
+    if differ_only_in(adopted, former, scans)
+        and not adopted.has(place.frame)
+        and not covers(result.1, place) {
+      pixel_after(former, as_made(revisions), place)
         == pixel_after(scans, as_revised(revisions), place)
     }
   }
 
   claim every spot in result.1 {
-    any revision in revisions { revision.was.spot == spot }
+    not adopted.has(spot.frame) and any revision in revisions { revision.was.spot == spot }
   }
 
   var is_stale = List<Bool>(), spots = List<Area>(), stale = Region.of([])
   for done, revision in revisions {
     invariant every place: Place { stale.has(place) == covers(spots, place) }
-    invariant every scans: Pixels, place: Place {
-      if not stale.has(place) {
-        pixel_after(scans, as_made(revisions[..done]), place)
+    invariant every former: Pixels, scans: Pixels, place: Place {
+      if differ_only_in(adopted, former, scans)
+          and not adopted.has(place.frame)
+          and not stale.has(place) {
+        pixel_after(former, as_made(revisions[..done]), place)
           == pixel_after(scans, as_revised(revisions[..done]), place)
       }
     }

@@ -7,19 +7,22 @@ proof fn revisions_match(
   was: Film,
   now: Film,
   withdrawn: Set<RepairId>,
+  adopted: Set<Frame>,
 ) {
   require revisions.size == repairs.size
   require every at, made in repairs {
     was.step_for(made.spot) == revisions[at].was
-      and revisions[at].now == if withdrawn.has(made.id) { none } else { now.step_for(made.spot) }
+      and revisions[at].now
+        == if is_kept(made, withdrawn, adopted) { now.step_for(made.spot) } else { none }
   }
 
   claim as_made(revisions) == steps_in(was, repairs)
-  claim as_revised(revisions) == steps_in(now, repairs.filter(made => not withdrawn.has(made.id)))
+  claim as_revised(revisions)
+    == steps_in(now, repairs.filter(made => is_kept(made, withdrawn, adopted)))
 
   if not repairs.is_empty() {
     last = repairs.size - 1
-    revisions_match(repairs[..last], revisions[..last], was, now, withdrawn)
+    revisions_match(repairs[..last], revisions[..last], was, now, withdrawn, adopted)
   }
 }
 
