@@ -97,6 +97,15 @@ const exit_output_lost = 3
 
 // Returns what to print. The reel is unlocked by then, so a slow reader holds nobody up.
 fn run(path: Path, command: Command) -> Text {
+  // Each --force lifts just its own refusal.
+  claim before reel.settle(_, _, forced) {
+    if forced { command is :recover(Recover { force: true }) }
+  }
+
+  claim before Reel.commit(_, _, forced) {
+    if forced { command is :withdraw(Withdraw { force: true, .. }) }
+  }
+
   match command {
     :init(Init { width, height, format }) => {
       commands.listing(reel.create(path, Layout { width, height, format }).history)

@@ -381,7 +381,10 @@ fn Reel.check_and_apply(self, edit change: Change, force: Bool) {
 // Undoes a change that failed. If only its last sync failed, it's made after all, and this returns
 // true.
 fn Reel.back_out(self, next: History) -> Bool {
-  claim if succeeds and result { is_made(next) }
+  claim if succeeds and result {
+    is_made(next) and every Frames.write(_, blocks) returned _ { blocks.is_empty() }
+  }
+
   claim before originals.remove_unmade(_, pack) {
     any load(_) returned found { pack == found.history.next_id }
   }
@@ -436,6 +439,7 @@ fn Reel.apply(self, edit change: Change, intact: Set<Frame>) {
     last save(_, journal) returned _
       and journal.history == @history
       and journal.undo.map(block => block.area) == blocks.map(block => block.area)
+      and journal.intended == blocks
   }
 
   // That journal holds the bytes that were read from those areas, before anything was written.
@@ -504,6 +508,14 @@ fn settle(folder: io.Folder, take journal: Journal, force: Bool) -> History {
     any Frames.write(_, blocks) returned _ { blocks == (old journal).undo }
   }
 
+  // Without force, nothing is written until every byte has been read, and found to be the torn
+  // change's own. That's unless an earlier build left the journal.
+  claim before Frames.write(written, blocks) {
+    force or (old journal).intended.is_empty() or every index, saved in blocks {
+      (old journal).intended.get(index) is some(next) and is_found_torn(written, saved, next)
+    }
+  }
+
   // Nothing else is written, and the history stays the one that they belong to.
   claim before Frames.write(written, blocks) {
     blocks == (old journal).undo
@@ -532,20 +544,52 @@ fn settle(folder: io.Folder, take journal: Journal, force: Bool) -> History {
   history
 }
 
+// Whether the area was read from these frames, and each of its bytes was the old one or the new
+// one.
+spec fn is_found_torn(torn: Frames, saved: Block, next: Block) -> Bool {
+  any Frames.read(from, area) returned found {
+    from.layout == torn.layout
+      and identical(from.files, torn.files)
+      and area == saved.area
+      and every at, byte in found.bytes {
+        saved.bytes.get(at) == byte or next.bytes.get(at) == byte
+      }
+  }
+}
+
 // Fails unless each byte in these areas is its old value or its new one. A write can stop at any
 // byte, even within a pixel, and a power cut can keep any part of it.
 fn check_only_torn(torn: Frames, undo: [Block], intended: [Block]) {
+  claim if succeeds {
+    every index, saved in undo {
+      intended.get(index) is some(next) and is_found_torn(torn, saved, next)
+    }
+  }
+
   var changed = Set<Frame>()
   for index, saved in undo {
-    for at, byte in torn.read(saved.area).bytes {
-      if byte != saved.bytes[at] and byte != intended[index].bytes[at] {
-        changed.add(saved.area.frame)
-        break
+    invariant if changed.is_empty() {
+      every done, block in undo[..index] {
+        intended.get(done) is some(next) and is_found_torn(torn, block, next)
       }
+    }
+
+    if not is_mix_of(torn.read(saved.area).bytes, saved.bytes, intended[index].bytes) {
+      changed.add(saved.area.frame)
     }
   }
 
   if not changed.is_empty() { fail Problem.changed_while_torn(changed.keys()) }
+}
+
+fn is_mix_of(found: [u8], a: [u8], b: [u8]) -> Bool {
+  claim result == every at, byte in found { a.get(at) == byte or b.get(at) == byte }
+
+  for at, byte in found {
+    if byte != a[at] and byte != b[at] { return false }
+  }
+
+  true
 }
 
 fn load(folder: io.Folder) -> Journal {
