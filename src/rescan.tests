@@ -258,6 +258,30 @@ test "repairs whose saved pixels are lost can be given up" with scenarios {
   })
 }
 
+test "neighbors whose saved pixels are all lost are given up together" with scenarios {
+  with_repaired_reel(() => {
+    remove_file("reel/.retouch/originals/1")
+    repaired = reel_bytes()
+    expect_refusal("adopt 2 --force", `"reel/.retouch/originals/1": no such file or folder`)
+    expect run_command("reel adopt 2 3 4 --force").exit_code == 0
+    expect_output("withdraw --all", "")
+    expect reel_bytes() == repaired
+  })
+}
+
+test "a scan that replaced a torn frame is adopted from its copy" with scenarios {
+  with_repaired_reel(() => {
+    kill_at_write(3, "withdraw --all")
+    write_file("reel/2.raw", "gggggggY")
+    expect_refusal("adopt 2", changed_while_torn("frame 2"))
+    _ = simulate(() => run_command("reel recover --force"))
+    expect run_command("reel recover --force").exit_code == 0
+    write_file("reel/2.raw", "gggggggY")
+    expect_output("adopt 2", adopted_2)
+    expect middle_frames() == "gggggggY jiiiiiii nmmmmmmm"
+  })
+}
+
 test "whatever fails, adopting a frame with no repairs is done whole or not at all" with scenarios {
   with_repaired_reel(() => {
     write_file("reel/5.raw", "zzzzzzzz")

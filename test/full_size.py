@@ -27,6 +27,11 @@ def digests():
     return found
 
 
+def scan(frame):
+    with open(f"reel/{frame}.raw", "wb") as file:
+        file.write(rng.randbytes(WIDTH * HEIGHT * PIXEL_SIZE))
+
+
 def random_spot():
     size = f"{rng.randint(1, 40)}x{rng.randint(1, 40)}"
     return f"{rng.randrange(FRAMES)}:{size}+{rng.randrange(1000)}+{rng.randrange(1000)}"
@@ -45,8 +50,7 @@ def interrupt(signal_number, *arguments):
 
 os.mkdir("reel")
 for frame in range(FRAMES):
-    with open(f"reel/{frame}.raw", "wb") as file:
-        file.write(rng.randbytes(WIDTH * HEIGHT * PIXEL_SIZE))
+    scan(frame)
 scans = digests()
 run("init", f"--width={WIDTH}", f"--height={HEIGHT}", "--format=rgb48le")
 
@@ -66,6 +70,18 @@ run("withdraw", "--all")
 assert digests() == scans
 run("repair", *spots[500:])
 assert digests() == withdrawn
+run("withdraw", "--all")
+
+# Adopting a new scan is the same as making only the other frames' repairs, beside that scan.
+run("repair", *spots)
+scan(1)
+scans[1] = digests()[1]
+run("adopt", "1")
+adopted = digests()
+run("withdraw", "--all")
+assert digests() == scans
+run("repair", *[spot for spot in spots if not spot.startswith("1:")])
+assert digests() == adopted
 run("withdraw", "--all")
 
 # The largest spot is a whole frame. SIGTERM lets such a repair finish.

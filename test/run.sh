@@ -39,3 +39,15 @@ code=0
 "$PROGRAM" reel repair 2:1x1+0+0 > /dev/full || code=$?
 test "$code" = 3
 test "$(cat reel/2.raw)" = cXXXXXXX
+
+# An adopted frame is only read, so it may have another name, unless that one would be written.
+printf kkkkkkkk > scan
+ln -f scan reel/3.raw
+touch -d @0 scan
+test "$("$PROGRAM" reel adopt 3)" = "redid repair 2: 2:1x1+0+0 from 1 and 3"
+test "$(cat reel/2.raw) $(stat -c %Y scan)" = "fXXXXXXX 0"
+ln -f reel/2.raw reel/3.raw
+expect_refusal 'hard link' reel adopt 3 --force
+ln -sf 1.raw reel/3.raw
+expect_refusal 'link' reel adopt 3 --force
+test "$(cat reel/2.raw)" = fXXXXXXX
