@@ -51,3 +51,12 @@ expect_refusal 'hard link' reel adopt 3 --force
 ln -sf 1.raw reel/3.raw
 expect_refusal 'link' reel adopt 3 --force
 test "$(cat reel/2.raw)" = fXXXXXXX
+
+# Work can go on after the whole folder of saved pixels is lost.
+mv scan reel/3.raw
+rm -r reel/.retouch/originals
+"$PROGRAM" reel adopt 2 --force 2> warnings
+"$PROGRAM" reel recover 2>> warnings
+"$PROGRAM" reel repair 2:1x1+1+0
+"$PROGRAM" reel withdraw --all
+test "$(cat reel/2.raw warnings)" = fXXXXXXX
