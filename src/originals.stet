@@ -36,6 +36,8 @@ pub fn save(folder: io.Folder, pack: Size, blocks: [Block]) -> List<Receipt> {
     }
   }
 
+  // The folder may have been lost, and its repairs given up.
+  if not folder.exists(pack_folder) { folder.make_folders(pack_folder) }
   folder.save_with(pack_file(pack), add => for block in blocks { add(block.bytes) })
 
   var receipts = List<Receipt>(), offset: Size = 0
@@ -81,6 +83,7 @@ pub fn remove_unmade(folder: io.Folder, pack: Size) {
     }
   }
 
+  if not folder.exists(pack_folder) { return }
   for name in folder.list_names(pack_folder) {
     // A file is hidden until its save has finished.
     if name == "{pack}" or name.starts_with(".") {
@@ -95,6 +98,7 @@ pub fn remove_all_but(folder: io.Folder, packs: Set<Size>) {
     every pack in packs { removed != pack_file(pack) }
   }
 
+  if not folder.exists(pack_folder) { return }
   kept = Set.of(packs.map(pack => pack_file(pack)))
   for name in folder.list_names(pack_folder) {
     file = "{pack_folder}/{name}"
