@@ -30,8 +30,8 @@ None.
 - A frame that's a symbolic link is refused. One with a second hard link can lend pixels, but isn't
   patched, since its other name would change too. Nor is it rolled back, until that link is gone.
 - If another program has changed the pixels in a frame's spots, nothing is written to that frame,
-  except by `withdraw --force` and by recovery. Force only overwrites the spots that it withdraws or
-  redoes, and is needed again for as long as any other spot isn't what its repair would give.
+  except by recovery (rule 7) and `withdraw --force`. That only overwrites the spots that it withdraws
+  or redoes, and is needed again for as long as any other spot isn't what its repair would give.
   It has to work those spots out, so it fails if what they borrow is lost, unless they're withdrawn too.
   Changes outside the spots are kept, and a repair that's redone borrows them.
 - `adopt` looks at every frame that it names before it suspects a typing mistake, and one refusal
@@ -39,7 +39,7 @@ None.
 - `adopt` needs the saved pixels of the repairs that it redoes or borrows from. So if one file of
   them is lost, the frames whose repairs depend on each other have to be adopted together.
 - A change that a build without `recover --force` left torn is rolled back whatever the frames hold,
-  since its journal doesn't say what it was writing.
+  since its journal doesn't say what it was writing. Such a build calls this one's history damaged.
 - Once a command has begun to write, SIGINT, SIGTERM and SIGHUP wait until it has finished.
 - If a command says that its change may be torn, `recover` leaves all of it or none, and `list` shows
   which.

@@ -55,6 +55,27 @@ once took 50 s, and withdrawing them 26 s and 1 GB, which is about seven times t
 In `gray` it can be over twenty times. The time also grows with the square of the spots in one frame:
 30,000 of them took 3 s.
 
+## Scanning a frame again
+
+1. If a command has crashed, run `recover`.
+2. Replace the frame's file, while no command is running.
+3. Run `adopt` with every frame that you replaced. Their repairs are dropped, and those that borrow
+   from them are redone. From then on, withdrawing goes back to the new scans.
+
+If you replaced a frame first and recovery is refused, copy the new scan elsewhere, run
+`recover --force`, copy it back, and adopt it.
+
+`adopt` refuses a frame whose spots all still hold what its repairs left, since a typing mistake
+would lose the originals. `--force` lifts only that refusal. That's also how to give up repairs whose
+saved pixels are lost: name all their frames, which keep the fills for good.
+
+Other programs may write to the frames between commands. These writes aren't noticed:
+
+- A change to pixels that a repair borrowed. Until you adopt that frame, a withdrawal may not give
+  the same frames as if the repair had never been made.
+- A write during a command. A program that runs under `flock REEL` takes its turn instead.
+- A new scan whose bytes in the spots happen to match what a repair or a torn change could have left.
+
 ## What's proved
 
 **What a repair means.**
@@ -68,14 +89,16 @@ In `gray` it can be over twenty times. The time also grows with the square of th
 
 **What each command decides to write.** These hold for a command that succeeds, provided that it
 finds the reel as its history says: the frames that it reads have what the standing repairs left on
-the scans, and the saved pixels that it reads are the scans' own.
+the scans, and the saved pixels that it reads are the scans' own. A frame that's being adopted may
+hold anything, and that counts as its scan.
 
-- The bytes that `repair`, `withdraw`, `cut` and `uncut` set out to write give the same frames as
-  making just the standing repairs on the scans, in order, under the cuts that are now marked. They
-  write only marked spots, and miss no pixel that has to change.
+- The bytes that `repair`, `withdraw`, `cut`, `uncut` and `adopt` set out to write give the same
+  frames as making just the standing repairs on the scans, in order, under the cuts that are now
+  marked. They write only marked spots, and miss no pixel that has to change.
 - Each adds or takes away just the repairs or the cuts that it's asked to. So after a withdrawal the
   frames are as if those repairs had never been made, and after `withdraw --all` they have the
   scans' own bytes.
+- `adopt` sets out to write no frame that it names, and reads none of the pixels saved for them.
 - What's saved for a new repair is the scan's own pixels in its spot and no others, even where an
   earlier repair has covered them.
 
@@ -90,11 +113,15 @@ the scans, and the saved pixels that it reads are the scans' own.
 - A command takes the reel's lock before it reads the history, and doesn't go on until it has rolled
   back any journal that it finds there.
 - A change writes no spot until a journal has been saved with the bytes that it read from all its
-  spots. Its new history isn't saved until the writing has succeeded.
+  spots, and those that it's about to write. Its new history isn't saved until the writing has
+  succeeded.
 - A journal reads back as it was saved. Rolling back writes just its bytes, and keeps the journal
   until they're written.
-- Without `--force`, a change writes no frame until every repaired spot in it has been read into a
-  checksum that matched the saved one.
+- Except in `recover --force`, rolling back writes no frame until it has read every byte that it
+  will overwrite, and found each to be the journal's old value or its new one. That leaves out a
+  journal from an earlier build, which has no new values.
+- Except in `withdraw --force`, a change writes no frame until every repaired spot in it has been
+  read into a checksum that matched the saved one.
 
 **Where the proofs stop.** Each is about one run of the program. That the next run finds what this
 one left is only tested, and so is byte-for-byte restoration over a whole series of commands. The
@@ -110,7 +137,9 @@ would also allow a command that always refused.
   written as its receipts say.
 - That a crash leaves all of a change or none, and that recovery frees what's left over.
   Simulations try a kill, a power cut and a failing disk at the file operations of `init`, a repair,
-  a withdrawal and a cut.
+  a withdrawal, a cut and an adoption.
+- That recovery needs no force if the torn change could have left every byte.
+- That `adopt` refuses a frame that's missing, has the wrong size or still holds its repairs.
 - That a change which is refused, or runs out of room, leaves nothing behind.
 - That the checksum which is saved for a frame is the right one, also after `--force`.
 - Commands that run at the same time, signals, symbolic links, finding the frames, and reading the
