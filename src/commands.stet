@@ -297,7 +297,6 @@ fn revise(
     prove every block in blocks {
       picture.shows(history.layout, block, scans, history.standing())
     } by {
-      prove plan.targets.has(block.area)
       picture.shows_the_same(history.layout, block, scans, plan.steps, history.standing())
     }
   }
