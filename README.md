@@ -50,10 +50,10 @@ frames are 4x2 gray pixels, so that `cat` can show them.
   was done but its report couldn't be written.
 
 Time and memory go by the spots, and not by the size of the frames. On 2,000 4K frames (sparse files)
-with 100,000 repairs, one more repair or a simple withdrawal took under 0.1 s. Making all 100,000 at
-once took 50 s, and withdrawing them 26 s and 1 GB, which is about seven times the covered pixels.
-In `gray` it can be over twenty times. The time also grows with the square of the spots in one frame:
-30,000 of them took 3 s.
+with 100,000 repairs, one more repair, a simple withdrawal or adopting a frame took under 0.1 s.
+Making all 100,000 at once took 12 s, and withdrawing them 7 s and 0.7 GB, which is about five times
+the covered pixels in `rgb48le`. In `gray` it can be over twenty times. The time also grows with the
+square of the spots in one frame: 30,000 of them took 3 s.
 
 ## Scanning a frame again
 
@@ -115,8 +115,8 @@ hold anything, and that counts as its scan.
 - A change writes no spot until a journal has been saved with the bytes that it read from all its
   spots, and those that it's about to write. Its new history isn't saved until the writing has
   succeeded.
-- A journal reads back as it was saved. Rolling back writes just its bytes, and keeps the journal
-  until they're written.
+- A journal reads back as it was saved. Rolling back writes just its old bytes, and keeps the
+  journal until they're written.
 - Except in `recover --force`, rolling back writes no frame until it has read every byte that it
   will overwrite, and found each to be the journal's old value or its new one. That leaves out a
   journal from an earlier build, which has no new values.
