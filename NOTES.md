@@ -42,7 +42,7 @@ None.
   since its journal doesn't say what it was writing. Such a build calls this one's history damaged.
 - Once a command has begun to write, SIGINT, SIGTERM and SIGHUP wait until it has finished.
 - If a command says that its change may be torn, `recover` leaves all of it or none, and `list` shows
-  which.
+  which. It can't for an `adopt` that drops no repair, so run that again.
 - The pixels that one `repair` command saved are freed when the last of its repairs is withdrawn or
   dropped. If they were never made, the command frees them as it gives up, or else `recover` does.
 - Every change, even a withdrawal, needs free room for the history and twice the pixels that it
