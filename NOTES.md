@@ -6,22 +6,31 @@ None.
 ## Rules that must always hold
 1. Withdrawing every repair restores each frame byte for byte, to what was last adopted if it was.
 2. Pixels outside the marked spots never change.
-3. No repair borrows across a scene cut.
-4. Withdrawing one repair gives the same frames as if it had never been made.
-5. No pixel is overwritten until it has been saved, and a torn repair is rolled back whole.
+3. No repair borrows across a scene cut, however far away its lender is.
+4. Withdrawing one repair gives the same frames as if it had never been made, with spans and
+   motion too.
+5. No pixel is overwritten until it has been saved, and a torn repair is rolled back whole, on all
+   the frames of its span.
 6. Only the covered pixels are saved, and a frame is patched in place, never copied.
 7. Without `--force`, recovery never overwrites a byte that the torn change can't have left there.
 8. `adopt` never writes to a frame that it names, and leaves the others as if that frame had always
    been the scan and had never been repaired.
+9. A repair never borrows from a frame of its own span, or from outside the picture.
 
 ## Other rules
-- A repair borrows its neighbors as earlier repairs left them. If a neighbor has dust in the same
-  place that isn't repaired yet, that dust is borrowed. An average rounds halves up.
-- A cut counts as if it had always been marked. One that would leave a repair with no neighbor is
-  refused until that repair is withdrawn. Marking a cut twice changes nothing.
+- A repair borrows from its lenders as earlier repairs left them. If a lender has dust there that
+  isn't repaired yet, that dust is borrowed.
+- With both lenders A and B, each channel of frame F is (a×(B−F) + b×(F−A)) / (B−A), with halves
+  rounded up.
+- A spot's refusal names the first frame of its span that's missing, or else the first with no lender.
+- A motion has no plus signs. One that doesn't fit in 64 bits is malformed.
+- A cut counts as if it had always been marked. One that would leave any frame of a repair with no
+  lender is refused until that repair is withdrawn. Marking a cut twice changes nothing.
 - A repair keeps its number when it's redone, and no number is used twice.
-- A repair that overlapped or borrowed from a redone one is redone too, and is reported even if its
-  pixels come out the same.
+- Redoing goes frame by frame. A frame of a repair is redone if the lenders that it uses change or
+  are adopted, or if its spot or a rectangle that it reads overlaps something earlier that's
+  withdrawn or redone. It's reported even if its pixels come out the same.
+- A span keeps its lenders when `adopt` drops some of its frames, so it never borrows from those.
 - `init` fixes the set of frames. To add or rename some, withdraw everything, remove .retouch, and
   start again. Hidden files and those that don't end in .raw are ignored.
 - If the history is missing but saved pixels are left, every command is refused, `init` too.
@@ -39,7 +48,8 @@ None.
 - `adopt` needs the saved pixels of the repairs that it redoes or borrows from. So if one file of
   them is lost, the frames whose repairs depend on each other have to be adopted together.
 - A change that a build without `recover --force` left torn is rolled back whatever the frames hold,
-  since its journal doesn't say what it was writing. Such a build calls this one's history damaged.
+  since its journal doesn't say what it was writing.
+- A build without spans calls a history damaged once this one has saved a repair in it.
 - Once a command has begun to write, SIGINT, SIGTERM and SIGHUP wait until it has finished.
 - If a command says that its change may be torn, `recover` leaves all of it or none, and `list` shows
   which. It can't for an `adopt` that drops no repair, so run that again.
