@@ -10,6 +10,12 @@ pub const max_extent = 1 << 28
 pub type Extent = Int where 1 <= it <= max_extent
 pub type Offset = Int where 0 <= it <= max_extent
 
+// How many frames away a lender is. The bound keeps a weighted sum of channels within an Int, and
+// is more frames than a Map can hold.
+pub const max_distance = 1 << 32
+
+pub type Distance = Int where 1 <= it <= max_distance
+
 // One pixel of one frame. The top left corner is at 0, 0.
 pub data Place { frame: Frame, x: Int, y: Int }
 

@@ -1,6 +1,7 @@
 // The order of the frames, the scene cuts, and which frames a repair may borrow from.
 import bytes { Bytes }
 import ./area { Area, Frame }
+import ./patch { Weights }
 
 pub data Film {
   files: Map<Frame, Text>,   // each frame's file name
@@ -9,9 +10,9 @@ pub data Film {
 
 pub Film is Bytes
 
-// A spot, and the two frames whose average fills it. With only one neighbor to borrow from, both
-// are that neighbor.
-pub data Step { spot: Area, before: Frame, after: Frame }
+// A spot, and the two frames whose blend fills it. With only one frame to borrow from, both are
+// that frame.
+pub data Step { spot: Area, before: Frame, after: Frame, weights: Weights = Weights { a: 1, b: 1 } }
 
 // The pixels that the step borrows.
 pub fn Step.source_before(self) -> Area { @spot.in_frame(@before) }

@@ -1,5 +1,5 @@
 // Rectangles of pixels in memory, and how to blend and stack them.
-import ./area { Area, Frame, Place }
+import ./area { Area, Distance, Frame, Place }
 
 // Up to four channels of 16 bits each, with the first in the lowest bits.
 pub type Pixel = u64
@@ -13,8 +13,47 @@ pub spec fn channel(pixel: Pixel, index: Int) -> Int {
   }
 }
 
-// Averages two pixels channel by channel, and rounds halves up.
-pub fn blend(a: Pixel, b: Pixel) -> Pixel {
+// How much each of two pixels counts in a blend.
+pub data Weights { a: Distance, b: Distance }
+
+// Takes the weighted average of two pixels, channel by channel, and rounds halves up.
+pub fn blend(a: Pixel, b: Pixel, weights: Weights) -> Pixel {
+  claim never panics
+  claim every index in 0..4 {
+    is_rounded(
+      channel(result, index),
+      channel(a, index) * weights.a + channel(b, index) * weights.b,
+      weights.a + weights.b,
+    )
+  }
+
+  // A fill is never brighter than both of its lenders, or darker than both.
+  claim every index in 0..4 {
+    min(channel(a, index), channel(b, index))
+      <= channel(result, index)
+      <= max(channel(a, index), channel(b, index))
+  }
+
+  // Most spots are on one frame, and this spares them the divisions.
+  if weights.a == weights.b { return average(a, b) }
+
+  blend_channel(a & 0xffff, b & 0xffff, weights)
+    | (blend_channel((a >> 16) & 0xffff, (b >> 16) & 0xffff, weights) << 16)
+    | (blend_channel((a >> 32) & 0xffff, (b >> 32) & 0xffff, weights) << 32)
+    | (blend_channel(a >> 48, b >> 48, weights) << 48)
+}
+
+// Whether `value` is the whole number nearest to sum / count, or the higher one if two are as near.
+spec fn is_rounded(value: Int, sum: Int, count: Int) -> Bool {
+  -count < 2 * (value * count - sum) <= count
+}
+
+fn blend_channel(a: u64, b: u64, weights: Weights) -> u64 {
+  total = weights.a + weights.b
+  u64((Int(a) * weights.a + Int(b) * weights.b + total / 2) / total)
+}
+
+fn average(a: Pixel, b: Pixel) -> Pixel {
   claim never panics
   claim every index in 0..4 {
     channel(result, index) == (channel(a, index) + channel(b, index) + 1) / 2
@@ -42,7 +81,7 @@ pub fn Patch.filled_by(area: Area, pixel_at: fn(Int, Int) -> Pixel) -> Patch {
 }
 
 // Blends two patches of the area's size.
-pub fn Patch.between(area: Area, before: Patch, after: Patch) -> Patch {
+pub fn Patch.between(area: Area, before: Patch, after: Patch, weights: Weights) -> Patch {
   require before.area == area.in_frame(before.area.frame)
   require after.area == area.in_frame(after.area.frame)
   claim result.area == area
@@ -51,11 +90,12 @@ pub fn Patch.between(area: Area, before: Patch, after: Patch) -> Patch {
       result.at(place) == blend(
         before.at(place.in_frame(before.area.frame)),
         after.at(place.in_frame(after.area.frame)),
+        weights,
       )
     }
   }
 
-  Patch.filled_by(area, (x, y) => blend(before.rows[y][x], after.rows[y][x]))
+  Patch.filled_by(area, (x, y) => blend(before.rows[y][x], after.rows[y][x], weights))
 }
 
 // Takes the other patch's pixels wherever the two overlap.

@@ -2,17 +2,33 @@ fn solid(spot: Str, pixel: Pixel) -> Patch {
   Patch.filled_by(area.parse(spot) else panic("not a spot"), (_, _) => pixel)
 }
 
-expect blend(0xffff_0000_0001_00ff, 0xffff_ffff_0000_0100) == 0xffff_8000_0001_0100
+const even = Weights { a: 1, b: 1 }
+
+expect blend(0xffff_0000_0001_00ff, 0xffff_ffff_0000_0100, even) == 0xffff_8000_0001_0100
 
 test "each channel is averaged on its own" (a: Pixel, b: Pixel) {
   shift = each(0, 16, 32, 48)
   sum = ((a >> shift) & 0xffff) + ((b >> shift) & 0xffff)
-  expect ((blend(a, b) >> shift) & 0xffff) == (sum + 1) / 2
+  expect ((blend(a, b, even) >> shift) & 0xffff) == (sum + 1) / 2
+}
+
+test "a weighted blend rounds halves up, whichever pixel is brighter" {
+  expect blend(0, 2, Weights { a: 3, b: 1 }) == 1
+  expect blend(2, 0, Weights { a: 3, b: 1 }) == 2
+  expect blend(0, 1, Weights { a: 2, b: 1 }) == 0
+  expect blend(1, 0, Weights { a: 2, b: 1 }) == 1
+}
+
+test "each channel is weighted on its own" (a: Pixel, b: Pixel, weights: Weights) {
+  shift = each(0, 16, 32, 48)
+  sum = Int((a >> shift) & 0xffff) * weights.a + Int((b >> shift) & 0xffff) * weights.b
+  total = weights.a + weights.b
+  expect Int((blend(a, b, weights) >> shift) & 0xffff) == (2 * sum + total) / (2 * total)
 }
 
 test "a patch between two others blends the pixels in the same position" {
   before = Patch.filled_by(try area.parse("1:2x2+5+5"), (x, y) => u64(10 * y + 2 * x))
-  middle = Patch.between(before.area.in_frame(2), before, solid("3:2x2+5+5", 100))
+  middle = Patch.between(before.area.in_frame(2), before, solid("3:2x2+5+5", 100), even)
   expect middle.rows == [[50, 51], [55, 56]]
 }
 

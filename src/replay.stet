@@ -30,6 +30,7 @@ pub spec fn pixel_after(start: Pixels, steps: [Step], place: Place) -> Pixel {
   patch.blend(
     pixel_after(start, earlier, place.in_frame(last.before)),
     pixel_after(start, earlier, place.in_frame(last.after)),
+    last.weights,
   )
 }
 
@@ -85,7 +86,7 @@ pub fn render(steps: [Step], targets: [Area]) -> List<Patch> {
     // A step borrows from its neighbors as the earlier steps left them.
     before = fills.over(fetch(step.source_before()))
     after = fills.over(fetch(step.source_after()))
-    fills.add(Patch.between(step.spot, before, after))
+    fills.add(Patch.between(step.spot, before, after, step.weights))
   }
 
   var patches = List<Patch>()

@@ -21,3 +21,14 @@ test "a step borrows from the steps before it, and not from those after it" {
   expect render([first, second], [second.spot])[0].rows == [[150, 100]]
   expect render([second, first], [second.spot])[0].rows == [[100, 100]]
 }
+
+test "a step weighs its two lenders" {
+  step = Step {
+    spot: spot("2:1x1+0+0"),
+    before: 1,
+    after: 5,
+    weights: patch.Weights { a: 3, b: 1 },
+  }
+
+  expect render([step], [step.spot])[0].rows == [[200]]
+}
