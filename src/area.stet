@@ -27,8 +27,10 @@ pub data Area { frame: Frame, left: Offset, top: Offset, width: Extent, height: 
 pub Area is Bytes
 
 pub Area is Shown {
-  fn text(self) -> Text { "{@frame}:{@width}x{@height}+{@left}+{@top}" }
+  fn text(self) -> Text { "{@frame}:{@rectangle()}" }
 }
+
+pub fn Area.rectangle(self) -> Text { "{@width}x{@height}+{@left}+{@top}" }
 
 pub fn parse(text: Str) -> Area? {
   (frame, some(rectangle)) = text.cut(':') else return none

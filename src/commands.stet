@@ -1,9 +1,10 @@
 // What each command changes. None of them writes a frame: `Reel.commit` does that.
 part proofs/commands
 
-import ./area { Area, Frame, Place, covers }
+import ./area { Frame, Place, covers }
 import ./film { Film, Step }
 import ./history { History, Repair, RepairId, steps_in }
+import ./mark { Mark, Part, are_parts }
 import ./originals { Receipt }
 import ./picture
 import ./problem { Problem }
@@ -13,7 +14,7 @@ import ./rework { Revision, as_made, as_revised }
 import ./seals
 
 pub type Request =
-  | repair(List<Area>)
+  | repair(List<Mark>)
   | withdraw(List<RepairId>)
   | withdraw_all
   | cut(List<Frame>)
@@ -51,9 +52,8 @@ spec fn is_sound_adopting(change: Change, reel: Reel, adopted: Set<Frame>) -> Bo
 // The repairs and the cuts have changed as the request says, and in no other way.
 spec fn is_as_asked(now: History, was: History, request: Request) -> Bool {
   has_right_repairs = match request {
-    :repair(spots) => was.repairs.is_prefix_of(now.repairs)
-      and now.repairs.size == was.repairs.size + spots.size
-      and every at, spot in spots { now.repairs[was.repairs.size + at].spot == spot }
+    :repair(marks) => was.repairs.is_prefix_of(now.repairs)
+      and are_parts(now.repairs[was.repairs.size..].map(made => made.part()), marks, was.next_id)
     :withdraw(ids) => now.repairs == was.repairs.filter(made => not ids.has(made.id))
     :withdraw_all => now.repairs.is_empty()
     :cut(_) | :uncut(_) => now.repairs == was.repairs
@@ -83,7 +83,7 @@ pub fn decide(reel: Reel, request: Request) -> Outcome {
   claim never uses files except [files.read, Reel.save_originals]
 
   match request {
-    :repair(spots) => repair(reel, spots)
+    :repair(marks) => repair(reel, marks)
     :withdraw(ids) => withdraw(reel, ids)
     :withdraw_all => withdraw_all(reel)
     :cut(frames) => cut(reel, frames)
@@ -92,33 +92,47 @@ pub fn decide(reel: Reel, request: Request) -> Outcome {
   }
 }
 
-fn repair(reel: Reel, spots: [Area]) -> Outcome {
+fn repair(reel: Reel, marks: [Mark]) -> Outcome {
   claim if succeeds { is_sound(result.change, reel) }
   claim if succeeds { identical(result.change.history.film, reel.history.film) }
 
-  // It adds a repair for each spot, with a new number and the receipt for that spot's own pixels.
+  // Each mark gets a new number, and each of its frames gets the receipt for its own pixels.
   claim if succeeds {
-    any Reel.save_originals(_, _, saved) returned receipts {
-      saved == spots and has_added(result.change.history, reel.history, spots, receipts)
+    any mark.split(_, _) returned parts {
+      are_parts(parts, marks, reel.history.next_id)
+        and any Reel.save_originals(_, _, saved) returned receipts {
+          saved == parts.map(part => part.spot)
+            and has_added(result.change.history, reel.history, parts, receipts)
+        }
     }
+  }
+
+  claim if succeeds {
+    result.change.history.next_id == reel.history.next_id + marks.size
   }
 
   // The pack that it saves is named by a number that hasn't been used, and isn't used again.
   claim if succeeds and reel.history.is_next_id_free() { result.change.history.is_next_id_free() }
   claim before Reel.save_originals(_, pack, _) { pack == reel.history.next_id }
 
+  for marked in marks { check_mark(reel.history, marked) }
+
   var history = reel.history, report = ""
-  steps = spots.map(spot => step_for_new(history, spot))
+  parts = mark.split(marks, first_id: history.next_id)
+  spots = parts.map(part => part.spot)
+  steps = parts.map(
+    part => history.film.step_for(part.spot, part.track) else panic("each mark was checked")
+  )
   blocks = reel.render_onto_frames(steps)
   receipts = reel.save_originals(pack: history.next_id, spots: spots)
-  for at, step in steps {
-    invariant has_added(history, reel.history, spots[..at], receipts)
+  history.next_id += marks.size
+  for at, part in parts {
+    invariant has_added(history, reel.history, parts[..at], receipts)
     invariant history.standing() == reel.history.standing() + steps[..at]
 
-    made = Repair { id: history.next_id, spot: step.spot, original: receipts[at] }
-    report.add(describe(made, step))
+    made = Repair { id: part.id, spot: part.spot, track: part.track, original: receipts[at] }
+    report.add(describe(made, steps[at]))
     history.repairs.push(made)
-    history.next_id += 1
   }
 
   prove every scans: Pixels, place: Place {
@@ -133,24 +147,32 @@ fn repair(reel: Reel, spots: [Area]) -> Outcome {
   Outcome { change: Change { history, blocks }, report }
 }
 
-spec fn has_added(now: History, was: History, spots: [Area], receipts: [Receipt]) -> Bool {
-  now.repairs.size == was.repairs.size + spots.size
+spec fn has_added(now: History, was: History, parts: [Part], receipts: [Receipt]) -> Bool {
+  now.repairs.size == was.repairs.size + parts.size
     and was.repairs.is_prefix_of(now.repairs)
-    and now.next_id == was.next_id + spots.size
-    and every at, spot in spots {
+    and every at, part in parts {
       made = now.repairs[was.repairs.size + at]
-      made.id == was.next_id + at and made.spot == spot and receipts.get(at) == made.original
+      made.part() == part and receipts.get(at) == made.original
     }
 }
 
-fn step_for_new(history: History, spot: Area) -> Step {
-  claim if succeeds {
-    history.film.step_for(spot) == result and history.layout.contains(spot)
+fn check_mark(history: History, marked: Mark) {
+  claim if succeeds { history.layout.contains(marked.area) }
+
+  first = marked.area.frame
+  if marked.last < first { fail Problem.backward(marked) }
+
+  // A missing frame may be why another has no lender, so it's looked for first.
+  for frame in first..=marked.last {
+    if not history.film.files.has(frame) { fail Problem.no_frame(frame) }
   }
 
-  if not history.film.files.has(spot.frame) { fail Problem.no_frame(spot.frame) }
-  if not history.layout.contains(spot) { fail Problem.outside_frame(spot, history.layout) }
-  history.film.step_for(spot) else fail Problem.no_neighbor(spot.frame)
+  if not history.layout.contains(marked.area) { fail Problem.outside_frame(marked, history.layout) }
+  for frame in first..=marked.last {
+    if history.film.step_for(marked.area.in_frame(frame), marked.track_at(frame)) is none {
+      fail Problem.no_lender(frame, marked)
+    }
+  }
 }
 
 fn withdraw(reel: Reel, ids: [RepairId]) -> Outcome {
@@ -194,8 +216,11 @@ fn cut(reel: Reel, frames: [Frame]) -> Outcome {
     film.cuts.add(frame)
   }
 
-  stranded = reel.history.repairs.filter(made => film.step_for(made.spot) is none)
-  if not stranded.is_empty() { fail Problem.stranded(stranded.map(made => made.id)) }
+  stranded = reel.history.repairs.filter(made => film.step_for(made.spot, made.track) is none)
+  if not stranded.is_empty() {
+    fail Problem.stranded(Set.of(stranded.map(made => made.id)).keys())
+  }
+
   revise(reel, film, withdrawn: Set())
 }
 

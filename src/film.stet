@@ -1,6 +1,7 @@
 // The order of the frames, the scene cuts, and which frames a repair may borrow from.
 import bytes { Bytes }
 import ./area { Area, Frame }
+import ./mark { Track }
 import ./patch { Weights }
 
 pub data Film {
@@ -22,30 +23,57 @@ pub spec fn Film.is_same_scene(self, a: Frame, b: Frame) -> Bool {
   every cut in @cuts { (cut <= a) == (cut <= b) }
 }
 
-pub spec fn Film.may_lend(self, lender: Frame, to: Frame) -> Bool {
-  @files.has(lender) and (lender == to - 1 or lender == to + 1) and @is_same_scene(lender, to)
+// Whether the frame is just outside the spot's span, and in the spot's scene.
+pub spec fn Film.may_lend(self, lender: Frame, spot: Area, track: Track) -> Bool {
+  @files.has(lender)
+    and (lender == spot.frame - track.earlier - 1 or lender == spot.frame + track.later + 1)
+    and @is_same_scene(lender, spot.frame)
 }
 
-// Returns none if the spot's frame has no neighbor in its scene.
-pub fn Film.step_for(self, spot: Area) -> Step? {
-  // A spot borrows only from neighbors in its scene, and from every one that it has.
+// Returns none if the spot has no lender.
+pub fn Film.step_for(self, spot: Area, track: Track) -> Step? {
+  // A spot borrows only from frames that may lend to it, and from every one of those.
   claim if result is some(step) {
-    step.spot == spot and @may_lend(step.before, spot.frame) and @may_lend(step.after, spot.frame)
+    step.spot == spot and @may_lend(step.before, spot, track) and @may_lend(step.after, spot, track)
   }
 
   claim every frame: Frame {
-    if @may_lend(frame, spot.frame) {
+    if @may_lend(frame, spot, track) {
       result is some(step) and (step.before == frame or step.after == frame)
     }
   }
 
-  previous = @neighbor(spot.frame, spot.frame - 1)
-  next = @neighbor(spot.frame, spot.frame + 1)
-  Step { spot, before: try (previous else next), after: try (next else previous) }
+  // Each of two lenders counts for as much as the other is far away.
+  claim if result is some(step) and step.before != step.after {
+    step.weights.a == step.after - spot.frame and step.weights.b == spot.frame - step.before
+  }
+
+  match (@lender(spot, -track.earlier - 1), @lender(spot, track.later + 1)) {
+    (some(before), some(after)) => {
+      Step { spot, before, after, weights: Weights { a: track.later + 1, b: track.earlier + 1 } }
+    }
+    (some(only), none) | (none, some(only)) => Step { spot, before: only, after: only }
+    (none, none) => none
+  }
 }
 
-// Returns the frame with this number, unless it's missing or a cut lies between the two.
-fn Film.neighbor(self, frame: Frame, number: Int) -> Frame? {
-  other = try Frame.of(number)
-  if @files.has(other) and not @cuts.has(max(frame, other)) { other } else { none }
+// Returns the frame that's this many after the spot's, unless it's missing or across a cut.
+fn Film.lender(self, spot: Area, frames_on: Int) -> Frame? {
+  other = try Frame.of(spot.frame + frames_on)
+  if not @files.has(other) or @has_cut_between(spot.frame, other) { return none }
+  other
+}
+
+fn Film.has_cut_between(self, a: Frame, b: Frame) -> Bool {
+  claim result == not @is_same_scene(a, b)
+
+  // This goes through the cuts or the frames, whichever are fewer.
+  (low, high) = (min(a, b), max(a, b))
+  if @cuts.size < high - low { return @cuts.any(cut => low < cut <= high) }
+
+  for frame in low..high {
+    if @cuts.has(frame + 1) { return true }
+  }
+
+  false
 }

@@ -4,23 +4,27 @@ import xxh
 import ./area { Area, Frame }
 import ./film { Film, Step }
 import ./layout { Block, Layout }
+import ./mark { Part, Track }
 import ./originals { Receipt }
 
 // Repairs are numbered from 1, and a number is never used again.
 pub type RepairId = Size
 
-pub data Repair { id: RepairId, spot: Area, original: Receipt }
+// One frame of a repair. The frames of a span have the same number.
+pub data Repair { id: RepairId, spot: Area, original: Receipt, track: Track = Track {} }
+
+pub spec fn Repair.part(self) -> Part { Part { id: @id, spot: @spot, track: @track } }
 
 pub data History {
   layout: Layout,
   film: Film,
-  repairs: List<Repair> = [],  // those that stand, oldest first
+  repairs: List<Repair> = [],  // those that stand, in order of number and then of frame
   next_id: RepairId = 1,
   seals: Map<Frame, u64> = Map(),  // for each frame that has a repair (see seals.stet)
 }
 
 pub fn History.step_of(self, repair: Repair) -> Step {
-  @film.step_for(repair.spot) else panic("a repair that stands has a neighbor")
+  @film.step_for(repair.spot, repair.track) else panic("a repair that stands has a lender")
 }
 
 pub fn History.steps(self) -> List<Step> { @repairs.map(repair => @step_of(repair)) }
@@ -29,7 +33,7 @@ pub fn History.steps(self) -> List<Step> { @repairs.map(repair => @step_of(repai
 pub spec fn History.standing(self) -> [Step] { steps_in(@film, @repairs) }
 
 pub spec fn steps_in(film: Film, repairs: [Repair]) -> [Step] {
-  repairs.filter_map(repair => film.step_for(repair.spot))
+  repairs.filter_map(repair => film.step_for(repair.spot, repair.track))
 }
 
 pub spec fn History.has_spot(self, area: Area) -> Bool {

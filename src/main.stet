@@ -2,12 +2,13 @@
 import cli
 import io
 import sockets { Signals }
-import ./area { Area, Extent, Frame }
+import ./area { Extent, Frame }
 import ./commands { Outcome, Request }
 import ./frames
 import ./originals
 import ./history { RepairId }
 import ./layout { Format, Layout }
+import ./mark { Mark }
 import ./problem { Problem }
 import ./reel { Reel }
 
@@ -16,7 +17,7 @@ data Options { reel: cli.File, command: Command }
 
 type Command =
   | init(Init)             // set up a folder of numbered .raw frames
-  | repair(Repair)         // fill each spot, written FRAME:WIDTHxHEIGHT+LEFT+TOP
+  | repair(Repair)         // fill each spot, written FIRST[-LAST]:WIDTHxHEIGHT+LEFT+TOP
   | withdraw(Withdraw)     // take repairs back, and redo the later ones that depended on them
   | cut(frames: Frames)    // mark each frame as the first of a new scene
   | uncut(frames: Frames)  // remove such marks
@@ -129,16 +130,16 @@ fn run(path: Path, command: Command) -> Text {
   }
 }
 
-fn parse_spot(text: Str) -> Area { area.parse(text) else fail Problem.bad_spot(text) }
+fn parse_spot(text: Str) -> Mark { mark.parse(text) else fail Problem.bad_spot(text) }
 
 // Reads standard input if there's no path.
-fn read_spots(path: Path?) -> List<Area> {
-  var spots = List<Area>(), line_number = 0
+fn read_spots(path: Path?) -> List<Mark> {
+  var spots = List<Mark>(), line_number = 0
   io.reader_or_stdin(path).each_line(line => {
     line_number += 1
     text = line.cut('#').0.trim().utf8_lossy()
     if not text.is_empty() {
-      spots.push(area.parse(text) else fail Problem.bad_spot_line(line_number))
+      spots.push(mark.parse(text) else fail Problem.bad_spot_line(line_number))
     }
   })
 

@@ -125,7 +125,7 @@ test "spots can come from a file or from standard input" with scenarios {
     write_file("dust", "1:1x1+0+0\nhair\n")
     expect_refusal(
       "repair --from dust",
-      "line 2 isn't a spot, which looks like FRAME:WIDTHxHEIGHT+LEFT+TOP",
+      "line 2 isn't a spot, which looks like FIRST[-LAST]:WIDTHxHEIGHT+LEFT+TOP",
     )
   })
 }
@@ -153,7 +153,7 @@ test "one bad spot refuses them all" with scenarios {
     expect_refusal("repair 2:1x1+0+0 2:2x1+3+0", "2:2x1+3+0 doesn't fit in a 4x2 gray frame")
     expect_refusal(
       "repair 2:1x1+0+0 2:1x1",
-      "'2:1x1' isn't a spot, which looks like FRAME:WIDTHxHEIGHT+LEFT+TOP",
+      "'2:1x1' isn't a spot, which looks like FIRST[-LAST]:WIDTHxHEIGHT+LEFT+TOP",
     )
 
     expect is_as_scanned()
@@ -382,6 +382,7 @@ fn with_repaired_reel(scene: fn()) {
 // Commands that change such a reel.
 table Writer   | command: Str {
   repair       | "repair 2:2x2+1+0 3:4x2+0+0 2:1x2+2+0"
+  repair_span  | "repair 2-4:2x1+1+1"
   withdraw     | "withdraw 1"
   withdraw_all | "withdraw --all"
   cut          | "cut 2"

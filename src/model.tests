@@ -5,7 +5,7 @@ import server/scenarios { CommandResult, read_file_bytes, run_command, write_fil
 import ./main as retouch
 
 // The reel is small, so that repairs often overlap and borrow from each other.
-const frame_count = 6
+const frame_count = 8
 const width = 4
 const height = 3
 
@@ -21,10 +21,14 @@ table Kind | channels: Int | sample_size: Int | is_big_endian: Bool {
   rgba64be | 4             | 2                | true
 }
 
-data Spot { frame: Int, xs: (Int, Int), ys: (Int, Int) }
-data Repair { id: Int, spot: Spot }
+data Spot { first: Int, last: Int, xs: (Int, Int), ys: (Int, Int) }
 
-fn Spot.text(self) -> Text { "{@frame}:{@xs.1 - @xs.0}x{@ys.1 - @ys.0}+{@xs.0}+{@ys.0}" }
+// `frames` is those of the spot's span that haven't been dropped.
+data Repair { id: Int, spot: Spot, frames: List<Int> }
+
+fn Spot.text(self, span: Str) -> Text { "{span}:{@xs.1 - @xs.0}x{@ys.1 - @ys.0}+{@xs.0}+{@ys.0}" }
+
+fn Repair.name(self, frame: Int) -> Text { "repair {@id}: {@spot.text("{frame}")}" }
 
 // The frame, column and row of each pixel that the spot's rectangle has in this frame.
 fn Spot.pixels_in(self, frame: Int) -> List<(Int, Int, Int)> {
@@ -46,26 +50,32 @@ data Model {
 
 fn Model.scene_of(self, frame: Int) -> Int { @cuts.count(cut => cut <= frame) }
 
-fn Model.lenders(self, frame: Int) -> List<Int> {
-  [frame - 1, frame + 1].filter(other => {
+fn Model.lenders(self, spot: Spot, frame: Int) -> List<Int> {
+  [spot.first - 1, spot.last + 1].filter(other => {
     @scans.has(other) and @scene_of(other) == @scene_of(frame)
   })
 }
 
+fn Model.can_make(self, repair: Repair) -> Bool {
+  repair.frames.all(frame => @scans.has(frame) and not @lenders(repair.spot, frame).is_empty())
+}
+
 fn Model.is_possible(self) -> Bool {
-  @cuts.all(cut => @scans.has(cut)) and @repairs.all(repair => {
-    @scans.has(repair.spot.frame) and not @lenders(repair.spot.frame).is_empty()
-  })
+  @cuts.all(cut => @scans.has(cut)) and @repairs.all(repair => @can_make(repair))
 }
 
 fn Model.frames(self) -> Map<Int, List<Int>> {
   var frames = @scans
   for repair in @repairs {
-    Spot { frame, xs, ys } = repair.spot
-    lenders = @lenders(frame)
-    for y in ys.0..ys.1 {
-      for at in (y * width + xs.0) * @kind.channels..(y * width + xs.1) * @kind.channels {
-        frames[frame][at] = lenders.sum(lender => frames[lender][at]).ceil_div(lenders.size)
+    spot = repair.spot
+    for frame in repair.frames {
+      lenders = @lenders(spot, frame)
+      for (_, x, y) in spot.pixels_in(frame) {
+        for channel in 0..@kind.channels {
+          at = (y * width + x) * @kind.channels + channel
+          borrowed = lenders.map(lender => frames[lender][at])
+          frames[frame][at] = fill(frame, lenders, borrowed)
+        }
       }
     }
   }
@@ -73,45 +83,55 @@ fn Model.frames(self) -> Map<Int, List<Int>> {
   frames
 }
 
-fn Model.describe(self, repair: Repair) -> Text {
-  lenders = @lenders(repair.spot.frame).map(lender => "{lender}").join(" and ")
-  "repair {repair.id}: {repair.spot.text()} from {lenders}\n"
+fn fill(frame: Int, lenders: [Int], borrowed: [Int]) -> Int {
+  if lenders.size == 1 { return borrowed[0] }
+  sum = borrowed[0] * (lenders[1] - frame) + borrowed[1] * (frame - lenders[0])
+  distance = lenders[1] - lenders[0]
+  sum / distance + if 2 * (sum % distance) >= distance { 1 } else { 0 }
+}
+
+fn Model.describe(self, repair: Repair, frame: Int) -> Text {
+  lenders = @lenders(repair.spot, frame).map(lender => "{lender}").join(" and ")
+  "{repair.name(frame)} from {lenders}\n"
+}
+
+fn Model.describe_all(self, repairs: [Repair]) -> Text {
+  repairs.flat_map(repair => repair.frames.map(frame => @describe(repair, frame))).join("")
 }
 
 fn Model.listing(self) -> Text {
   "{@scans.size} frames of {width}x{height} {@kind.name}\n"
     + @cuts.sorted().map(cut => "cut before frame {cut}\n").join("")
-    + @repairs.map(repair => @describe(repair)).join("")
+    + @describe_all(@repairs)
 }
 
-// What the command that leads to `next` prints. A repair is redone if it now has other lenders, or
-// an adopted one, or if it covered or borrowed a pixel of an earlier one that's gone or redone.
+// What the command that leads to `next` prints. A frame of a repair is redone if it now has other
+// lenders, or an adopted one, or if it covered or borrowed a pixel of something earlier that's gone
+// or redone.
 fn Model.report(self, next: Model, adopted: [Int] = []) -> Text {
   var report = "", disturbed = Set<(Int, Int, Int)>()
   for repair in @repairs {
     spot = repair.spot
-    lenders = @lenders(spot.frame)
-    used = spot.pixels_in(spot.frame) + lenders.flat_map(lender => spot.pixels_in(lender))
-    has_new_lender =
-      next.lenders(spot.frame) != lenders or lenders.any(lender => adopted.has(lender))
-    if adopted.has(spot.frame) {
-      report.add("dropped repair {repair.id}: {spot.text()}\n")
-    } else if not next.repairs.has(repair) {
-      report.add("withdrew repair {repair.id}: {spot.text()}\n")
-    } else if has_new_lender or used.any(pixel => disturbed.has(pixel)) {
-      report.add("redid {next.describe(repair)}")
-    } else {
-      continue
+    for frame in repair.frames {
+      lenders = @lenders(spot, frame)
+      used = spot.pixels_in(frame) + lenders.flat_map(lender => spot.pixels_in(lender))
+      has_new_lender =
+        next.lenders(spot, frame) != lenders or lenders.any(lender => adopted.has(lender))
+      if adopted.has(frame) {
+        report.add("dropped {repair.name(frame)}\n")
+      } else if not next.repairs.any(kept => kept.id == repair.id) {
+        report.add("withdrew {repair.name(frame)}\n")
+      } else if has_new_lender or used.any(pixel => disturbed.has(pixel)) {
+        report.add("redid {next.describe(repair, frame)}")
+      } else {
+        continue
+      }
+
+      disturbed.extend(spot.pixels_in(frame))
     }
-
-    disturbed.extend(spot.pixels_in(spot.frame))
   }
 
-  for repair in next.repairs {
-    if not @repairs.has(repair) { report.add(next.describe(repair)) }
-  }
-
-  report
+  report + next.describe_all(next.repairs.filter(repair => repair.id > @made))
 }
 
 fn Kind.file_of(self, samples: [Int]) -> List<u8> {
@@ -128,7 +148,7 @@ fn Kind.random_scan(self, edit rng: random.Rng) -> List<Int> {
   List.filled_by(width * height * @channels, _ => rng.below(1 << (8 * @sample_size)))
 }
 
-fn random_span(edit rng: random.Rng, size: Int) -> (Int, Int) {
+fn random_range(edit rng: random.Rng, size: Int) -> (Int, Int) {
   start = rng.below(size)
   (start, start + 1 + rng.below(size - start))
 }
@@ -145,6 +165,16 @@ fn random_frame_numbers(edit rng: random.Rng) -> List<Int> {
 // Now and then it's the number after a frame's, which may be in a gap or past the end.
 fn Model.random_frame(self, edit rng: random.Rng) -> Int {
   @scans.keys()[rng.below(@scans.size)] + if rng.below(10) == 0 { 1 } else { 0 }
+}
+
+// Half are on one frame.
+fn Model.random_repair(self, edit rng: random.Rng) -> Repair {
+  first = @random_frame(edit rng)
+  length = if rng.below(2) == 0 { 1 } else { 2 + rng.below(4) }
+  xs = random_range(edit rng, width)
+  ys = random_range(edit rng, height)
+  spot = Spot { first, last: first + length - 1, xs, ys }
+  Repair { id: @made + 1, spot, frames: List.filled_by(length, at => first + at) }
 }
 
 // Changes the model at random, and returns the command that should do the same.
@@ -168,13 +198,15 @@ fn Model.take_step(edit self, edit rng: random.Rng) -> Text {
 
   var command = "repair"
   for _ in 0..1 + rng.below(3) {
-    frame = @random_frame(edit rng)
-    xs = random_span(edit rng, width)
-    ys = random_span(edit rng, height)
+    // One that can't be made gets a few more tries, or most commands would be refused.
+    var repair = @random_repair(edit rng)
+    while not @can_make(repair) and rng.below(6) > 0 { repair = @random_repair(edit rng) }
+
+    Spot { first, last, .. } = repair.spot
+    is_short = first == last and rng.below(4) > 0
+    command.add(" {repair.spot.text(if is_short { "{first}" } else { "{first}-{last}" })}")
     @made += 1
-    spot = Spot { frame, xs, ys }
-    @repairs.push(Repair { id: @made, spot })
-    command.add(" {spot.text()}")
+    @repairs.push(repair)
   }
 
   command
@@ -199,7 +231,7 @@ fn expect_refusal(command: Str) {
 fn Model.is_still_repaired(self, frame: Int, samples: [Int]) -> Bool {
   left = @frames()[frame]
   covered = @repairs
-    .filter(repair => repair.spot.frame == frame)
+    .filter(repair => repair.frames.has(frame))
     .flat_map(repair => repair.spot.pixels_in(frame))
   not covered.is_empty() and covered.all(((_, x, y)) => {
     start = (y * width + x) * @kind.channels
@@ -211,7 +243,8 @@ fn Model.is_still_repaired(self, frame: Int, samples: [Int]) -> Bool {
 fn Model.adopt_some(edit self, edit rng: random.Rng) {
   adopted = List.filled_by(1 + rng.below(2), _ => @scans.keys()[rng.below(@scans.size)])
   var next = self
-  next.repairs.retain(repair => not adopted.has(repair.spot.frame))
+  for edit repair in next.repairs { repair.frames.retain(frame => not adopted.has(frame)) }
+  next.repairs.retain(repair => not repair.frames.is_empty())
   for frame in adopted {
     next.scans[frame] = if rng.below(4) == 0 {
       @frames()[frame]

@@ -1,7 +1,8 @@
 // Why a command was refused.
 import system
-import ./area { Area, Frame }
+import ./area { Frame }
 import ./layout { Layout }
+import ./mark { Mark }
 
 pub type Problem =
   | not_set_up
@@ -18,8 +19,9 @@ pub type Problem =
   | bad_spot(text: Text)
   | bad_spot_line(line_number: Int)
   | no_frame(Frame)
-  | outside_frame(Area, Layout)
-  | no_neighbor(Frame)
+  | backward(Mark)
+  | outside_frame(Mark, Layout)
+  | no_lender(Frame, Mark)
   | no_repair(id: Size)
   | no_cut(Frame)
   | stranded(ids: List<Size>)
@@ -29,7 +31,7 @@ pub Problem is Shown {
   fn text(self) -> LogLine { system.unquoted_line(@message()) }
 }
 
-const spot_form = "FRAME:WIDTHxHEIGHT+LEFT+TOP"
+const spot_form = "FIRST[-LAST]:WIDTHxHEIGHT+LEFT+TOP"
 
 fn Problem.message(self) -> Text {
   match self {
@@ -59,8 +61,15 @@ fn Problem.message(self) -> Text {
     :bad_spot(text) => "'{text}' isn't a spot, which looks like {spot_form}"
     :bad_spot_line(number) => "line {number} isn't a spot, which looks like {spot_form}"
     :no_frame(frame) => "there's no frame {frame}"
+    :backward(spot) => "the span of {spot} runs backward"
     :outside_frame(spot, layout) => "{spot} doesn't fit in a {layout} frame"
-    :no_neighbor(frame) => "frame {frame} has no neighbor in its scene to borrow from"
+    :no_lender(frame, spot) if spot.last == spot.area.frame => {
+      "frame {frame} has no neighbor in its scene to borrow from"
+    }
+    :no_lender(frame, spot) => {
+      "frame {frame} has nothing to borrow from for {spot}. A lender has to be just outside the "
+        + "span and in that frame's scene"
+    }
     :no_repair(id) => "there's no repair {id}"
     :no_cut(frame) => "there's no cut before frame {frame}"
     :stranded(ids) => {

@@ -2,6 +2,7 @@
 import io
 import ./area { Area, Frame, Place, covers }
 import ./film { Film, Step }
+import ./mark { Track }
 import ./patch { Layers, Patch, Pixel }
 import ./problem { Problem }
 
@@ -83,7 +84,7 @@ pub fn render(steps: [Step], targets: [Area]) -> List<Patch> {
       if footage_is(start, earlier) { are_fills_of(fills, start, earlier, steps[..done]) }
     }
 
-    // A step borrows from its neighbors as the earlier steps left them.
+    // A step borrows from its lenders as the earlier steps left them.
     before = fills.over(fetch(step.source_before()))
     after = fills.over(fetch(step.source_after()))
     fills.add(Patch.between(step.spot, before, after, step.weights))
@@ -119,7 +120,10 @@ pub proof fn scenes_are_separate(
   steps: [Step],
   place: Place,
 ) {
-  require every step in steps { film.step_for(step.spot) == step }
+  require every step in steps {
+    any track: Track { film.step_for(step.spot, track) == step }
+  }
+
   require every near: Place {
     if film.is_same_scene(near.frame, place.frame) {
       pixel_in(start, near) == pixel_in(other, near)

@@ -11,9 +11,13 @@ proof fn revisions_match(
 ) {
   require revisions.size == repairs.size
   require every at, made in repairs {
-    was.step_for(made.spot) == revisions[at].was
+    was.step_for(made.spot, made.track) == revisions[at].was
       and revisions[at].now
-        == if is_kept(made, withdrawn, adopted) { now.step_for(made.spot) } else { none }
+        == if is_kept(made, withdrawn, adopted) {
+          now.step_for(made.spot, made.track)
+        } else {
+          none
+        }
   }
 
   claim as_made(revisions) == steps_in(was, repairs)

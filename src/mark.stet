@@ -1,0 +1,85 @@
+// A spot as a restorer marks it, which may stay for several frames.
+import bytes { Bytes }
+import ./area { Area, Frame, max_distance }
+
+// The same rectangle on each frame from the area's own to `last`, which are its span.
+// As text, it's FIRST[-LAST]:WIDTHxHEIGHT+LEFT+TOP.
+pub data Mark { area: Area, last: Frame }
+
+pub Mark is Shown {
+  fn text(self) -> Text {
+    span = if @last == @area.frame { "{@last}" } else { "{@area.frame}-{@last}" }
+    "{span}:{@area.rectangle()}"
+  }
+}
+
+pub fn parse(text: Str) -> Mark? {
+  (span, some(rectangle)) = text.cut(':') else return none
+  (first, last) = span.cut('-')
+  Mark {
+    area: try area.parse("{first}:{rectangle}"),
+    last: try Frame.of(try (last else first).parse_digits(10)),
+  }
+}
+
+pub type FrameCount = Int where 0 <= it < max_distance
+
+// What one frame needs to know of its mark to find its lenders, even once the span's other frames
+// have been dropped. The default is for a spot on one frame.
+pub data Track {
+  earlier: FrameCount = 0,  // how many frames of the span come before this one
+  later: FrameCount = 0,    // and how many after it
+}
+
+pub Track is Bytes
+
+pub fn Mark.track_at(self, frame: Frame) -> Track {
+  require @area.frame <= frame <= @last
+
+  Track { earlier: frame - @area.frame, later: @last - frame }
+}
+
+// One frame of a mark, and the number of the mark's repair.
+pub data Part { id: Size, spot: Area, track: Track }
+
+// Whether the part has the mark's rectangle on a frame of its span, and knows where that span ends.
+pub spec fn Mark.has_part(self, part: Part) -> Bool {
+  part.spot == @area.in_frame(part.spot.frame)
+    and part.spot.frame - part.track.earlier == @area.frame
+    and part.spot.frame + part.track.later == @last
+}
+
+// Whether there's just one part for each frame of each mark, in order of number and then of frame.
+pub spec fn are_parts(parts: [Part], marks: [Mark], first_id: Int) -> Bool {
+  (every part in parts {
+    marks.get(part.id - first_id) is some(mark) and mark.has_part(part)
+  })
+    and (every at, mark in marks {
+      every frame in mark.area.frame..=mark.last {
+        any part in parts { part.id == first_id + at and part.spot.frame == frame }
+      }
+    })
+    and every at in 1..parts.size { comes_before(parts[at - 1], parts[at]) }
+}
+
+spec fn comes_before(a: Part, b: Part) -> Bool {
+  a.id < b.id or (a.id == b.id and a.spot.frame < b.spot.frame)
+}
+
+// Numbers the marks from `first_id` on, and splits each into its frames.
+pub fn split(marks: [Mark], first_id: Size) -> List<Part> {
+  claim are_parts(result, marks, first_id)
+
+  var parts = List<Part>()
+  for at, mark in marks {
+    for frame in mark.area.frame..mark.last + 1 {
+      parts.push(Part {
+        id: first_id + at,
+        spot: mark.area.in_frame(frame),
+        track: mark.track_at(frame),
+      })
+    }
+  }
+
+  parts
+}
