@@ -19,7 +19,8 @@ pub type Distance = Int where 1 <= it <= max_distance
 // One pixel of one frame. The top left corner is at 0, 0.
 pub data Place { frame: Frame, x: Int, y: Int }
 
-pub spec fn Place.in_frame(self, frame: Frame) -> Place { Place { ..self, frame } }
+// Where a rectangle begins.
+pub data Corner { frame: Frame, left: Offset, top: Offset }
 
 // A rectangle in one frame. As text, it's FRAME:WIDTHxHEIGHT+LEFT+TOP.
 pub data Area { frame: Frame, left: Offset, top: Offset, width: Extent, height: Extent }
@@ -45,6 +46,8 @@ pub fn parse(text: Str) -> Area? {
   }
 }
 
+pub spec fn Area.corner(self) -> Corner { Corner { frame: @frame, left: @left, top: @top } }
+
 // The first column and the first row that are past the area.
 pub fn Area.right(self) -> Int { @left + @width }
 pub fn Area.bottom(self) -> Int { @top + @height }
@@ -55,6 +58,17 @@ pub spec fn Area.has(self, place: Place) -> Bool {
 
 // The same rectangle in another frame.
 pub fn Area.in_frame(self, frame: Frame) -> Area { Area { ..self, frame } }
+
+// A rectangle of the same size somewhere else.
+pub fn Area.moved_to(self, corner: Corner) -> Area {
+  Area { ..self, frame: corner.frame, left: corner.left, top: corner.top }
+}
+
+// Where one of the area's pixels goes when the area is moved to the corner.
+pub spec fn Area.carry(self, place: Place, to: Corner) -> Place {
+  if not @has(place) { return place }
+  Place { frame: to.frame, x: place.x - @left + to.left, y: place.y - @top + to.top }
+}
 
 pub fn Area.overlaps(self, other: Area) -> Bool {
   claim every place: Place {

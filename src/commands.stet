@@ -4,6 +4,7 @@ part proofs/commands
 import ./area { Frame, Place, covers }
 import ./film { Film, Step }
 import ./history { History, Repair, RepairId, steps_in }
+import ./layout { Layout }
 import ./mark { Mark, Part, are_parts }
 import ./originals { Receipt }
 import ./picture
@@ -121,7 +122,8 @@ fn repair(reel: Reel, marks: [Mark]) -> Outcome {
   parts = mark.split(marks, first_id: history.next_id)
   spots = parts.map(part => part.spot)
   steps = parts.map(
-    part => history.film.step_for(part.spot, part.track) else panic("each mark was checked")
+    part => history.film.step_for(history.layout, part.spot, part.track)
+      else panic("each mark was checked")
   )
   blocks = reel.render_onto_frames(steps)
   receipts = reel.save_originals(pack: history.next_id, spots: spots)
@@ -130,7 +132,7 @@ fn repair(reel: Reel, marks: [Mark]) -> Outcome {
     invariant has_added(history, reel.history, parts[..at], receipts)
     invariant history.standing() == reel.history.standing() + steps[..at]
 
-    made = Repair { id: part.id, spot: part.spot, track: part.track, original: receipts[at] }
+    made = Repair.of(part, original: receipts[at])
     report.add(describe(made, steps[at]))
     history.repairs.push(made)
   }
@@ -169,7 +171,8 @@ fn check_mark(history: History, marked: Mark) {
 
   if not history.layout.contains(marked.area) { fail Problem.outside_frame(marked, history.layout) }
   for frame in first..=marked.last {
-    if history.film.step_for(marked.area.in_frame(frame), marked.track_at(frame)) is none {
+    if history.film.step_for(history.layout, marked.area.in_frame(frame), marked.track_at(frame))
+        is none {
       fail Problem.no_lender(frame, marked)
     }
   }
@@ -216,7 +219,9 @@ fn cut(reel: Reel, frames: [Frame]) -> Outcome {
     film.cuts.add(frame)
   }
 
-  stranded = reel.history.repairs.filter(made => film.step_for(made.spot, made.track) is none)
+  stranded = reel.history.repairs.filter(
+    made => film.step_for(reel.history.layout, made.spot, made.track()) is none
+  )
   if not stranded.is_empty() {
     fail Problem.stranded(Set.of(stranded.map(made => made.id)).keys())
   }
@@ -297,7 +302,9 @@ fn revise(
     now: if is_kept(made, withdrawn, adopted) { history.step_of(made) } else { none },
   })
 
-  proof revisions_match(repairs, revisions, reel.history.film, film, withdrawn, adopted)
+  proof revisions_match(
+    repairs, revisions, history.layout, reel.history.film, film, withdrawn, adopted,
+  )
   prove as_made(revisions) == reel.history.standing()
     and as_revised(revisions) == history.standing()
 
@@ -306,8 +313,8 @@ fn revise(
     if not plan.is_stale[at] { continue }
     report.add(match revisions[at].now {
       some(step) => "redid {describe(made, step)}"
-      none if adopted.has(made.spot.frame) => "dropped repair {made.id}: {made.spot}\n"
-      none => "withdrew repair {made.id}: {made.spot}\n"
+      none if adopted.has(made.spot.frame) => "dropped {name_of(made)}\n"
+      none => "withdrew {name_of(made)}\n"
     })
   }
 
@@ -346,10 +353,16 @@ pub fn listing(history: History) -> Text {
 
 fn describe(made: Repair, step: Step) -> Text {
   lenders = if step.before == step.after {
-    "{step.before}"
+    "{step.before.frame}"
   } else {
-    "{step.before} and {step.after}"
+    "{step.before.frame} and {step.after.frame}"
   }
 
-  "repair {made.id}: {made.spot} from {lenders}\n"
+  "{name_of(made)} from {lenders}\n"
+}
+
+// The repair's number, and its spot on this frame alone.
+fn name_of(made: Repair) -> Text {
+  spot = Mark { area: made.spot, last: made.spot.frame, motion: made.track().motion }
+  "repair {made.id}: {spot}"
 }

@@ -1,7 +1,8 @@
 // The order of the frames, the scene cuts, and which frames a repair may borrow from.
 import bytes { Bytes }
-import ./area { Area, Frame }
-import ./mark { Track }
+import ./area { Area, Corner, Frame, Offset }
+import ./layout { Layout }
+import ./mark { Motion, Track }
 import ./patch { Weights }
 
 pub data Film {
@@ -11,44 +12,60 @@ pub data Film {
 
 pub Film is Bytes
 
-// A spot, and the two frames whose blend fills it. With only one frame to borrow from, both are
-// that frame.
-pub data Step { spot: Area, before: Frame, after: Frame, weights: Weights = Weights { a: 1, b: 1 } }
+// A spot, and where the two rectangles are whose blend fills it. With only one lender, they're the
+// same.
+pub data Step {
+  spot: Area,
+  before: Corner,
+  after: Corner,
+  weights: Weights = Weights { a: 1, b: 1 },
+}
 
 // The pixels that the step borrows.
-pub fn Step.source_before(self) -> Area { @spot.in_frame(@before) }
-pub fn Step.source_after(self) -> Area { @spot.in_frame(@after) }
+pub fn Step.source_before(self) -> Area { @spot.moved_to(@before) }
+pub fn Step.source_after(self) -> Area { @spot.moved_to(@after) }
 
 pub spec fn Film.is_same_scene(self, a: Frame, b: Frame) -> Bool {
   every cut in @cuts { (cut <= a) == (cut <= b) }
 }
 
-// Whether the frame is just outside the spot's span, and in the spot's scene.
-pub spec fn Film.may_lend(self, lender: Frame, spot: Area, track: Track) -> Bool {
-  @files.has(lender)
-    and (lender == spot.frame - track.earlier - 1 or lender == spot.frame + track.later + 1)
-    and @is_same_scene(lender, spot.frame)
+// Whether the source is in a frame just outside the spot's span and in its scene, is where the
+// motion takes the spot's rectangle, and is inside the picture.
+pub spec fn Film.may_lend(self, layout: Layout, source: Corner, spot: Area, track: Track) -> Bool {
+  frames_on = source.frame - spot.frame
+  @files.has(source.frame)
+    and (frames_on == -track.earlier - 1 or frames_on == track.later + 1)
+    and @is_same_scene(source.frame, spot.frame)
+    and source.left == spot.left + frames_on * track.motion.dx
+    and source.top == spot.top + frames_on * track.motion.dy
+    and source.left + spot.width <= layout.width
+    and source.top + spot.height <= layout.height
 }
 
 // Returns none if the spot has no lender.
-pub fn Film.step_for(self, spot: Area, track: Track) -> Step? {
+pub fn Film.step_for(self, layout: Layout, spot: Area, track: Track) -> Step? {
   // A spot borrows only from frames that may lend to it, and from every one of those.
   claim if result is some(step) {
-    step.spot == spot and @may_lend(step.before, spot, track) and @may_lend(step.after, spot, track)
+    step.spot == spot
+      and @may_lend(layout, step.before, spot, track)
+      and @may_lend(layout, step.after, spot, track)
   }
 
-  claim every frame: Frame {
-    if @may_lend(frame, spot, track) {
-      result is some(step) and (step.before == frame or step.after == frame)
+  claim every source: Corner {
+    if @may_lend(layout, source, spot, track) {
+      result is some(step) and (step.before == source or step.after == source)
     }
   }
 
   // Each of two lenders counts for as much as the other is far away.
   claim if result is some(step) and step.before != step.after {
-    step.weights.a == step.after - spot.frame and step.weights.b == spot.frame - step.before
+    step.weights.a == step.after.frame - spot.frame
+      and step.weights.b == spot.frame - step.before.frame
   }
 
-  match (@lender(spot, -track.earlier - 1), @lender(spot, track.later + 1)) {
+  previous = @source(layout, spot, track.motion, frames_on: -track.earlier - 1)
+  next = @source(layout, spot, track.motion, frames_on: track.later + 1)
+  match (previous, next) {
     (some(before), some(after)) => {
       Step { spot, before, after, weights: Weights { a: track.later + 1, b: track.earlier + 1 } }
     }
@@ -57,11 +74,19 @@ pub fn Film.step_for(self, spot: Area, track: Track) -> Step? {
   }
 }
 
-// Returns the frame that's this many after the spot's, unless it's missing or across a cut.
-fn Film.lender(self, spot: Area, frames_on: Int) -> Frame? {
-  other = try Frame.of(spot.frame + frames_on)
-  if not @files.has(other) or @has_cut_between(spot.frame, other) { return none }
-  other
+// Returns where the picture behind the spot is, this many frames after the spot's. That's none if
+// the frame is missing or across a cut, or doesn't have all of the rectangle.
+fn Film.source(self, layout: Layout, spot: Area, motion: Motion, frames_on: Int) -> Corner? {
+  corner = Corner {
+    frame: try Frame.of(spot.frame + frames_on),
+    left: try Offset.of(spot.left + i128(frames_on) * motion.dx),
+    top: try Offset.of(spot.top + i128(frames_on) * motion.dy),
+  }
+
+  is_usable = @files.has(corner.frame)
+    and layout.contains(spot.moved_to(corner))
+    and not @has_cut_between(spot.frame, corner.frame)
+  if is_usable { corner } else { none }
 }
 
 fn Film.has_cut_between(self, a: Frame, b: Frame) -> Bool {

@@ -11,9 +11,23 @@ import ./originals { Receipt }
 pub type RepairId = Size
 
 // One frame of a repair. The frames of a span have the same number.
-pub data Repair { id: RepairId, spot: Area, original: Receipt, track: Track = Track {} }
+pub data Repair {
+  id: RepairId,
+  spot: Area,
+  original: Receipt,
+  unusual_track: Track? = none,  // most repairs have the default, and this keeps the history small
+}
 
-pub spec fn Repair.part(self) -> Part { Part { id: @id, spot: @spot, track: @track } }
+pub fn Repair.of(part: Part, original: Receipt) -> Repair {
+  claim result.part() == part and result.original == original
+
+  unusual_track = if part.track == Track {} { none } else { some(part.track) }
+  Repair { id: part.id, spot: part.spot, original, unusual_track }
+}
+
+pub fn Repair.track(self) -> Track { @unusual_track else Track {} }
+
+pub spec fn Repair.part(self) -> Part { Part { id: @id, spot: @spot, track: @track() } }
 
 pub data History {
   layout: Layout,
@@ -24,16 +38,17 @@ pub data History {
 }
 
 pub fn History.step_of(self, repair: Repair) -> Step {
-  @film.step_for(repair.spot, repair.track) else panic("a repair that stands has a lender")
+  @film.step_for(@layout, repair.spot, repair.track())
+    else panic("a repair that stands has a lender")
 }
 
 pub fn History.steps(self) -> List<Step> { @repairs.map(repair => @step_of(repair)) }
 
 // The same, for claims.
-pub spec fn History.standing(self) -> [Step] { steps_in(@film, @repairs) }
+pub spec fn History.standing(self) -> [Step] { steps_in(@layout, @film, @repairs) }
 
-pub spec fn steps_in(film: Film, repairs: [Repair]) -> [Step] {
-  repairs.filter_map(repair => film.step_for(repair.spot, repair.track))
+pub spec fn steps_in(layout: Layout, film: Film, repairs: [Repair]) -> [Step] {
+  repairs.filter_map(repair => film.step_for(layout, repair.spot, repair.track()))
 }
 
 pub spec fn History.has_spot(self, area: Area) -> Bool {

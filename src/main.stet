@@ -17,7 +17,7 @@ data Options { reel: cli.File, command: Command }
 
 type Command =
   | init(Init)             // set up a folder of numbered .raw frames
-  | repair(Repair)         // fill each spot, written FIRST[-LAST]:WIDTHxHEIGHT+LEFT+TOP
+  | repair(Repair)         // fill each spot, written FIRST[-LAST]:WIDTHxHEIGHT+LEFT+TOP[@DX,DY]
   | withdraw(Withdraw)     // take repairs back, and redo the later ones that depended on them
   | cut(frames: Frames)    // mark each frame as the first of a new scene
   | uncut(frames: Frames)  // remove such marks

@@ -125,7 +125,7 @@ test "spots can come from a file or from standard input" with scenarios {
     write_file("dust", "1:1x1+0+0\nhair\n")
     expect_refusal(
       "repair --from dust",
-      "line 2 isn't a spot, which looks like FIRST[-LAST]:WIDTHxHEIGHT+LEFT+TOP",
+      "line 2 isn't a spot, which looks like FIRST[-LAST]:WIDTHxHEIGHT+LEFT+TOP[@DX,DY]",
     )
   })
 }
@@ -153,7 +153,7 @@ test "one bad spot refuses them all" with scenarios {
     expect_refusal("repair 2:1x1+0+0 2:2x1+3+0", "2:2x1+3+0 doesn't fit in a 4x2 gray frame")
     expect_refusal(
       "repair 2:1x1+0+0 2:1x1",
-      "'2:1x1' isn't a spot, which looks like FIRST[-LAST]:WIDTHxHEIGHT+LEFT+TOP",
+      "'2:1x1' isn't a spot, which looks like FIRST[-LAST]:WIDTHxHEIGHT+LEFT+TOP[@DX,DY]",
     )
 
     expect is_as_scanned()

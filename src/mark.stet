@@ -1,34 +1,49 @@
-// A spot as a restorer marks it, which may stay for several frames.
+// A spot as a restorer marks it, which may stay for several frames while the picture moves.
 import bytes { Bytes }
 import ./area { Area, Frame, max_distance }
 
+// How many pixels the picture moves right and down with each frame.
+pub data Motion { dx: Int = 0, dy: Int = 0 }
+
+pub Motion is Bytes
+
 // The same rectangle on each frame from the area's own to `last`, which are its span.
-// As text, it's FIRST[-LAST]:WIDTHxHEIGHT+LEFT+TOP.
-pub data Mark { area: Area, last: Frame }
+// As text, it's FIRST[-LAST]:WIDTHxHEIGHT+LEFT+TOP[@DX,DY].
+pub data Mark { area: Area, last: Frame, motion: Motion = Motion {} }
 
 pub Mark is Shown {
   fn text(self) -> Text {
     span = if @last == @area.frame { "{@last}" } else { "{@area.frame}-{@last}" }
-    "{span}:{@area.rectangle()}"
+    motion = if @motion == Motion {} { "" } else { "@{@motion.dx},{@motion.dy}" }
+    "{span}:{@area.rectangle()}{motion}"
   }
 }
 
 pub fn parse(text: Str) -> Mark? {
-  (span, some(rectangle)) = text.cut(':') else return none
+  (spot, motion) = text.cut('@')
+  (span, some(rectangle)) = spot.cut(':') else return none
   (first, last) = span.cut('-')
   Mark {
     area: try area.parse("{first}:{rectangle}"),
     last: try Frame.of(try (last else first).parse_digits(10)),
+    motion: if motion is some(given) { try parse_motion(given) } else { Motion {} },
   }
+}
+
+fn parse_motion(text: Str) -> Motion? {
+  if text.has('+') { return none }
+  (dx, some(dy)) = text.cut(',') else return none
+  Motion { dx: try dx.to_int(), dy: try dy.to_int() }
 }
 
 pub type FrameCount = Int where 0 <= it < max_distance
 
 // What one frame needs to know of its mark to find its lenders, even once the span's other frames
-// have been dropped. The default is for a spot on one frame.
+// have been dropped. The default is for a spot on one frame, with no motion.
 pub data Track {
   earlier: FrameCount = 0,  // how many frames of the span come before this one
   later: FrameCount = 0,    // and how many after it
+  motion: Motion = Motion {},
 }
 
 pub Track is Bytes
@@ -36,17 +51,19 @@ pub Track is Bytes
 pub fn Mark.track_at(self, frame: Frame) -> Track {
   require @area.frame <= frame <= @last
 
-  Track { earlier: frame - @area.frame, later: @last - frame }
+  Track { earlier: frame - @area.frame, later: @last - frame, motion: @motion }
 }
 
 // One frame of a mark, and the number of the mark's repair.
 pub data Part { id: Size, spot: Area, track: Track }
 
-// Whether the part has the mark's rectangle on a frame of its span, and knows where that span ends.
+// Whether the part has the mark's rectangle and motion on a frame of its span, and knows where that
+// span ends.
 pub spec fn Mark.has_part(self, part: Part) -> Bool {
   part.spot == @area.in_frame(part.spot.frame)
     and part.spot.frame - part.track.earlier == @area.frame
     and part.spot.frame + part.track.later == @last
+    and part.track.motion == @motion
 }
 
 // Whether there's just one part for each frame of each mark, in order of number and then of frame.

@@ -6,8 +6,8 @@ import ./main as retouch
 
 // The reel is small, so that repairs often overlap and borrow from each other.
 const frame_count = 8
-const width = 4
-const height = 3
+const width = 6
+const height = 4
 
 table Kind | channels: Int | sample_size: Int | is_big_endian: Bool {
   gray     | 1             | 1                | false
@@ -21,12 +21,15 @@ table Kind | channels: Int | sample_size: Int | is_big_endian: Bool {
   rgba64be | 4             | 2                | true
 }
 
-data Spot { first: Int, last: Int, xs: (Int, Int), ys: (Int, Int) }
+data Spot { first: Int, last: Int, xs: (Int, Int), ys: (Int, Int), dx: Int, dy: Int }
 
 // `frames` is those of the spot's span that haven't been dropped.
 data Repair { id: Int, spot: Spot, frames: List<Int> }
 
-fn Spot.text(self, span: Str) -> Text { "{span}:{@xs.1 - @xs.0}x{@ys.1 - @ys.0}+{@xs.0}+{@ys.0}" }
+fn Spot.text(self, span: Str) -> Text {
+  motion = if @dx == 0 and @dy == 0 { "" } else { "@{@dx},{@dy}" }
+  "{span}:{@xs.1 - @xs.0}x{@ys.1 - @ys.0}+{@xs.0}+{@ys.0}{motion}"
+}
 
 fn Repair.name(self, frame: Int) -> Text { "repair {@id}: {@spot.text("{frame}")}" }
 
@@ -38,6 +41,12 @@ fn Spot.pixels_in(self, frame: Int) -> List<(Int, Int, Int)> {
   }
 
   pixels
+}
+
+// The pixels that this frame of the spot would read in a lender.
+fn Spot.read_in(self, lender: Int, frame: Int) -> List<(Int, Int, Int)> {
+  @pixels_in(frame)
+    .map(((_, x, y)) => (lender, x + (lender - frame) * @dx, y + (lender - frame) * @dy))
 }
 
 data Model {
@@ -52,7 +61,9 @@ fn Model.scene_of(self, frame: Int) -> Int { @cuts.count(cut => cut <= frame) }
 
 fn Model.lenders(self, spot: Spot, frame: Int) -> List<Int> {
   [spot.first - 1, spot.last + 1].filter(other => {
-    @scans.has(other) and @scene_of(other) == @scene_of(frame)
+    @scans.has(other)
+      and @scene_of(other) == @scene_of(frame)
+      and spot.read_in(other, frame).all(((_, x, y)) => 0 <= x < width and 0 <= y < height)
   })
 }
 
@@ -70,17 +81,23 @@ fn Model.frames(self) -> Map<Int, List<Int>> {
     spot = repair.spot
     for frame in repair.frames {
       lenders = @lenders(spot, frame)
-      for (_, x, y) in spot.pixels_in(frame) {
+      sources = lenders.map(lender => spot.read_in(lender, frame))
+      for at, pixel in spot.pixels_in(frame) {
         for channel in 0..@kind.channels {
-          at = (y * width + x) * @kind.channels + channel
-          borrowed = lenders.map(lender => frames[lender][at])
-          frames[frame][at] = fill(frame, lenders, borrowed)
+          borrowed =
+            sources.map(source => frames[source[at].0][@kind.position(source[at], channel)])
+          frames[frame][@kind.position(pixel, channel)] = fill(frame, lenders, borrowed)
         }
       }
     }
   }
 
   frames
+}
+
+// Where one channel of a pixel is among its frame's samples.
+fn Kind.position(self, pixel: (Int, Int, Int), channel: Int) -> Int {
+  (pixel.2 * width + pixel.1) * @channels + channel
 }
 
 fn fill(frame: Int, lenders: [Int], borrowed: [Int]) -> Int {
@@ -114,7 +131,7 @@ fn Model.report(self, next: Model, adopted: [Int] = []) -> Text {
     spot = repair.spot
     for frame in repair.frames {
       lenders = @lenders(spot, frame)
-      used = spot.pixels_in(frame) + lenders.flat_map(lender => spot.pixels_in(lender))
+      used = spot.pixels_in(frame) + lenders.flat_map(lender => spot.read_in(lender, frame))
       has_new_lender =
         next.lenders(spot, frame) != lenders or lenders.any(lender => adopted.has(lender))
       if adopted.has(frame) {
@@ -167,13 +184,14 @@ fn Model.random_frame(self, edit rng: random.Rng) -> Int {
   @scans.keys()[rng.below(@scans.size)] + if rng.below(10) == 0 { 1 } else { 0 }
 }
 
-// Half are on one frame.
+// Half are on one frame, and at least half have no motion.
 fn Model.random_repair(self, edit rng: random.Rng) -> Repair {
   first = @random_frame(edit rng)
   length = if rng.below(2) == 0 { 1 } else { 2 + rng.below(4) }
   xs = random_range(edit rng, width)
   ys = random_range(edit rng, height)
-  spot = Spot { first, last: first + length - 1, xs, ys }
+  (dx, dy) = if rng.below(2) == 0 { (0, 0) } else { (rng.below(5) - 2, rng.below(3) - 1) }
+  spot = Spot { first, last: first + length - 1, xs, ys, dx, dy }
   Repair { id: @made + 1, spot, frames: List.filled_by(length, at => first + at) }
 }
 

@@ -82,14 +82,14 @@ pub fn Patch.filled_by(area: Area, pixel_at: fn(Int, Int) -> Pixel) -> Patch {
 
 // Blends two patches of the area's size.
 pub fn Patch.between(area: Area, before: Patch, after: Patch, weights: Weights) -> Patch {
-  require before.area == area.in_frame(before.area.frame)
-  require after.area == area.in_frame(after.area.frame)
+  require before.area.width == area.width, before.area.height == area.height
+  require after.area.width == area.width, after.area.height == area.height
   claim result.area == area
   claim every place: Place {
     if area.has(place) {
       result.at(place) == blend(
-        before.at(place.in_frame(before.area.frame)),
-        after.at(place.in_frame(after.area.frame)),
+        before.at(area.carry(place, before.area.corner())),
+        after.at(area.carry(place, after.area.corner())),
         weights,
       )
     }

@@ -48,8 +48,8 @@ proof fn repairs_fit(layout: Layout, scans: Pixels, steps: [Step], place: Place)
   if steps.last() is some(last) {
     earlier = steps[..steps.size - 1]
     repairs_fit(layout, scans, earlier, place)
-    repairs_fit(layout, scans, earlier, place.in_frame(last.before))
-    repairs_fit(layout, scans, earlier, place.in_frame(last.after))
+    repairs_fit(layout, scans, earlier, last.spot.carry(place, last.before))
+    repairs_fit(layout, scans, earlier, last.spot.carry(place, last.after))
   }
 }
 

@@ -2,7 +2,7 @@
 import system
 import ./area { Frame }
 import ./layout { Layout }
-import ./mark { Mark }
+import ./mark { Mark, Motion }
 
 pub type Problem =
   | not_set_up
@@ -31,7 +31,7 @@ pub Problem is Shown {
   fn text(self) -> LogLine { system.unquoted_line(@message()) }
 }
 
-const spot_form = "FIRST[-LAST]:WIDTHxHEIGHT+LEFT+TOP"
+const spot_form = "FIRST[-LAST]:WIDTHxHEIGHT+LEFT+TOP[@DX,DY]"
 
 fn Problem.message(self) -> Text {
   match self {
@@ -63,12 +63,12 @@ fn Problem.message(self) -> Text {
     :no_frame(frame) => "there's no frame {frame}"
     :backward(spot) => "the span of {spot} runs backward"
     :outside_frame(spot, layout) => "{spot} doesn't fit in a {layout} frame"
-    :no_lender(frame, spot) if spot.last == spot.area.frame => {
+    :no_lender(frame, spot) if spot.last == spot.area.frame and spot.motion == Motion {} => {
       "frame {frame} has no neighbor in its scene to borrow from"
     }
     :no_lender(frame, spot) => {
       "frame {frame} has nothing to borrow from for {spot}. A lender has to be just outside the "
-        + "span and in that frame's scene"
+        + "span, in that frame's scene, and have all of the shifted rectangle"
     }
     :no_repair(id) => "there's no repair {id}"
     :no_cut(frame) => "there's no cut before frame {frame}"

@@ -2,6 +2,7 @@
 import io
 import ./area { Area, Frame, Place, covers }
 import ./film { Film, Step }
+import ./layout { Layout }
 import ./mark { Track }
 import ./patch { Layers, Patch, Pixel }
 import ./problem { Problem }
@@ -29,8 +30,8 @@ pub spec fn pixel_after(start: Pixels, steps: [Step], place: Place) -> Pixel {
   earlier = steps[..steps.size - 1]
   if not last.spot.has(place) { return pixel_after(start, earlier, place) }
   patch.blend(
-    pixel_after(start, earlier, place.in_frame(last.before)),
-    pixel_after(start, earlier, place.in_frame(last.after)),
+    pixel_after(start, earlier, last.spot.carry(place, last.before)),
+    pixel_after(start, earlier, last.spot.carry(place, last.after)),
     last.weights,
   )
 }
@@ -114,6 +115,7 @@ pub proof fn only_spots_change(start: Pixels, steps: [Step], place: Place) {
 
 // Nothing in another scene has any effect on a pixel, even through a chain of repairs.
 pub proof fn scenes_are_separate(
+  layout: Layout,
   film: Film,
   start: Pixels,
   other: Pixels,
@@ -121,7 +123,7 @@ pub proof fn scenes_are_separate(
   place: Place,
 ) {
   require every step in steps {
-    any track: Track { film.step_for(step.spot, track) == step }
+    any track: Track { film.step_for(layout, step.spot, track) == step }
   }
 
   require every near: Place {
@@ -134,10 +136,10 @@ pub proof fn scenes_are_separate(
 
   if steps.last() is some(last) {
     earlier = steps[..steps.size - 1]
-    scenes_are_separate(film, start, other, earlier, place)
+    scenes_are_separate(layout, film, start, other, earlier, place)
     if last.spot.has(place) {
-      scenes_are_separate(film, start, other, earlier, place.in_frame(last.before))
-      scenes_are_separate(film, start, other, earlier, place.in_frame(last.after))
+      scenes_are_separate(layout, film, start, other, earlier, last.spot.carry(place, last.before))
+      scenes_are_separate(layout, film, start, other, earlier, last.spot.carry(place, last.after))
     }
   }
 }

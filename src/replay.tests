@@ -9,26 +9,33 @@ with Footage = Ramp {}
 
 fn spot(text: Str) -> Area { area.parse(text) else panic("not a spot") }
 
+fn step(text: Str, before: Frame, after: Frame) -> Step {
+  filled = spot(text)
+  corner = area.Corner { frame: before, left: filled.left, top: filled.top }
+  Step { spot: filled, before: corner, after: area.Corner { ..corner, frame: after } }
+}
+
 test "a step fills its spot, and nothing else" {
-  steps = [Step { spot: spot("1:2x1+1+0"), before: 2, after: 2 }]
+  steps = [step("1:2x1+1+0", before: 2, after: 2)]
   expect render(steps, [spot("1:4x2+0+0"), spot("2:1x1+1+0")]).map(patch => copy patch.rows)
     == [[[100, 200, 200, 100], [100, 100, 100, 100]], [[200]]]
 }
 
 test "a step borrows from the steps before it, and not from those after it" {
-  first = Step { spot: spot("0:1x1+0+0"), before: 1, after: 1 }
-  second = Step { spot: spot("1:2x1+0+0"), before: 0, after: 2 }
+  first = step("0:1x1+0+0", before: 1, after: 1)
+  second = step("1:2x1+0+0", before: 0, after: 2)
   expect render([first, second], [second.spot])[0].rows == [[150, 100]]
   expect render([second, first], [second.spot])[0].rows == [[100, 100]]
 }
 
 test "a step weighs its two lenders" {
-  step = Step {
-    spot: spot("2:1x1+0+0"),
-    before: 1,
-    after: 5,
-    weights: patch.Weights { a: 3, b: 1 },
-  }
+  weighed = Step { ..step("2:1x1+0+0", before: 1, after: 5), weights: patch.Weights { a: 3, b: 1 } }
+  expect render([weighed], [weighed.spot])[0].rows == [[200]]
+}
 
-  expect render([step], [step.spot])[0].rows == [[200]]
+test "a step borrows from where its sources are" {
+  first = step("1:1x1+5+5", before: 0, after: 0)
+  source = area.Corner { frame: 1, left: 4, top: 5 }
+  second = Step { spot: spot("2:3x1+0+0"), before: source, after: source }
+  expect render([first, second], [second.spot])[0].rows == [[100, 0, 100]]
 }

@@ -103,8 +103,8 @@ fn find_stale(revisions: [Revision], adopted: Set<Frame>) -> (List<Bool>, List<A
 
     step = revision.was
     is_hit = revision.now != step
-      or adopted.has(step.before)
-      or adopted.has(step.after)
+      or adopted.has(step.before.frame)
+      or adopted.has(step.after.frame)
       or stale.overlaps(step.spot)
       or stale.overlaps(step.source_before())
       or stale.overlaps(step.source_after())

@@ -1,7 +1,8 @@
 // A repair that borrows from both sides.
 fn step(text: Str) -> Step {
   spot = area.parse(text) else panic("not a spot")
-  Step { spot, before: spot.frame - 1, after: spot.frame + 1 }
+  before = area.Corner { frame: spot.frame - 1, left: spot.left, top: spot.top }
+  Step { spot, before, after: area.Corner { ..before, frame: spot.frame + 1 } }
 }
 
 fn plan_to_withdraw(withdrawn: Int, spots: [Str]) -> Plan {

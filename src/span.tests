@@ -1,4 +1,4 @@
-// Spots that stay for several frames, on reels whose pixels are letters.
+// Spots that stay for several frames, and pictures that move, on reels whose pixels are letters.
 import server/scenarios {
   CommandResult, check_all_or_nothing, main_host, read_file, run_command, write_file,
 }
@@ -47,8 +47,8 @@ fn middle_frames() -> Text {
 }
 
 fn no_lender(frame: Int, spot: Str) -> Text {
-  "frame {frame} has nothing to borrow from for {spot}. A lender has to be just outside the span "
-    + "and in that frame's scene"
+  "frame {frame} has nothing to borrow from for {spot}. A lender has to be just outside the span, "
+    + "in that frame's scene, and have all of the shifted rectangle"
 }
 
 test "a span is one repair, and fades from one lender to the other" with scenarios {
@@ -125,5 +125,64 @@ test "whatever fails, a span changes on all of its frames or on none" with scena
     check_all_or_nothing("reel {each("withdraw 1", "cut 4", "adopt 5")}", reads: [
       "reel recover", "reel list",
     ])
+  })
+}
+
+test "a span is redone frame by frame, and follows the picture" with scenarios {
+  with_reel(() => {
+    expect_output(
+      "repair 2-4:2x1+0+0 2-3:1x1+1+1@1,0 4:1x1+2+1@1,0 4-4:1x1+1+1@1,0 5:1x1+5+0@0,0",
+      [
+        "repair 1: 2:2x1+0+0 from 1 and 5",
+        "repair 1: 3:2x1+0+0 from 1 and 5",
+        "repair 1: 4:2x1+0+0 from 1 and 5",
+        "repair 2: 2:1x1+1+1@1,0 from 1 and 4",
+        "repair 2: 3:1x1+1+1@1,0 from 4",
+        "repair 3: 4:1x1+2+1@1,0 from 3 and 5",
+        "repair 4: 4:1x1+1+1@1,0 from 3 and 5",
+        "repair 5: 5:1x1+5+0 from 4 and 6",
+      ],
+    )
+
+    expect middle_frames() == "ddddddEFGHIJ ffffffDEFGHI iiiiiiCDEFGH"
+    expect_refusal(
+      "cut 4",
+      "these repairs would have no neighbor to borrow from, so withdraw them first: 2",
+    )
+    expect_output("withdraw 2", [
+      "withdrew repair 2: 2:1x1+1+1@1,0",
+      "withdrew repair 2: 3:1x1+1+1@1,0",
+      "redid repair 3: 4:1x1+2+1@1,0 from 3 and 5",
+    ])
+
+    expect middle_frames() == "ddddddE#GHIJ ffffffD#FGHI iiiiiiCD4FGH"
+    expect_output("cut 4", [
+      "redid repair 1: 2:2x1+0+0 from 1",
+      "redid repair 1: 3:2x1+0+0 from 1",
+      "redid repair 1: 4:2x1+0+0 from 5",
+      "redid repair 3: 4:1x1+2+1@1,0 from 5",
+      "redid repair 4: 4:1x1+1+1@1,0 from 5",
+    ])
+
+    expect middle_frames() == "aaddddE#GHIJ aaffffD#FGHI kkiiiiCDEFGH"
+    write_file("reel/3.raw", "ggggggDEFGHI")
+    expect_output("adopt 3", ["dropped repair 1: 3:2x1+0+0"])
+    expect middle_frames() == "aaddddE#GHIJ ggggggDEFGHI kkiiiiCDEFGH"
+    expect_output("uncut 4", [
+      "redid repair 1: 2:2x1+0+0 from 1 and 5",
+      "redid repair 1: 4:2x1+0+0 from 1 and 5",
+      "redid repair 3: 4:1x1+2+1@1,0 from 3 and 5",
+      "redid repair 4: 4:1x1+1+1@1,0 from 3 and 5",
+    ])
+
+    expect middle_frames() == "ddddddE#GHIJ ggggggDEFGHI iiiiiiCDEFGH"
+    expect_refusal("repair 2:1x1+5+0 5-6:1x1+0+0@1,0", no_lender(5, "5-6:1x1+0+0@1,0"))
+  })
+}
+
+test "a motion that leaves the picture is refused, however large it is" with scenarios {
+  with_reel(() => {
+    spot = "{each("2", "2-4")}:1x1+2+0@{each(6, -6, Int.max_value(), Int.min_value())},0"
+    expect_refusal("repair {spot}", no_lender(2, spot))
   })
 }

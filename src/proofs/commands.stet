@@ -4,6 +4,7 @@ part of commands
 proof fn revisions_match(
   repairs: [Repair],
   revisions: [Revision],
+  layout: Layout,
   was: Film,
   now: Film,
   withdrawn: Set<RepairId>,
@@ -11,22 +12,22 @@ proof fn revisions_match(
 ) {
   require revisions.size == repairs.size
   require every at, made in repairs {
-    was.step_for(made.spot, made.track) == revisions[at].was
+    was.step_for(layout, made.spot, made.track()) == revisions[at].was
       and revisions[at].now
         == if is_kept(made, withdrawn, adopted) {
-          now.step_for(made.spot, made.track)
+          now.step_for(layout, made.spot, made.track())
         } else {
           none
         }
   }
 
-  claim as_made(revisions) == steps_in(was, repairs)
+  claim as_made(revisions) == steps_in(layout, was, repairs)
   claim as_revised(revisions)
-    == steps_in(now, repairs.filter(made => is_kept(made, withdrawn, adopted)))
+    == steps_in(layout, now, repairs.filter(made => is_kept(made, withdrawn, adopted)))
 
   if not repairs.is_empty() {
     last = repairs.size - 1
-    revisions_match(repairs[..last], revisions[..last], was, now, withdrawn, adopted)
+    revisions_match(repairs[..last], revisions[..last], layout, was, now, withdrawn, adopted)
   }
 }
 
