@@ -97,6 +97,8 @@ fn Film.has_cut_between(self, a: Frame, b: Frame) -> Bool {
   if @cuts.size < high - low { return @cuts.any(cut => low < cut <= high) }
 
   for frame in low..high {
+    invariant every cut in @cuts { not (low < cut <= frame) }
+
     if @cuts.has(frame + 1) { return true }
   }
 

@@ -89,7 +89,17 @@ pub fn split(marks: [Mark], first_id: Size) -> List<Part> {
 
   var parts = List<Part>()
   for at, mark in marks {
+    invariant are_parts(parts, marks[..at], first_id)
+
+    spec earlier = parts
     for frame in mark.area.frame..mark.last + 1 {
+      invariant earlier.is_prefix_of(parts) and parts.size == earlier.size + frame - mark.area.frame
+      invariant every index in earlier.size..parts.size {
+        parts[index].id == first_id + at
+          and parts[index].spot.frame == mark.area.frame + index - earlier.size
+          and mark.has_part(parts[index])
+      }
+
       parts.push(Part {
         id: first_id + at,
         spot: mark.area.in_frame(frame),

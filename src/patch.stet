@@ -4,6 +4,8 @@ import ./area { Area, Distance, Frame, Place }
 // Up to four channels of 16 bits each, with the first in the lowest bits.
 pub type Pixel = u64
 
+type Channel = u64 where it <= 0xffff
+
 pub spec fn channel(pixel: Pixel, index: Int) -> Int {
   match index {
     0 => pixel & 0xffff
@@ -37,10 +39,12 @@ pub fn blend(a: Pixel, b: Pixel, weights: Weights) -> Pixel {
   // Most spots are on one frame, and this spares them the divisions.
   if weights.a == weights.b { return average(a, b) }
 
-  blend_channel(a & 0xffff, b & 0xffff, weights)
-    | (blend_channel((a >> 16) & 0xffff, (b >> 16) & 0xffff, weights) << 16)
-    | (blend_channel((a >> 32) & 0xffff, (b >> 32) & 0xffff, weights) << 32)
-    | (blend_channel(a >> 48, b >> 48, weights) << 48)
+  pixel_of(
+    blend_channel(a & 0xffff, b & 0xffff, weights),
+    blend_channel((a >> 16) & 0xffff, (b >> 16) & 0xffff, weights),
+    blend_channel((a >> 32) & 0xffff, (b >> 32) & 0xffff, weights),
+    blend_channel(a >> 48, b >> 48, weights),
+  )
 }
 
 // Whether `value` is the whole number nearest to sum / count, or the higher one if two are as near.
@@ -48,9 +52,20 @@ spec fn is_rounded(value: Int, sum: Int, count: Int) -> Bool {
   -count < 2 * (value * count - sum) <= count
 }
 
-fn blend_channel(a: u64, b: u64, weights: Weights) -> u64 {
+fn blend_channel(a: Channel, b: Channel, weights: Weights) -> Channel {
+  claim never panics
+  claim is_rounded(Int(result), Int(a) * weights.a + Int(b) * weights.b, weights.a + weights.b)
+  claim min(a, b) <= result <= max(a, b)
+
   total = weights.a + weights.b
   u64((Int(a) * weights.a + Int(b) * weights.b + total / 2) / total)
+}
+
+fn pixel_of(first: Channel, second: Channel, third: Channel, fourth: Channel) -> Pixel {
+  claim channel(result, 0) == first and channel(result, 1) == second
+  claim channel(result, 2) == third and channel(result, 3) == fourth
+
+  first | (second << 16) | (third << 32) | (fourth << 48)
 }
 
 fn average(a: Pixel, b: Pixel) -> Pixel {
