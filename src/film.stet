@@ -1,8 +1,8 @@
 // The order of the frames, the scene cuts, and which frames a repair may borrow from.
 import bytes { Bytes }
-import ./area { Area, Corner, Frame, Offset }
+import ./area { Area, Corner, Frame, Offset, Place }
 import ./layout { Layout }
-import ./mark { Motion, Track }
+import ./mark { Mark, Motion, Part, Track }
 import ./patch { Weights }
 
 pub data Film {
@@ -71,6 +71,22 @@ pub fn Film.step_for(self, layout: Layout, spot: Area, track: Track) -> Step? {
     }
     (some(only), none) | (none, some(only)) => Step { spot, before: only, after: only }
     (none, none) => none
+  }
+}
+
+// No pixel of a mark is filled from the mark's own span, from outside the picture or across a cut.
+pub proof fn borrows_safely(film: Film, layout: Layout, mark: Mark, part: Part, place: Place) {
+  require mark.has_part(part), part.spot.has(place)
+  claim if film.step_for(layout, part.spot, part.track) is some(step) {
+    every corner in [step.before, step.after] {
+      source = step.spot.carry(place, corner)
+      (source.frame < mark.area.frame or source.frame > mark.last)
+        and 0 <= source.x < layout.width
+        and 0 <= source.y < layout.height
+        and every cut in film.cuts {
+          not (source.frame < cut <= place.frame or place.frame < cut <= source.frame)
+        }
+    }
   }
 }
 
