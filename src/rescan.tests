@@ -1,4 +1,5 @@
 // Frames that are scanned again, on reels whose pixels are letters.
+import codec
 import random
 import server/scenarios {
   CommandResult, main_host, read_file, remove_file, run_command, write_file,
@@ -294,5 +295,51 @@ test "whatever fails, adopting a frame with no repairs is done whole or not at a
 
     expect run_command("reel withdraw --all").exit_code == 0
     expect reel_bytes() == concat([scans[..4].join(""), "zzzzzzzz"])
+  })
+}
+
+// The last build without spans left these on a real disk: after `repair 2:2x2+1+0 3:1x1+1+0`, and
+// when it was then killed during `withdraw 1`.
+const whole_history =
+  "g38PrsvK0GCFCzxtWVF3PrYx0QOiA1ki2F141YOzXoerAscBHzsm87ytgHVqAAGF/24se6yjmPs6/gIA"
+    + "AgIBg7Neh6sCxwEfRbQ/r5U3N8MEAoX/bix7rKOY+zr+AQADAQFkAh/2VACrX2PCMgMfRbQ/r5U3N8OD"
+    + "zzz/bpj7wAAJAgSCd365lWoBRTEucmF3AkUyLnJhdwNFMy5yYXcERTQucmF3BUU1LnJhd2BgD0zsdPVn"
+    + "B+w="
+
+const torn_history =
+  "g38PrsvK0KICtbVLukRlZWVlhf9uLHuso5j7Ov4CAAICAUFphf9uLHuso5j7Ov4BAAMBAYULPG1ZUXc+"
+    + "tjHRA6IDWSLYXXjVg7Neh6sCxwEfOybzvK2AdWoAAYX/bix7rKOY+zr+AgACAgGDs16HqwLHAR9FtD+v"
+    + "lTc3wwQChf9uLHuso5j7Ov4BAAMBAWQCH/ZUAKtfY8IyAx9FtD+vlTc3w4PPPP9umPvAAAkCBIJ3frmV"
+    + "agFFMS5yYXcCRTIucmF3A0UzLnJhdwRFNC5yYXcFRTUucmF3YKICtbVLukRYWFhYhf9uLHuso5j7Ov4C"
+    + "AAICAUFjhf9uLHuso5j7Ov4BAAMBAZHoloYfRw4Q"
+
+test "a reel from before spans opens, torn or not, and takes a span" with scenarios {
+  with_reel(() => {
+    (saved, frame_2, stderr) = each(
+      (whole_history, "eeeeeeee", ""),
+      (torn_history, "eXXeeeee", "retouch: rolled back a change that wasn't finished\n"),
+    )
+
+    write_file("reel/.retouch/history", codec.from_base64(saved) else panic("it's base64"))
+    write_file("reel/.retouch/originals/1", "XXXXi")
+    write_file("reel/2.raw", frame_2)
+    expect run_command("reel list") == CommandResult {
+      stderr,
+      stdout: """
+        5 frames of 4x2 gray
+        repair 1: 2:2x2+1+0 from 1 and 3
+        repair 2: 3:1x1+1+0 from 2 and 4
+
+        """,
+    }
+
+    expect pixels(2) == "eeeeeeee"
+    expect_output(
+      "repair 3-4:1x1+1+0",
+      "repair 3: 3:1x1+1+0 from 2 and 5\nrepair 3: 4:1x1+1+0 from 2 and 5\n",
+    )
+
+    expect run_command("reel withdraw --all").exit_code == 0
+    for at, scan in scans { expect pixels(at + 1) == scan }
   })
 }
