@@ -21,25 +21,46 @@ frames are 4x2 gray pixels, so that `cat` can show them.
     cat reel/3.raw                   # iXiiiiii
     retouch reel withdraw --all
 
+Dirt that stays for several frames is marked as a span. Here a hair covers the fourth pixel of frames
+2 and 3, while the picture behind it moves right by one pixel with each frame.
+
+    mkdir pan
+    printf DEFGHIJK > pan/1.raw; printf CDE#GHIJ > pan/2.raw
+    printf BCD#FGHI > pan/3.raw; printf ABCDEFGH > pan/4.raw
+
+    retouch pan init --width 8 --height 1 --format gray
+    retouch pan repair 2-3:1x1+3+0@1,0    # repair 1: 2:1x1+3+0@1,0 from 1 and 4
+                                          # repair 1: 3:1x1+3+0@1,0 from 1 and 4
+    cat pan/2.raw                         # CDEFGHIJ
+    cat pan/3.raw                         # BCDEFGHI
+
+Motion is given by hand. `retouch` doesn't measure it, or check it against the picture.
+
 ## Commands
 
 | `retouch REEL …` | What it does |
 |-|-|
 | `init --width W --height H --format F` | Sets up a folder of frames |
 | `repair SPOT...`, `repair --from FILE` | Fills each spot, in order, and gives each repair a number |
-| `withdraw NUMBER...`, `withdraw --all` | Takes repairs back, and redoes the later ones that overlapped or borrowed from them |
+| `withdraw NUMBER...`, `withdraw --all` | Takes repairs back on all their frames, and redoes the later ones that overlapped or borrowed from them |
 | `cut FRAME...`, `uncut FRAME...` | Marks or unmarks the first frame of a scene, and redoes the repairs that this affects |
-| `adopt FRAME... [--force]` | Takes each frame, as it is now, for its scan. Drops its repairs, and redoes all that depend on it |
+| `adopt FRAME... [--force]` | Takes each frame, as it is now, for its scan. Drops it from its repairs, and redoes all that depend on it |
 | `list` | Shows the cuts and the repairs |
 | `recover [--force]` | Rolls back a torn change. The other commands do that first by themselves, without force |
 
 - **A frame** is a file whose name ends in its number and `.raw`, such as `scan.0086400.raw`. It has
   rows of pixels from the top down, with no header. The formats are `gray`, `gray16le`, `gray16be`,
   `rgb24`, `rgb48le`, `rgb48be`, `rgba`, `rgba64le` and `rgba64be`.
-- **A spot** is `FRAME:WIDTHxHEIGHT+LEFT+TOP`. A file has one on each line, and `#` starts a comment.
+- **A spot** is `FIRST[-LAST]:WIDTHxHEIGHT+LEFT+TOP[@DX,DY]`. It covers the same rectangle on each
+  frame from FIRST to LAST, its span. Behind it the picture moves DX pixels right and DY down with
+  each frame, and both may be negative. A file has one spot on each line, and `#` starts a comment.
   `--from` can be repeated, and the files' spots come after any on the command line.
-  A spot is filled with the average of the frames before and after it, or with a copy of one if the
-  other is missing or across a cut.
+- **A fill** comes from two lenders, the frames just before and after the span, and each is read
+  where the motion takes the rectangle. The nearer one counts for more, so that a fade stays smooth.
+  A frame doesn't use a lender that's missing, is across a cut, or doesn't have all of the shifted
+  rectangle. With one lender the fill is a copy, and with none the command is refused.
+- **A span is one repair** with one number, and reports give it a line for each frame concerned.
+  It's redone frame by frame.
 - **A command makes all of its change or none.** Commands on one reel take turns. After a crash, run
   `recover` before any other program reads or replaces the frames.
 - **Recovery is refused** if a byte that it would overwrite is neither what it was before the torn
@@ -51,16 +72,18 @@ frames are 4x2 gray pixels, so that `cat` can show them.
 
 Time and memory go by the spots, and not by the size of the frames. On 2,000 4K frames (sparse files)
 with 100,000 repairs, one more repair, a simple withdrawal or adopting a frame took under 0.1 s.
-Making all 100,000 at once took 12 s, and withdrawing them 7 s and 0.7 GB, which is about five times
+Making all 100,000 at once took 12 s, and withdrawing them 7 s and 0.8 GB, which is about six times
 the covered pixels in `rgb48le`. In `gray` it can be over twenty times. The time also grows with the
-square of the spots in one frame: 30,000 of them took 3 s.
+square of the spots in one frame: 30,000 of them took 3 s. Each frame of a span costs about what a
+single spot does: a span of 200 frames and 200 single spots both took 0.25 s.
 
 ## Scanning a frame again
 
 1. If a command has crashed, run `recover`.
 2. Replace the frame's file, while no command is running.
 3. Run `adopt` with every frame that you replaced. Their repairs are dropped, and those that borrow
-   from them are redone. From then on, withdrawing goes back to the new scans.
+   from them are redone. A span keeps its other frames, and its lenders. From then on, withdrawing
+   goes back to the new scans.
 
 If you replaced a frame first and recovery is refused, copy the new scan elsewhere, run
 `recover --force`, copy it back, and adopt it.
@@ -80,10 +103,14 @@ Other programs may write to the frames between commands. These writes aren't not
 
 **What a repair means.**
 
-- A repair borrows only from the adjacent frames of its own scene. Nothing in another scene has any
-  effect on a pixel, even through a chain of repairs.
-- Each channel of a fill is the rounded average of its neighbors', and a pixel outside every spot
-  keeps its value.
+- A repair never borrows from a frame of its own span, from outside the picture or across a cut.
+  Nothing in another scene has any effect on a pixel, even through a chain of repairs.
+- Each frame of a repair reads the rectangle where the motion takes it, in the frames just before
+  and after the span. It uses each of those that's in the reel and in its scene, and has all of
+  that rectangle.
+- Each channel of a fill is the average of its lenders', each weighted by how far away the other is,
+  with halves rounded up. It's never brighter than both, or darker than both. A pixel outside every
+  spot keeps its value.
 - In every format, bytes turn into pixels and back unchanged, and the same pixels always have the
   same bytes.
 
@@ -95,9 +122,10 @@ hold anything, and that counts as its scan.
 - The bytes that `repair`, `withdraw`, `cut`, `uncut` and `adopt` set out to write give the same
   frames as making just the standing repairs on the scans, in order, under the cuts that are now
   marked. They write only marked spots, and miss no pixel that has to change.
-- Each adds or takes away just the repairs or the cuts that it's asked to. So after a withdrawal the
-  frames are as if those repairs had never been made, and after `withdraw --all` they have the
-  scans' own bytes.
+- Each adds or takes away just the repairs or the cuts that it's asked to: all the frames of a span
+  under one number, or for `adopt` only the frames that it names. So after a withdrawal the frames
+  are as if those repairs had never been made, and after `withdraw --all` they have the scans' own
+  bytes.
 - `adopt` sets out to write no frame that it names, and reads none of the pixels saved for them.
 - What's saved for a new repair is the scan's own pixels in its spot and no others, even where an
   earlier repair has covered them.
@@ -131,8 +159,10 @@ would also allow a command that always refused.
 ## What's only tested
 
 - That series of commands leave the right frames, that valid commands are accepted, and that the
-  reports and `list` name the right repairs. Random series are compared with a model that keeps whole
-  frames, in every format and with gaps in the frame numbers. A script uses real 4K frames.
+  reports and `list` name the right repairs and frames. Random series are compared with a model that
+  keeps whole frames, in every format, with spans, motion and gaps in the frame numbers. One script
+  uses real 4K frames, and another a span of 200 frames in a pan.
+- That a reel from an earlier build opens, torn or not.
 - That each format has the right channels and byte order, and that the file of saved pixels is
   written as its receipts say.
 - That a crash leaves all of a change or none, and that recovery frees what's left over.
@@ -143,7 +173,7 @@ would also allow a command that always refused.
 - That a change which is refused, or runs out of room, leaves nothing behind.
 - That the checksum which is saved for a frame is the right one, also after `--force`.
 - Commands that run at the same time, signals, symbolic links, finding the frames, and reading the
-  command line.
+  command line and its spots.
 
 Checksums on the history, the saved pixels and the repaired pixels are checked at run time, as is
 each frame's size.
