@@ -329,6 +329,7 @@ fn revise(
     prove every block in blocks {
       picture.shows(history.layout, block, scans, history.standing())
     } by {
+      // In the targets, the plan's steps leave what all the standing repairs would.
       picture.shows_the_same(history.layout, block, scans, plan.steps, history.standing())
     }
   }

@@ -89,11 +89,15 @@ pub fn split(marks: [Mark], first_id: Size) -> List<Part> {
 
   var parts = List<Part>()
   for at, mark in marks {
+    // The marks before this one are done.
     invariant are_parts(parts, marks[..at], first_id)
 
     spec earlier = parts
     for frame in mark.area.frame..mark.last + 1 {
+      // This mark has added a part for each of its frames so far.
       invariant earlier.is_prefix_of(parts) and parts.size == earlier.size + frame - mark.area.frame
+
+      // Those parts are in order of frame.
       invariant every index in earlier.size..parts.size {
         parts[index].id == first_id + at
           and parts[index].spot.frame == mark.area.frame + index - earlier.size
