@@ -7,15 +7,18 @@ None.
 1. Withdrawing every repair restores each frame byte for byte, to what was last adopted if it was.
 2. Pixels outside the marked spots never change.
 3. No repair borrows across a scene cut, however far away its lender is.
-4. Withdrawing one repair gives the same frames as if it had never been made, with spans and
-   motion too.
+4. Withdrawing one repair gives the same frames as if it had never been made, with spans,
+   motion and matching too.
 5. No pixel is overwritten until it has been saved, and a torn repair is rolled back whole, on all
    the frames of its span.
 6. Only the covered pixels are saved, and a frame is patched in place, never copied.
 7. Without `--force`, recovery never overwrites a byte that the torn change can't have left there.
 8. `adopt` never writes to a frame that it names, and leaves the others as if that frame had always
    been the scan and had never been repaired.
-9. A repair never borrows from a frame of its own span, or from outside the picture.
+9. A repair never borrows from a frame of its own span, or from outside the picture. All that a
+   matched one takes from its own frame is the correction, which it measures on the border.
+10. A matched fill never wraps around: too bright stays white, and too dark stays black.
+11. Where the border already agrees with the lenders, a matched fill is the same as a plain one.
 
 ## Other rules
 - A repair borrows from its lenders as earlier repairs left them. If a lender has dust there that
@@ -30,6 +33,9 @@ None.
 - Redoing goes frame by frame. A frame of a repair is redone if the lenders that it uses change or
   are adopted, or if its spot or a rectangle that it reads overlaps something earlier that's
   withdrawn or redone. It's reported even if its pixels come out the same.
+- A matched repair also reads the border pixels that count, in its own frame and in its lenders. So
+  it's redone if something earlier that covers one of them is withdrawn or redone, and its correction
+  is then measured again. A later repair on its border never changes it.
 - A span keeps its lenders when `adopt` drops some of its frames, so it never borrows from those.
 - `init` fixes the set of frames. To add or rename some, withdraw everything, remove .retouch, and
   start again. Hidden files and those that don't end in .raw are ignored.
@@ -42,7 +48,7 @@ None.
   except by recovery (rule 7) and `withdraw --force`. That only overwrites the spots that it withdraws
   or redoes, and is needed again for as long as any other spot isn't what its repair would give.
   It has to work those spots out, so it fails if what they borrow is lost, unless they're withdrawn too.
-  Changes outside the spots are kept, and a repair that's redone borrows them.
+  Changes outside the spots are kept, and a repair that's redone borrows them, or is matched to them.
 - `adopt` looks at every frame that it names before it suspects a typing mistake, and one refusal
   stops them all. It only reads those frames, so they may be read-only or have another hard link.
 - `adopt` needs the saved pixels of the repairs that it redoes or borrows from. So if one file of
