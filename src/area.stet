@@ -46,14 +46,23 @@ pub fn parse(text: Str) -> Area? {
   }
 }
 
-pub spec fn Area.corner(self) -> Corner { Corner { frame: @frame, left: @left, top: @top } }
+pub fn Area.corner(self) -> Corner { Corner { frame: @frame, left: @left, top: @top } }
 
 // The first column and the first row that are past the area.
 pub fn Area.right(self) -> Int { @left + @width }
 pub fn Area.bottom(self) -> Int { @top + @height }
 
-pub spec fn Area.has(self, place: Place) -> Bool {
+pub fn Area.has(self, place: Place) -> Bool {
   place.frame == @frame and @left <= place.x < @left + @width and @top <= place.y < @top + @height
+}
+
+// The places that touch the rectangle from outside, corners included. Some may be past an edge.
+pub fn Area.border(self) -> List<Place> {
+  above = List.filled_by(@width + 2, at => Place { frame: @frame, x: @left - 1 + at, y: @top - 1 })
+  left = List.filled_by(@height, at => Place { frame: @frame, x: @left - 1, y: @top + at })
+  right = left.map(place => Place { ..place, x: @right() })
+  below = above.map(place => Place { ..place, y: @bottom() })
+  above + left + right + below
 }
 
 // The same rectangle in another frame.

@@ -19,11 +19,39 @@ pub data Step {
   before: Corner,
   after: Corner,
   weights: Weights = Weights { a: 1, b: 1 },
+  matched_in: Layout? = none,  // for a matched fill, the picture's edges and its largest values
+} where if matched_in is some(layout) { layout.contains(spot.moved_to(before)) }
+
+// The spot with the part of its border that counts, which for a plain fill is none of it.
+pub fn Step.window(self) -> Area { @window_at(@spot.corner()) }
+
+// The pixels that the step reads in its lenders.
+pub fn Step.source_before(self) -> Area { @window_at(@before) }
+pub fn Step.source_after(self) -> Area { @window_at(@after) }
+
+// The border pixels that count.
+pub fn Step.border(self) -> List<Place> {
+  window = @window()
+  @spot.border().filter(place => window.has(place))
 }
 
-// The pixels that the step borrows.
-pub fn Step.source_before(self) -> Area { @spot.moved_to(@before) }
-pub fn Step.source_after(self) -> Area { @spot.moved_to(@after) }
+// A side of the border counts if the picture has room for it beside the spot and both its sources.
+fn Step.window_at(self, corner: Corner) -> Area {
+  require corner == @spot.corner() or corner == @before or corner == @after
+
+  layout = @matched_in else return @spot.moved_to(corner)
+  left = Int(min(@spot.left, min(@before.left, @after.left)) > 0)
+  top = Int(min(@spot.top, min(@before.top, @after.top)) > 0)
+  right = Int(max(@spot.left, max(@before.left, @after.left)) + @spot.width < layout.width)
+  bottom = Int(max(@spot.top, max(@before.top, @after.top)) + @spot.height < layout.height)
+  Area {
+    frame: corner.frame,
+    left: corner.left - left,
+    top: corner.top - top,
+    width: left + @spot.width + right,
+    height: top + @spot.height + bottom,
+  }
+}
 
 pub spec fn Film.is_same_scene(self, a: Frame, b: Frame) -> Bool {
   every cut in @cuts { (cut <= a) == (cut <= b) }

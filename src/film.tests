@@ -46,3 +46,27 @@ test "a lender isn't used if its rectangle goes past any edge of the picture" {
   expect sources("2:2x2+5+1", 1, 1) == "5:2x2+8+4 5:2x2+8+4"
   expect sources("2:1x1+5+5", each(3, Int.max_value(), Int.min_value()), 0) is none
 }
+
+// A matched step whose lenders' rectangles begin at these columns and rows.
+fn matched_step(spot: Str, before: (Offset, Offset), after: (Offset, Offset)) -> Step {
+  Step {
+    spot: area.parse(spot) else panic("not a spot"),
+    before: Corner { frame: 1, left: before.0, top: before.1 },
+    after: Corner { frame: 3, left: after.0, top: after.1 },
+    matched_in: ten_by_ten,
+  }
+}
+
+test "a matched step reads one more pixel all around, in all three frames" {
+  step = matched_step("2:2x3+4+4", before: (1, 6), after: (7, 1))
+  expect "{step.window()} {step.source_before()} {step.source_after()}"
+    == "2:4x5+3+3 1:4x5+0+5 3:4x5+6+0"
+  expect step.border().size == 14
+}
+
+test "a side of the border doesn't count if it's past an edge in any of the three frames" {
+  expect "{matched_step("2:2x2+0+8", before: (4, 4), after: (4, 4)).window()}" == "2:3x3+0+7"
+  expect "{matched_step("2:2x2+4+4", before: (0, 0), after: (4, 4)).window()}" == "2:3x3+4+4"
+  expect "{matched_step("2:2x2+4+4", before: (4, 4), after: (8, 8)).window()}" == "2:3x3+3+3"
+  expect matched_step("2:2x2+4+4", before: (0, 8), after: (8, 0)).border().is_empty()
+}

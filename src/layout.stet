@@ -28,6 +28,12 @@ pub table Format | channels: Channels | sample: Sample {
 
 pub fn Format.pixel_size(self) -> Int { @channels * @sample.size }
 
+// The pixel that has the largest value in each of the format's channels.
+pub fn Format.white(self) -> Pixel {
+  largest: Pixel = if @sample is :byte { 0x00ff_00ff_00ff_00ff } else { 0xffff_ffff_ffff_ffff }
+  largest >> (16 * (4 - @channels))
+}
+
 // One channel of the pixel whose bytes begin at `start`. It's 0 if the format has no such channel.
 spec fn Format.sample_at(self, bytes: [u8], start: Int, index: Int) -> Int {
   if index >= @channels { return 0 }

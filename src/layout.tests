@@ -28,3 +28,8 @@ test "a spot may reach the frame's last byte, but not go past an edge" {
   expect layout.contains(corner)
   expect not layout.contains(try area.parse(each("1:4x2+7+2", "1:3x3+7+2")))
 }
+
+test "white has every bit of its bytes set" {
+  format = each(Format.all)
+  expect format.white() == format.read_pixel(List.filled(8, u8(0xff)))
+}

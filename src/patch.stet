@@ -4,7 +4,7 @@ import ./area { Area, Distance, Frame, Place }
 // Up to four channels of 16 bits each, with the first in the lowest bits.
 pub type Pixel = u64
 
-type Channel = u64 where it <= 0xffff
+pub type Channel = u64 where it <= 0xffff
 
 pub spec fn channel(pixel: Pixel, index: Int) -> Int {
   match index {
@@ -61,7 +61,7 @@ fn blend_channel(a: Channel, b: Channel, weights: Weights) -> Channel {
   u64((Int(a) * weights.a + Int(b) * weights.b + total / 2) / total)
 }
 
-fn pixel_of(first: Channel, second: Channel, third: Channel, fourth: Channel) -> Pixel {
+pub fn pixel_of(first: Channel, second: Channel, third: Channel, fourth: Channel) -> Pixel {
   claim channel(result, 0) == first and channel(result, 1) == second
   claim channel(result, 2) == third and channel(result, 3) == fourth
 
@@ -87,6 +87,14 @@ pub type Patch { pub readonly area: Area, pub readonly rows: List<List<Pixel>> }
 pub spec fn Patch.at(self, place: Place) -> Pixel {
   row = @rows.get(place.y - @area.top) else return 0
   row.get(place.x - @area.left) else 0
+}
+
+// The same, for code.
+pub fn Patch.get(self, place: Place) -> Pixel {
+  require @area.has(place)
+  claim result == @at(place)
+
+  @rows[place.y - @area.top][place.x - @area.left]
 }
 
 // `pixel_at` takes a column and a row, counted from the area's own corner.

@@ -1,6 +1,7 @@
 // Works out the pixels that a sequence of repairs leaves.
 import io
 import ./area { Area, Frame, Place, covers }
+import ./brightness { Reading }
 import ./film { Film, Step }
 import ./layout { Layout }
 import ./mark { Track }
@@ -88,7 +89,13 @@ pub fn render(steps: [Step], targets: [Area]) -> List<Patch> {
     // A step borrows from its lenders as the earlier steps left them.
     before = fills.over(fetch(step.source_before()))
     after = fills.over(fetch(step.source_after()))
-    fills.add(Patch.between(step.spot, before, after, step.weights))
+    plain = Patch.between(step.window(), before, after, step.weights)
+    if step.matched_in is some(layout) {
+      found = fills.over(fetch(step.window()))
+      fills.add(matched_fill(step, plain, found, layout.format.white()))
+    } else {
+      fills.add(plain)
+    }
   }
 
   var patches = List<Patch>()
@@ -105,6 +112,21 @@ pub fn render(steps: [Step], targets: [Area]) -> List<Patch> {
   }
 
   patches
+}
+
+// Returns the fill of the step's spot, given the plain fill of its window and what the frame has
+// there.
+fn matched_fill(step: Step, plain: Patch, found: Patch, white: Pixel) -> Patch {
+  require plain.area == step.window(), found.area == step.window()
+
+  correction = brightness.measure(step.border()
+    .map(place => Reading { found: found.get(place), filled: plain.get(place) }))
+
+  spot = step.spot
+  Patch.filled_by(spot, (x, y) => {
+    place = Place { frame: spot.frame, x: spot.left + x, y: spot.top + y }
+    brightness.correct(plain.get(place), correction, white)
+  })
 }
 
 // A pixel outside every spot keeps its value. So with no repairs left, they all do.

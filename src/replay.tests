@@ -39,3 +39,18 @@ test "a step borrows from where its sources are" {
   second = Step { spot: spot("2:3x1+0+0"), before: source, after: source }
   expect render([first, second], [second.spot])[0].rows == [[100, 0, 100]]
 }
+
+fn matched(plain: Step) -> Step {
+  Step { ..plain, matched_in: Layout { width: 3, height: 1, format: :gray16le } }
+}
+
+test "a matched step takes its frame's brightness, and fills only its spot" {
+  steps = [matched(step("5:1x1+1+0", before: 1, after: 3)), step("5:1x1+0+0", before: 0, after: 0)]
+  expect render(steps, [spot("5:3x1+0+0")])[0].rows == [[0, 500, 500]]
+}
+
+test "a matched step reads both its own border and its lenders' as earlier steps left them" {
+  last = matched(step("5:2x1+0+0", before: 4, after: 4))
+  expect render([step("5:1x1+2+0", before: 7, after: 7), last], [last.spot])[0].rows == [[700, 700]]
+  expect render([step("4:1x1+2+0", before: 7, after: 7), last], [last.spot])[0].rows == [[200, 200]]
+}
