@@ -74,7 +74,7 @@ pub fn plan(revisions: [Revision], adopted: Set<Frame>) -> Plan {
 }
 
 // Goes forward in time. A repair is stale if it's revised itself, if it borrowed from an adopted
-// frame, or if it overlapped or borrowed from an earlier one that's stale.
+// frame, or if it overlapped, borrowed from or was matched to an earlier one that's stale.
 fn find_stale(revisions: [Revision], adopted: Set<Frame>) -> (List<Bool>, List<Area>) {
   claim every former: Pixels, scans: Pixels, place: Place {
     if differ_only_in(adopted, former, scans)
@@ -105,7 +105,7 @@ fn find_stale(revisions: [Revision], adopted: Set<Frame>) -> (List<Bool>, List<A
     is_hit = revision.now != step
       or adopted.has(step.before.frame)
       or adopted.has(step.after.frame)
-      or stale.overlaps(step.spot)
+      or stale.overlaps(step.window())
       or stale.overlaps(step.source_before())
       or stale.overlaps(step.source_after())
     is_stale.push(is_hit)
@@ -119,7 +119,7 @@ fn find_stale(revisions: [Revision], adopted: Set<Frame>) -> (List<Bool>, List<A
 }
 
 // Goes back in time. A step is needed if it fills part of a target, or part of what a later one
-// that's needed borrows.
+// that's needed reads.
 pub fn find_needed(steps: [Step], targets: [Area]) -> (List<Step>, Region) {
   claim every scans: Pixels, footage: Pixels, place: Place {
     if covers(targets, place) and agree_in(result.1, scans, [], footage, []) {
@@ -145,6 +145,7 @@ pub fn find_needed(steps: [Step], targets: [Area]) -> (List<Step>, Region) {
       needed.push(step)
       inputs.add(step.source_before())
       inputs.add(step.source_after())
+      if step.matched_in is not none { inputs.add(step.window()) }
       proof keeping_suffices(step, fewer, inputs, steps[..at], later, wanted, steps)
     } else {
       proof skipping_suffices(step, inputs, steps[..at], needed.reversed(), wanted, steps)

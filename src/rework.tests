@@ -1,3 +1,5 @@
+import ./layout
+
 // A repair that borrows from both sides.
 fn step(text: Str) -> Step {
   spot = area.parse(text) else panic("not a spot")
@@ -34,4 +36,24 @@ test "repairs are stale if they borrowed from an adopted frame, even through ano
   spots: [Str] = ["7:1x1+0+0", "6:1x1+0+0", "4:1x1+3+3", "7:1x1+0+0", "7:1x1+1+1"]
   revisions = spots.map(spot => Revision { was: step(spot), now: step(spot) })
   expect plan(revisions, adopted: Set.of([5])).is_stale == [false, true, true, true, false]
+}
+
+fn matched(text: Str) -> Step {
+  Step { ..step(text), matched_in: layout.Layout { width: 9, height: 9, format: :gray } }
+}
+
+fn unchanged(made: Step) -> Revision { Revision { was: made, now: made } }
+
+test "a matched repair is stale if its border is, in its own frame or in a lender" {
+  (place, is_on_border) = each(("3+3", true), ("5+4", true), ("2+4", false), ("4+6", false))
+  withdrawn = Revision { was: step("{each(4, 5, 6)}:1x1+{place}"), now: none }
+  expect plan([withdrawn, unchanged(matched("5:1x1+4+4"))], Set()).is_stale[1] == is_on_border
+  expect not plan([withdrawn, unchanged(step("5:1x1+4+4"))], Set()).is_stale[1]
+  expect not plan([unchanged(matched("5:1x1+4+4")), withdrawn], Set()).is_stale[0]
+}
+
+test "a matched repair is replayed after the earlier repairs on its border, and without the later" {
+  steps = [step("5:1x1+3+3"), matched("5:1x1+4+4"), step("5:1x1+5+5")]
+  (needed, inputs) = find_needed(steps, [steps[1].spot])
+  expect needed == steps[..2] and inputs.overlaps(steps[2].spot)
 }
