@@ -15,7 +15,7 @@ import ./rework { Revision, as_made, as_revised }
 import ./seals
 
 pub type Request =
-  | repair(List<Mark>)
+  | repair(marks: List<Mark>, is_matched: Bool)
   | withdraw(List<RepairId>)
   | withdraw_all
   | cut(List<Frame>)
@@ -53,8 +53,13 @@ spec fn is_sound_adopting(change: Change, reel: Reel, adopted: Set<Frame>) -> Bo
 // The repairs and the cuts have changed as the request says, and in no other way.
 spec fn is_as_asked(now: History, was: History, request: Request) -> Bool {
   has_right_repairs = match request {
-    :repair(marks) => was.repairs.is_prefix_of(now.repairs)
-      and are_parts(now.repairs[was.repairs.size..].map(made => made.part()), marks, was.next_id)
+    :repair(marks, is_matched) => was.repairs.is_prefix_of(now.repairs)
+      and are_parts(
+        now.repairs[was.repairs.size..].map(made => made.part()),
+        marks,
+        was.next_id,
+        is_matched,
+      )
     :withdraw(ids) => now.repairs == was.repairs.filter(made => not ids.has(made.id))
     :withdraw_all => now.repairs.is_empty()
     :cut(_) | :uncut(_) => now.repairs == was.repairs
@@ -84,7 +89,7 @@ pub fn decide(reel: Reel, request: Request) -> Outcome {
   claim never uses files except [files.read, Reel.save_originals]
 
   match request {
-    :repair(marks) => repair(reel, marks)
+    :repair(marks, is_matched) => repair(reel, marks, is_matched)
     :withdraw(ids) => withdraw(reel, ids)
     :withdraw_all => withdraw_all(reel)
     :cut(frames) => cut(reel, frames)
@@ -93,14 +98,14 @@ pub fn decide(reel: Reel, request: Request) -> Outcome {
   }
 }
 
-fn repair(reel: Reel, marks: [Mark]) -> Outcome {
+fn repair(reel: Reel, marks: [Mark], is_matched: Bool) -> Outcome {
   claim if succeeds { is_sound(result.change, reel) }
   claim if succeeds { identical(result.change.history.film, reel.history.film) }
 
   // Each mark gets a new number, and each of its frames gets the receipt for its own pixels.
   claim if succeeds {
-    any mark.split(_, _) returned parts {
-      are_parts(parts, marks, reel.history.next_id)
+    any mark.split(_, _, _) returned parts {
+      are_parts(parts, marks, reel.history.next_id, is_matched)
         and any Reel.save_originals(_, _, saved) returned receipts {
           saved == parts.map(part => part.spot)
             and has_added(result.change.history, reel.history, parts, receipts)
@@ -116,10 +121,10 @@ fn repair(reel: Reel, marks: [Mark]) -> Outcome {
   claim if succeeds and reel.history.is_next_id_free() { result.change.history.is_next_id_free() }
   claim before Reel.save_originals(_, pack, _) { pack == reel.history.next_id }
 
-  for marked in marks { check_mark(reel.history, marked) }
+  for marked in marks { check_mark(reel.history, marked, is_matched) }
 
   var history = reel.history, report = ""
-  parts = mark.split(marks, first_id: history.next_id)
+  parts = mark.split(marks, first_id: history.next_id, is_matched: is_matched)
   spots = parts.map(part => part.spot)
   steps = parts.map(
     part => history.film.step_for(history.layout, part.spot, part.track)
@@ -158,7 +163,7 @@ spec fn has_added(now: History, was: History, parts: [Part], receipts: [Receipt]
     }
 }
 
-fn check_mark(history: History, marked: Mark) {
+fn check_mark(history: History, marked: Mark, is_matched: Bool) {
   claim if succeeds { history.layout.contains(marked.area) }
 
   first = marked.area.frame
@@ -171,8 +176,8 @@ fn check_mark(history: History, marked: Mark) {
 
   if not history.layout.contains(marked.area) { fail Problem.outside_frame(marked, history.layout) }
   for frame in first..=marked.last {
-    if history.film.step_for(history.layout, marked.area.in_frame(frame), marked.track_at(frame))
-        is none {
+    track = marked.track_at(frame, is_matched)
+    if history.film.step_for(history.layout, marked.area.in_frame(frame), track) is none {
       fail Problem.no_lender(frame, marked)
     }
   }
@@ -359,7 +364,8 @@ fn describe(made: Repair, step: Step) -> Text {
     "{step.before.frame} and {step.after.frame}"
   }
 
-  "{name_of(made)} from {lenders}\n"
+  matched = if step.matched_in is none { "" } else { ", matched" }
+  "{name_of(made)} from {lenders}{matched}\n"
 }
 
 // The repair's number, and its spot on this frame alone.

@@ -93,11 +93,13 @@ pub fn Film.step_for(self, layout: Layout, spot: Area, track: Track) -> Step? {
 
   previous = @source(layout, spot, track.motion, frames_on: -track.earlier - 1)
   next = @source(layout, spot, track.motion, frames_on: track.later + 1)
+  matched_in = if track.is_matched { some(layout) } else { none }
   match (previous, next) {
     (some(before), some(after)) => {
-      Step { spot, before, after, weights: Weights { a: track.later + 1, b: track.earlier + 1 } }
+      weights = Weights { a: track.later + 1, b: track.earlier + 1 }
+      Step { spot, before, after, weights, matched_in }
     }
-    (some(only), none) | (none, some(only)) => Step { spot, before: only, after: only }
+    (some(only), none) | (none, some(only)) => Step { spot, before: only, after: only, matched_in }
     (none, none) => none
   }
 }

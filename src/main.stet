@@ -36,6 +36,7 @@ data Init {
 data Repair {
   spots: List<Text>,
   from: List<cli.FileOrDash>,  // read more spots from this file, one on each line
+  is_matched: Bool,            // match each fill's brightness to the pixels around its spot
 } where not spots.is_empty() or not from.is_empty(), "name some spots, or pass --from"
 
 data Withdraw {
@@ -55,7 +56,11 @@ data Recover {
 
 Options is cli.Cli { reel as "REEL", command as "COMMAND" }
 Init is cli.Cli { format as "--format" }
-Repair is cli.Cli { spots as "SPOT", from as "--from FILE" }
+
+Repair is cli.Cli {
+  spots as "SPOT", from as "--from FILE", is_matched as "--match"
+}
+
 Withdraw is cli.Cli { repairs as "REPAIR" }
 Adopt is cli.Cli { frames as "FRAME" }
 Recover is cli.Cli
@@ -114,7 +119,7 @@ fn run(path: Path, command: Command) -> Text {
     :repair(options) => {
       var spots = options.spots.map(text => parse_spot(text))
       for file in options.from { spots.append(read_spots(file.path())) }
-      change_reel(path, :repair(spots))
+      change_reel(path, :repair(spots, options.is_matched))
     }
     :withdraw(Withdraw { repairs, all, force }) => {
       change_reel(path, if all { :withdraw_all } else { :withdraw(repairs) }, force)

@@ -38,20 +38,21 @@ fn parse_motion(text: Str) -> Motion? {
 
 pub type FrameCount = Int where 0 <= it < max_distance
 
-// What one frame needs to know of its mark to find its lenders, even once the span's other frames
-// have been dropped. The default is for a spot on one frame, with no motion.
+// What one frame needs to know of its mark to work out its fill, even once the span's other frames
+// have been dropped. The default is for a plain spot on one frame, with no motion.
 pub data Track {
   earlier: FrameCount = 0,  // how many frames of the span come before this one
   later: FrameCount = 0,    // and how many after it
   motion: Motion = Motion {},
+  is_matched: Bool = false,  // whether the fill is matched to the frame's brightness
 }
 
 pub Track is Bytes
 
-pub fn Mark.track_at(self, frame: Frame) -> Track {
+pub fn Mark.track_at(self, frame: Frame, is_matched: Bool) -> Track {
   require @area.frame <= frame <= @last
 
-  Track { earlier: frame - @area.frame, later: @last - frame, motion: @motion }
+  Track { earlier: frame - @area.frame, later: @last - frame, motion: @motion, is_matched }
 }
 
 // One frame of a mark, and the number of the mark's repair.
@@ -67,9 +68,11 @@ pub spec fn Mark.has_part(self, part: Part) -> Bool {
 }
 
 // Whether there's just one part for each frame of each mark, in order of number and then of frame.
-pub spec fn are_parts(parts: [Part], marks: [Mark], first_id: Int) -> Bool {
+pub spec fn are_parts(parts: [Part], marks: [Mark], first_id: Int, is_matched: Bool) -> Bool {
   (every part in parts {
-    marks.get(part.id - first_id) is some(mark) and mark.has_part(part)
+    marks.get(part.id - first_id) is some(mark)
+      and mark.has_part(part)
+      and part.track.is_matched == is_matched
   })
     and (every at, mark in marks {
       every frame in mark.area.frame..=mark.last {
@@ -84,13 +87,13 @@ spec fn comes_before(a: Part, b: Part) -> Bool {
 }
 
 // Numbers the marks from `first_id` on, and splits each into its frames.
-pub fn split(marks: [Mark], first_id: Size) -> List<Part> {
-  claim are_parts(result, marks, first_id)
+pub fn split(marks: [Mark], first_id: Size, is_matched: Bool) -> List<Part> {
+  claim are_parts(result, marks, first_id, is_matched)
 
   var parts = List<Part>()
   for at, mark in marks {
     // The marks before this one are done.
-    invariant are_parts(parts, marks[..at], first_id)
+    invariant are_parts(parts, marks[..at], first_id, is_matched)
 
     spec earlier = parts
     for frame in mark.area.frame..mark.last + 1 {
@@ -102,12 +105,13 @@ pub fn split(marks: [Mark], first_id: Size) -> List<Part> {
         parts[index].id == first_id + at
           and parts[index].spot.frame == mark.area.frame + index - earlier.size
           and mark.has_part(parts[index])
+          and parts[index].track.is_matched == is_matched
       }
 
       parts.push(Part {
         id: first_id + at,
         spot: mark.area.in_frame(frame),
-        track: mark.track_at(frame),
+        track: mark.track_at(frame, is_matched),
       })
     }
   }

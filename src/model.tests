@@ -24,7 +24,7 @@ table Kind | channels: Int | sample_size: Int | is_big_endian: Bool {
 data Spot { first: Int, last: Int, xs: (Int, Int), ys: (Int, Int), dx: Int, dy: Int }
 
 // `frames` is those of the spot's span that haven't been dropped.
-data Repair { id: Int, spot: Spot, frames: List<Int> }
+data Repair { id: Int, spot: Spot, frames: List<Int>, is_matched: Bool }
 
 fn Spot.text(self, span: Str) -> Text {
   motion = if @dx == 0 and @dy == 0 { "" } else { "@{@dx},{@dy}" }
@@ -43,11 +43,18 @@ fn Spot.pixels_in(self, frame: Int) -> List<(Int, Int, Int)> {
   pixels
 }
 
+// Where the motion takes a pixel, in a lender.
+fn Spot.shifted(self, pixel: (Int, Int, Int), lender: Int) -> (Int, Int, Int) {
+  (frame, x, y) = pixel
+  (lender, x + (lender - frame) * @dx, y + (lender - frame) * @dy)
+}
+
 // The pixels that this frame of the spot would read in a lender.
 fn Spot.read_in(self, lender: Int, frame: Int) -> List<(Int, Int, Int)> {
-  @pixels_in(frame)
-    .map(((_, x, y)) => (lender, x + (lender - frame) * @dx, y + (lender - frame) * @dy))
+  @pixels_in(frame).map(pixel => @shifted(pixel, lender))
 }
+
+fn is_in_picture(pixel: (Int, Int, Int)) -> Bool { 0 <= pixel.1 < width and 0 <= pixel.2 < height }
 
 data Model {
   kind: Kind,
@@ -63,7 +70,21 @@ fn Model.lenders(self, spot: Spot, frame: Int) -> List<Int> {
   [spot.first - 1, spot.last + 1].filter(other => {
     @scans.has(other)
       and @scene_of(other) == @scene_of(frame)
-      and spot.read_in(other, frame).all(((_, x, y)) => 0 <= x < width and 0 <= y < height)
+      and spot.read_in(other, frame).all(pixel => is_in_picture(pixel))
+  })
+}
+
+// The border pixels that count, for one frame of a repair. A plain repair has none.
+fn Model.border(self, repair: Repair, frame: Int) -> List<(Int, Int, Int)> {
+  if not repair.is_matched { return [] }
+  spot = repair.spot
+  grown = Spot { ..spot, xs: (spot.xs.0 - 1, spot.xs.1 + 1), ys: (spot.ys.0 - 1, spot.ys.1 + 1) }
+  covered = spot.pixels_in(frame)
+  lenders = @lenders(spot, frame)
+  grown.pixels_in(frame).filter(pixel => {
+    not covered.has(pixel)
+      and is_in_picture(pixel)
+      and lenders.all(lender => is_in_picture(spot.shifted(pixel, lender)))
   })
 }
 
@@ -81,18 +102,44 @@ fn Model.frames(self) -> Map<Int, List<Int>> {
     spot = repair.spot
     for frame in repair.frames {
       lenders = @lenders(spot, frame)
-      sources = lenders.map(lender => spot.read_in(lender, frame))
-      for at, pixel in spot.pixels_in(frame) {
-        for channel in 0..@kind.channels {
-          borrowed =
-            sources.map(source => frames[source[at].0][@kind.position(source[at], channel)])
-          frames[frame][@kind.position(pixel, channel)] = fill(frame, lenders, borrowed)
+      border = @border(repair, frame)
+      for channel in 0..@kind.channels {
+        correction = median(border.map(pixel => {
+          frames[frame][@kind.position(pixel, channel)]
+            - @plain_fill(frames, spot, lenders, pixel, channel)
+        }))
+
+        for pixel in spot.pixels_in(frame) {
+          value = @plain_fill(frames, spot, lenders, pixel, channel) + correction
+          frames[frame][@kind.position(pixel, channel)] = min(max(value, 0), @kind.largest())
         }
       }
     }
   }
 
   frames
+}
+
+fn Model.plain_fill(
+  self,
+  frames: Map<Int, List<Int>>,
+  spot: Spot,
+  lenders: [Int],
+  pixel: (Int, Int, Int),
+  channel: Int,
+) -> Int {
+  borrowed =
+    lenders.map(lender => frames[lender][@kind.position(spot.shifted(pixel, lender), channel)])
+  fill(pixel.0, lenders, borrowed)
+}
+
+// The highest value that at least half of them reach, or 0 if there are none.
+fn median(values: [Int]) -> Int {
+  values.filter(value => 2 * values.count(other => other >= value) >= values.size).max() else 0
+}
+
+fn Kind.largest(self) -> Int {
+  if @sample_size == 1 { 255 } else { 65535 }
 }
 
 // Where one channel of a pixel is among its frame's samples.
@@ -109,7 +156,7 @@ fn fill(frame: Int, lenders: [Int], borrowed: [Int]) -> Int {
 
 fn Model.describe(self, repair: Repair, frame: Int) -> Text {
   lenders = @lenders(repair.spot, frame).map(lender => "{lender}").join(" and ")
-  "{repair.name(frame)} from {lenders}\n"
+  "{repair.name(frame)} from {lenders}{if repair.is_matched { ", matched" } else { "" }}\n"
 }
 
 fn Model.describe_all(self, repairs: [Repair]) -> Text {
@@ -123,7 +170,7 @@ fn Model.listing(self) -> Text {
 }
 
 // What the command that leads to `next` prints. A frame of a repair is redone if it now has other
-// lenders, or an adopted one, or if it covered or borrowed a pixel of something earlier that's gone
+// lenders, or an adopted one, or if it covered or read a pixel of something earlier that's gone
 // or redone.
 fn Model.report(self, next: Model, adopted: [Int] = []) -> Text {
   var report = "", disturbed = Set<(Int, Int, Int)>()
@@ -131,7 +178,8 @@ fn Model.report(self, next: Model, adopted: [Int] = []) -> Text {
     spot = repair.spot
     for frame in repair.frames {
       lenders = @lenders(spot, frame)
-      used = spot.pixels_in(frame) + lenders.flat_map(lender => spot.read_in(lender, frame))
+      own = spot.pixels_in(frame) + @border(repair, frame)
+      used = own + lenders.flat_map(lender => own.map(pixel => spot.shifted(pixel, lender)))
       has_new_lender =
         next.lenders(spot, frame) != lenders or lenders.any(lender => adopted.has(lender))
       if adopted.has(frame) {
@@ -185,14 +233,14 @@ fn Model.random_frame(self, edit rng: random.Rng) -> Int {
 }
 
 // Half are on one frame, and at least half have no motion.
-fn Model.random_repair(self, edit rng: random.Rng) -> Repair {
+fn Model.random_repair(self, edit rng: random.Rng, is_matched: Bool) -> Repair {
   first = @random_frame(edit rng)
   length = if rng.below(2) == 0 { 1 } else { 2 + rng.below(4) }
   xs = random_range(edit rng, width)
   ys = random_range(edit rng, height)
   (dx, dy) = if rng.below(2) == 0 { (0, 0) } else { (rng.below(5) - 2, rng.below(3) - 1) }
   spot = Spot { first, last: first + length - 1, xs, ys, dx, dy }
-  Repair { id: @made + 1, spot, frames: List.filled_by(length, at => first + at) }
+  Repair { id: @made + 1, spot, frames: List.filled_by(length, at => first + at), is_matched }
 }
 
 // Changes the model at random, and returns the command that should do the same.
@@ -214,11 +262,14 @@ fn Model.take_step(edit self, edit rng: random.Rng) -> Text {
     return "cut {frame}"
   }
 
-  var command = "repair"
+  is_matched = rng.below(2) == 0
+  var command: Text = if is_matched { "repair --match" } else { "repair" }
   for _ in 0..1 + rng.below(3) {
     // One that can't be made gets a few more tries, or most commands would be refused.
-    var repair = @random_repair(edit rng)
-    while not @can_make(repair) and rng.below(6) > 0 { repair = @random_repair(edit rng) }
+    var repair = @random_repair(edit rng, is_matched)
+    while not @can_make(repair) and rng.below(6) > 0 {
+      repair = @random_repair(edit rng, is_matched)
+    }
 
     Spot { first, last, .. } = repair.spot
     is_short = first == last and rng.below(4) > 0

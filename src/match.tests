@@ -1,0 +1,134 @@
+// Fills that are matched to their frames' brightness, on a reel whose pixels are letters.
+import server/scenarios { CommandResult, read_file, run_command, write_file }
+import ./main as retouch
+
+// A space separates the rows. Frames 2, 5, 6 and 9 flicker, and 4 to 7 move right by a pixel a
+// frame.
+const scans: List<Text> = [
+  "aaaaaaaa aegaakaa aaaaaaaa",
+  "#hhhhhhh h##hh#hh hhhhhhhh",
+  "cccccccc cgiccmcc cccccccc",
+  "DEFGHIJK DEFGHIJK DEFGHIJK",
+  "GH#JKLMN GHIJKLMN GHIJKLMN",
+  "AB#DEFGH ABCDEFGH ABCDEFGH",
+  "ABCDEFGH ABCDEFGH ABCDEFGH",
+  "zzzzzzzz zzzzzzzz zzzzzzz0",
+  "##sAAAAA qprAAAAA AAAAAAA#",
+]
+
+fn with_reel(scene: fn()) {
+  scenarios.run(retouch.main, autostart: false, () => {
+    for at, scan in scans { write_file("reel/{at + 1}.raw", scan.replace(" ", "")) }
+    expect_step("init --width 8 --height 3 --format gray", ["9 frames of 8x3 gray"], [])
+    scene()
+  })
+}
+
+fn all_frames() -> List<Text> {
+  List.filled_by(scans.size, at => read_file("reel/{at + 1}.raw") else panic("a frame is missing"))
+}
+
+// The command prints these lines, leaves these pixels in these frames, and changes no other frame.
+fn expect_step(command: Str, lines: [Str], changed: [(Int, Str)]) {
+  var expected = all_frames()
+  for (frame, pixels) in changed { expected[frame - 1] = pixels.replace(" ", "") }
+  expect run_command("reel {command}")
+    == CommandResult { stdout: lines.map(line => "{line}\n").join("") }
+  expect all_frames() == expected
+}
+
+test "a repair is matched for as long as it stands, and only if it was asked to be" with scenarios {
+  with_reel(() => {
+    expect_step(
+      "repair --match 2:2x1+1+1",
+      ["repair 1: 2:2x1+1+1 from 1 and 3, matched"],
+      [(2, "#hhhhhhh hlnhh#hh hhhhhhhh")],
+    )
+
+    expect_step(
+      "repair 2:1x1+5+1",
+      ["repair 2: 2:1x1+5+1 from 1 and 3"],
+      [(2, "#hhhhhhh hlnhhlhh hhhhhhhh")],
+    )
+
+    write_file("spots.txt", "9:2x1+0+0\n9:1x1+7+2\n")
+    expect_step(
+      "repair --match --from spots.txt 5-6:1x1+2+0@1,0",
+      [
+        "repair 3: 5:1x1+2+0@1,0 from 4 and 7, matched",
+        "repair 3: 6:1x1+2+0@1,0 from 4 and 7, matched",
+        "repair 4: 9:2x1+0+0 from 8, matched",
+        "repair 5: 9:1x1+7+2 from 8, matched",
+      ],
+      [
+        (5, "GHIJKLMN GHIJKLMN GHIJKLMN"),
+        (6, "ABCDEFGH ABCDEFGH ABCDEFGH"),
+        (9, "rrsAAAAA qprAAAAA AAAAAAA\0"),
+      ],
+    )
+
+    expect_step(
+      "cut 3",
+      ["redid repair 1: 2:2x1+1+1 from 1, matched", "redid repair 2: 2:1x1+5+1 from 1"],
+      [(2, "#hhhhhhh hlnhhkhh hhhhhhhh")],
+    )
+
+    expect_step(
+      "withdraw 3",
+      ["withdrew repair 3: 5:1x1+2+0@1,0", "withdrew repair 3: 6:1x1+2+0@1,0"],
+      [(5, "GH#JKLMN GHIJKLMN GHIJKLMN"), (6, "AB#DEFGH ABCDEFGH ABCDEFGH")],
+    )
+
+    expect_step(
+      "repair --match 5:8x3+0+0",
+      ["repair 6: 5:8x3+0+0 from 4 and 6, matched"],
+      [(5, "CD5FGHIJ CDEFGHIJ CDEFGHIJ")],
+    )
+
+    expect_step(
+      "list",
+      [
+        "9 frames of 8x3 gray",
+        "cut before frame 3",
+        "repair 1: 2:2x1+1+1 from 1, matched",
+        "repair 2: 2:1x1+5+1 from 1",
+        "repair 4: 9:2x1+0+0 from 8, matched",
+        "repair 5: 9:1x1+7+2 from 8, matched",
+        "repair 6: 5:8x3+0+0 from 4 and 6, matched",
+      ],
+      [],
+    )
+  })
+}
+
+test "a matched repair is redone when one that only touched it is withdrawn" with scenarios {
+  with_reel(() => {
+    expect run_command("reel repair 2:8x1+0+2").exit_code == 0
+    expect_step(
+      "repair --match 2:8x2+0+0",
+      ["repair 2: 2:8x2+0+0 from 1 and 3, matched"],
+      [(2, "bbbbbbbb bfhbblbb bbbbbbbb")],
+    )
+
+    expect read_file("reel/.retouch/originals/2") == "#hhhhhhhh##hh#hh"
+    expect_step(
+      "withdraw 1",
+      ["withdrew repair 1: 2:8x1+0+2", "redid repair 2: 2:8x2+0+0 from 1 and 3, matched"],
+      [(2, "hhhhhhhh hlnhhrhh hhhhhhhh")],
+    )
+
+    expect_step("adopt 2 --force", ["dropped repair 2: 2:8x2+0+0"], [])
+  })
+}
+
+test "a matched repair that's redone doesn't see a later one on its border" with scenarios {
+  with_reel(() => {
+    expect run_command("reel repair --match 2:8x2+0+0").exit_code == 0
+    expect run_command("reel repair 2:8x1+0+2").exit_code == 0
+    expect_step(
+      "cut 3",
+      ["redid repair 1: 2:8x2+0+0 from 1, matched", "redid repair 2: 2:8x1+0+2 from 1"],
+      [(2, "hhhhhhhh hlnhhrhh aaaaaaaa")],
+    )
+  })
+}
