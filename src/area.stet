@@ -56,12 +56,43 @@ pub fn Area.has(self, place: Place) -> Bool {
   place.frame == @frame and @left <= place.x < @left + @width and @top <= place.y < @top + @height
 }
 
-// The places that touch the rectangle from outside, corners included. Some may be past an edge.
+// Whether the place touches the rectangle from outside, if only at a corner.
+pub spec fn Area.is_touched_by(self, place: Place) -> Bool {
+  place.frame == @frame
+    and not @has(place)
+    and @left - 1 <= place.x <= @right()
+    and @top - 1 <= place.y <= @bottom()
+}
+
+pub spec fn has_no_repeats(places: [Place]) -> Bool {
+  every later in 0..places.size {
+    every earlier in 0..later { places[earlier] != places[later] }
+  }
+}
+
+// Some of these places may be past an edge of the picture.
 pub fn Area.border(self) -> List<Place> {
+  claim every place: Place { result.has(place) == @is_touched_by(place) }
+  claim has_no_repeats(result)
+
   above = List.filled_by(@width + 2, at => Place { frame: @frame, x: @left - 1 + at, y: @top - 1 })
   left = List.filled_by(@height, at => Place { frame: @frame, x: @left - 1, y: @top + at })
   right = left.map(place => Place { ..place, x: @right() })
   below = above.map(place => Place { ..place, y: @bottom() })
+  prove every place: Place {
+    if @is_touched_by(place) {
+      if place.y == @top - 1 {
+        above[place.x - @left + 1] == place
+      } else if place.y == @bottom() {
+        below[place.x - @left + 1] == place
+      } else if place.x == @left - 1 {
+        left[place.y - @top] == place
+      } else {
+        right[place.y - @top] == place
+      }
+    }
+  }
+
   above + left + right + below
 }
 
@@ -73,9 +104,9 @@ pub fn Area.moved_to(self, corner: Corner) -> Area {
   Area { ..self, frame: corner.frame, left: corner.left, top: corner.top }
 }
 
-// Where one of the area's pixels goes when the area is moved to the corner.
+// Where a pixel of the area or its border goes when the area is moved to the corner.
 pub spec fn Area.carry(self, place: Place, to: Corner) -> Place {
-  if not @has(place) { return place }
+  if not @has(place) and not @is_touched_by(place) { return place }
   Place { frame: to.frame, x: place.x - @left + to.left, y: place.y - @top + to.top }
 }
 

@@ -9,23 +9,80 @@ type Difference = Int where -0xffff <= it <= 0xffff
 // What to add to each channel.
 pub type Correction = [Difference; 4]
 
+spec fn Reading.difference(self, index: Int) -> Int {
+  channel(@found, index) - channel(@filled, index)
+}
+
+// Whether the value is the middle one of a channel's differences, or the higher of two middle ones.
+// With no differences, it's 0.
+pub spec fn is_median(value: Int, border: [Reading], index: Int) -> Bool {
+  if border.is_empty() { return value == 0 }
+  border.count(reading => reading.difference(index) < value)
+    <= border.size / 2
+    < border.count(reading => reading.difference(index) <= value)
+}
+
 pub fn measure(border: [Reading]) -> Correction {
+  claim every index in 0..4 { is_median(result[index], border, index) }
+
   [median(border, 0), median(border, 1), median(border, 2), median(border, 3)]
 }
 
-// The median of one channel's differences. Of two middle values it's the higher, and of none
-// it's 0.
 fn median(border: [Reading], index: Int) -> Difference {
+  require 0 <= index < 4
+  claim is_median(result, border, index)
+
   if border.is_empty() { return 0 }
   var differences =
     border.map(reading => { level(reading.found, index) - level(reading.filled, index) })
 
+  spec unsorted = differences
   differences.sort()
+  spec middle = differences[differences.size / 2]
+  proof middle_splits(differences, differences.size / 2)
+  prove border.count(reading => reading.difference(index) < middle)
+    == unsorted.count(value => value < middle)
+  prove border.count(reading => reading.difference(index) <= middle)
+    == unsorted.count(value => value <= middle)
   differences[differences.size / 2]
+}
+
+proof fn middle_splits(values: [Int], at: Int) {
+  require 0 <= at < values.size
+  require every i in 0..values.size {
+    every j in i..values.size { values[i] <= values[j] }
+  }
+
+  claim values.count(value => value < values[at]) <= at < values.count(value => value <= values[at])
+
+  prove values[at..].count(value => value < values[at]) == 0
+  prove values[..at + 1].count(value => value <= values[at]) == at + 1
+}
+
+pub proof fn agreement_measures_nothing(border: [Reading]) {
+  require every reading in border { reading.found == reading.filled }
+  claim every index in 0..4 { measure(border)[index] == 0 }
 }
 
 // Adds the correction, and keeps each channel between 0 and what it is in `white`.
 pub fn correct(plain: Pixel, correction: Correction, white: Pixel) -> Pixel {
+  claim never panics
+  claim every index in 0..4 {
+    sum = channel(plain, index) + correction[index]
+    channel(result, index) == max(0, min(sum, channel(white, index)))
+  }
+
+  // It never wraps around: brightening never darkens a pixel, and darkening never brightens one.
+  claim every index in 0..4 {
+    if channel(plain, index) <= channel(white, index) {
+      if correction[index] >= 0 {
+        channel(plain, index) <= channel(result, index) <= channel(white, index)
+      } else {
+        channel(result, index) <= channel(plain, index)
+      }
+    }
+  }
+
   pixel_of(
     limit(level(plain, 0) + correction[0], level(white, 0)),
     limit(level(plain, 1) + correction[1], level(white, 1)),

@@ -1,6 +1,6 @@
 // The order of the frames, the scene cuts, and which frames a repair may borrow from.
 import bytes { Bytes }
-import ./area { Area, Corner, Frame, Offset, Place }
+import ./area { Area, Corner, Frame, Offset, Place, has_no_repeats }
 import ./layout { Layout }
 import ./mark { Mark, Motion, Part, Track }
 import ./patch { Weights }
@@ -20,7 +20,15 @@ pub data Step {
   after: Corner,
   weights: Weights = Weights { a: 1, b: 1 },
   matched_in: Layout? = none,  // for a matched fill, the picture's edges and its largest values
-} where if matched_in is some(layout) { layout.contains(spot.moved_to(before)) }
+}
+  where if matched_in is some(layout) {
+    layout.contains(spot.moved_to(before)) and layout.contains(spot.moved_to(after))
+  }
+
+// Whether the matched ones among the steps are matched for this layout.
+pub spec fn are_for(layout: Layout, steps: [Step]) -> Bool {
+  every step in steps { step.matched_in is none or step.matched_in == layout }
+}
 
 // The spot with the part of its border that counts, which for a plain fill is none of it.
 pub fn Step.window(self) -> Area { @window_at(@spot.corner()) }
@@ -29,8 +37,34 @@ pub fn Step.window(self) -> Area { @window_at(@spot.corner()) }
 pub fn Step.source_before(self) -> Area { @window_at(@before) }
 pub fn Step.source_after(self) -> Area { @window_at(@after) }
 
+// Whether the place is on a matched spot's border, and is inside the picture, as is its shifted
+// place in each lender.
+pub spec fn Step.counts(self, place: Place) -> Bool {
+  @matched_in is some(layout)
+    and @spot.is_touched_by(place)
+    and layout.has_place(place)
+    and layout.has_place(@spot.carry(place, @before))
+    and layout.has_place(@spot.carry(place, @after))
+}
+
+// Whether the step's fill is worked out from this pixel, or may be.
+pub spec fn Step.reads(self, place: Place) -> Bool {
+  @source_before().has(place)
+    or @source_after().has(place)
+    or (@matched_in is not none and @window().has(place))
+}
+
 // The border pixels that count.
 pub fn Step.border(self) -> List<Place> {
+  claim every place: Place {
+    if @matched_in is some(layout) and layout.contains(@spot) {
+      result.has(place) == @counts(place)
+    }
+  }
+
+  claim has_no_repeats(result)
+  claim every place in result { @window().has(place) }
+
   window = @window()
   @spot.border().filter(place => window.has(place))
 }
@@ -89,6 +123,10 @@ pub fn Film.step_for(self, layout: Layout, spot: Area, track: Track) -> Step? {
   claim if result is some(step) and step.before != step.after {
     step.weights.a == step.after.frame - spot.frame
       and step.weights.b == spot.frame - step.before.frame
+  }
+
+  claim if result is some(step) {
+    step.matched_in == if track.is_matched { some(layout) } else { none }
   }
 
   previous = @source(layout, spot, track.motion, frames_on: -track.earlier - 1)

@@ -2,7 +2,7 @@
 import bytes { Bytes }
 import xxh
 import ./area { Area, Frame }
-import ./film { Film, Step }
+import ./film { Film, Step, are_for }
 import ./layout { Block, Layout }
 import ./mark { Part, Track }
 import ./originals { Receipt }
@@ -48,6 +48,8 @@ pub fn History.steps(self) -> List<Step> { @repairs.map(repair => @step_of(repai
 pub spec fn History.standing(self) -> [Step] { steps_in(@layout, @film, @repairs) }
 
 pub spec fn steps_in(layout: Layout, film: Film, repairs: [Repair]) -> [Step] {
+  claim are_for(layout, result)
+
   repairs.filter_map(repair => film.step_for(layout, repair.spot, repair.track()))
 }
 

@@ -30,6 +30,10 @@ pub fn Format.pixel_size(self) -> Int { @channels * @sample.size }
 
 // The pixel that has the largest value in each of the format's channels.
 pub fn Format.white(self) -> Pixel {
+  claim every pixel: Pixel {
+    @fits(pixel) == every index in 0..4 { channel(pixel, index) <= channel(result, index) }
+  }
+
   largest: Pixel = if @sample is :byte { 0x00ff_00ff_00ff_00ff } else { 0xffff_ffff_ffff_ffff }
   largest >> (16 * (4 - @channels))
 }
@@ -111,6 +115,10 @@ pub fn Layout.block_size(self, area: Area) -> Int { area.height * @row_size(area
 
 pub fn Layout.contains(self, area: Area) -> Bool {
   area.right() <= @width and area.bottom() <= @height
+}
+
+pub spec fn Layout.has_place(self, place: Place) -> Bool {
+  0 <= place.x < @width and 0 <= place.y < @height
 }
 
 // Whether all of these bytes of a frame file belong to pixels in the area.

@@ -1,6 +1,6 @@
 // Ties the bytes in the files to what repairs mean.
 import ./area { Place }
-import ./film { Step }
+import ./film { Step, are_for }
 import ./layout { Block, Layout, same_pixels_same_bytes }
 import ./patch { Patch }
 import ./replay { Pixels, pixel_after, pixel_in }
@@ -24,13 +24,16 @@ pub fn encode_all(layout: Layout, patches: [Patch]) -> List<Block> {
   claim result.map(block => block.area) == patches.map(patch => patch.area)
   claim every scans: Pixels, earlier: [Step], steps: [Step] {
     if could_be_scans(layout, scans)
+        and are_for(layout, earlier + steps)
         and every patch in patches { replay.shows(patch, scans, earlier + steps) } {
       every block in result { shows(layout, block, scans, earlier + steps) }
     }
   }
 
   prove every scans: Pixels, earlier: [Step], steps: [Step], patch: Patch {
-    if could_be_scans(layout, scans) and replay.shows(patch, scans, earlier + steps) {
+    if could_be_scans(layout, scans)
+        and are_for(layout, earlier + steps)
+        and replay.shows(patch, scans, earlier + steps) {
       layout.fits(patch)
     }
   } by {
@@ -42,7 +45,7 @@ pub fn encode_all(layout: Layout, patches: [Patch]) -> List<Block> {
 
 // No repair makes a pixel that the format can't spell.
 proof fn repairs_fit(layout: Layout, scans: Pixels, steps: [Step], place: Place) {
-  require could_be_scans(layout, scans)
+  require could_be_scans(layout, scans), are_for(layout, steps)
   claim layout.format.fits(pixel_after(scans, steps, place))
 
   if steps.last() is some(last) {
@@ -65,7 +68,7 @@ pub proof fn decoded_shows(
 }
 
 proof fn rendered_fits(layout: Layout, patch: Patch, scans: Pixels, steps: [Step]) {
-  require could_be_scans(layout, scans), replay.shows(patch, scans, steps)
+  require could_be_scans(layout, scans), are_for(layout, steps), replay.shows(patch, scans, steps)
   claim layout.fits(patch)
 
   prove every place: Place { layout.format.fits(pixel_after(scans, steps, place)) } by {

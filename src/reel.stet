@@ -10,7 +10,7 @@
 // long as the frames have only old and new values there.
 import io
 import ./area { Area, Frame, Place, Region, covers }
-import ./film { Film, Step }
+import ./film { Film, Step, are_for }
 import ./frames { Frames }
 import ./history { History, Journal }
 import ./layout { Block, Layout }
@@ -247,7 +247,7 @@ pub fn Reel.render_onto_frames(self, steps: [Step]) -> List<Block> {
   }
 
   claim every scans: Pixels {
-    if succeeds and @is_from(scans) {
+    if succeeds and @is_from(scans) and are_for(@history.layout, steps) {
       every block in result {
         shows(@history.layout, block, scans, @history.standing() + steps)
       }
@@ -260,6 +260,13 @@ pub fn Reel.render_onto_frames(self, steps: [Step]) -> List<Block> {
 
   prove every scans: Pixels {
     if @is_from(scans) { replay.footage_is(scans, @history.standing()) }
+  }
+
+  prove if are_for(@history.layout, steps) { are_for(@history.layout, @history.standing() + steps) }
+  prove every scans: Pixels {
+    if @is_from(scans) {
+      every patch in patches { replay.shows(patch, scans, @history.standing() + steps) }
+    }
   }
 
   picture.encode_all(@history.layout, patches)
@@ -279,7 +286,7 @@ pub fn Reel.render_onto_scans(
 
   claim if succeeds { result.map(block => block.area) == targets }
   claim every former: Pixels, scans: Pixels {
-    if succeeds and @is_rescanned(former, scans, adopted) {
+    if succeeds and @is_rescanned(former, scans, adopted) and are_for(@history.layout, steps) {
       every block in result { shows(@history.layout, block, scans, steps) }
     }
   }

@@ -62,6 +62,8 @@ pub fn plan(revisions: [Revision], adopted: Set<Frame>) -> Plan {
     if is_input(result.steps, result.targets, place) { result.inputs.has(place) }
   }
 
+  claim every step in result.steps { as_revised(revisions).has(step) }
+
   // Only marked spots are written, and none in an adopted frame.
   claim every target in result.targets { not adopted.has(target.frame) }
   claim every target in result.targets {
@@ -108,6 +110,25 @@ fn find_stale(revisions: [Revision], adopted: Set<Frame>) -> (List<Bool>, List<A
       or stale.overlaps(step.window())
       or stale.overlaps(step.source_before())
       or stale.overlaps(step.source_after())
+    prove every former: Pixels, scans: Pixels, place: Place {
+      if differ_only_in(adopted, former, scans)
+          and not is_hit
+          and not adopted.has(place.frame)
+          and step.spot.has(place) {
+        replay.fill(former, as_made(revisions[..done]), step, place)
+          == replay.fill(scans, as_revised(revisions[..done]), step, place)
+      }
+    } by {
+      replay.same_fill(
+        former,
+        as_made(revisions[..done]),
+        scans,
+        as_revised(revisions[..done]),
+        step,
+        place,
+      )
+    }
+
     is_stale.push(is_hit)
     if is_hit and not adopted.has(step.spot.frame) {
       spots.push(step.spot)
@@ -130,6 +151,8 @@ pub fn find_needed(steps: [Step], targets: [Area]) -> (List<Step>, Region) {
   claim every place: Place {
     if is_input(result.0, targets, place) { result.1.has(place) }
   }
+
+  claim every step in result.0 { steps.has(step) }
 
   var needed = List<Step>(), inputs = Region.of(targets)
   spec wanted = inputs

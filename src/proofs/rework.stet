@@ -29,9 +29,7 @@ proof fn keeping_suffices(
 ) {
   require earlier.size < 1 << 48, suffices(fewer, earlier + [step], later, wanted, steps)
   require every place: Place {
-    if fewer.has(place) or step.source_before().has(place) or step.source_after().has(place) {
-      inputs.has(place)
-    }
+    if fewer.has(place) or step.reads(place) { inputs.has(place) }
   }
 
   claim suffices(inputs, earlier, [step] + later, wanted, steps)
@@ -41,6 +39,14 @@ proof fn keeping_suffices(
       agree_in(wanted, scans, steps, footage, others + ([step] + later))
     }
   } by {
+    prove every place: Place {
+      if step.spot.has(place) {
+        replay.fill(scans, earlier, step, place) == replay.fill(footage, others, step, place)
+      }
+    } by {
+      replay.same_fill(scans, earlier, footage, others, step, place)
+    }
+
     prove agree_in(fewer, scans, earlier + [step], footage, others + [step])
   }
 }
