@@ -79,6 +79,8 @@ pub fn Area.border(self) -> List<Place> {
   left = List.filled_by(@height, at => Place { frame: @frame, x: @left - 1, y: @top + at })
   right = left.map(place => Place { ..place, x: @right() })
   below = above.map(place => Place { ..place, y: @bottom() })
+
+  // This says where each place is in the list.
   prove every place: Place {
     if @is_touched_by(place) {
       if place.y == @top - 1 {

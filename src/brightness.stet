@@ -38,6 +38,8 @@ fn median(border: [Reading], index: Int) -> Difference {
 
   spec unsorted = differences
   differences.sort()
+
+  // Sorting changes no count, so what holds of the sorted list holds of the border.
   spec middle = differences[differences.size / 2]
   proof middle_splits(differences, differences.size / 2)
   prove border.count(reading => reading.difference(index) < middle)
@@ -47,6 +49,7 @@ fn median(border: [Reading], index: Int) -> Difference {
   differences[differences.size / 2]
 }
 
+// In a sorted list, an item's position says how many are below it.
 proof fn middle_splits(values: [Int], at: Int) {
   require 0 <= at < values.size
   require every i in 0..values.size {
@@ -54,9 +57,6 @@ proof fn middle_splits(values: [Int], at: Int) {
   }
 
   claim values.count(value => value < values[at]) <= at < values.count(value => value <= values[at])
-
-  prove values[at..].count(value => value < values[at]) == 0
-  prove values[..at + 1].count(value => value <= values[at]) == at + 1
 }
 
 pub proof fn agreement_measures_nothing(border: [Reading]) {

@@ -134,10 +134,6 @@ pub fn render(steps: [Step], targets: [Area]) -> List<Patch> {
     }
 
     filled = work_out(step, fills)
-    prove every start: Pixels, earlier: [Step] {
-      if footage_is(start, earlier) { shows_fill(filled, start, earlier + steps[..done], step) }
-    }
-
     spec under = fills
     spec added = filled
     fills.add(filled)

@@ -110,6 +110,8 @@ fn find_stale(revisions: [Revision], adopted: Set<Frame>) -> (List<Bool>, List<A
       or stale.overlaps(step.window())
       or stale.overlaps(step.source_before())
       or stale.overlaps(step.source_after())
+
+    // A step that isn't hit reads just what it read before, so its fill is the same.
     prove every former: Pixels, scans: Pixels, place: Place {
       if differ_only_in(adopted, former, scans)
           and not is_hit

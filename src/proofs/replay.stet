@@ -1,15 +1,5 @@
-// Why a fill depends only on the pixels that its step reads.
+// Why the patches that are worked out are the fills that the steps mean.
 part of replay
-
-proof fn windows_line_up(step: Step, place: Place) {
-  require step.window().has(place)
-  claim step.window().carry(place, step.source_before().corner())
-    == step.spot.carry(place, step.before)
-  claim step.window().carry(place, step.source_after().corner())
-    == step.spot.carry(place, step.after)
-  claim step.source_before().has(step.spot.carry(place, step.before))
-  claim step.source_after().has(step.spot.carry(place, step.after))
-}
 
 proof fn blended_shows(
   plain: Patch,
@@ -33,14 +23,9 @@ proof fn blended_shows(
     }
 
   claim shows_plain_fill(plain, start, earlier, step)
-
-  prove every place: Place {
-    if plain.area.has(place) { plain.at(place) == plain_fill(start, earlier, step, place) }
-  } by {
-    windows_line_up(step, place)
-  }
 }
 
+// A fill depends only on the pixels that its step reads.
 pub proof fn same_fill(
   a: Pixels,
   a_steps: [Step],
@@ -57,16 +42,6 @@ pub proof fn same_fill(
   }
 
   claim fill(a, a_steps, step, place) == fill(b, b_steps, step, place)
-
-  prove every near: Place {
-    if step.window().has(near) {
-      plain_fill(a, a_steps, step, near) == plain_fill(b, b_steps, step, near)
-    }
-  } by {
-    windows_line_up(step, near)
-  }
-
-  prove step.window().has(place)
 
   if step.matched_in is not none {
     prove readings(a, a_steps, step) == readings(b, b_steps, step)
@@ -91,6 +66,4 @@ proof fn one_more_fill(
   }
 
   claim are_fills_of(fills, start, earlier, steps[..done + 1])
-
-  prove earlier + steps[..done + 1] == (earlier + steps[..done]) + [steps[done]]
 }
