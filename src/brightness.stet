@@ -34,7 +34,7 @@ fn median(border: [Reading], index: Int) -> Difference {
 
   if border.is_empty() { return 0 }
   var differences =
-    border.map(reading => { level(reading.found, index) - level(reading.filled, index) })
+    border.map(reading => level(reading.found, index) - level(reading.filled, index))
 
   spec unsorted = differences
   differences.sort()

@@ -1,5 +1,6 @@
 // Fills that are matched to their frames' brightness, on a reel whose pixels are letters.
-import server/scenarios { CommandResult, read_file, run_command, write_file }
+import codec
+import server/scenarios { CommandResult, check_all_or_nothing, read_file, run_command, write_file }
 import ./main as retouch
 
 // A space separates the rows. Frames 2, 5, 6 and 9 flicker, and 4 to 7 move right by a pixel a
@@ -130,5 +131,58 @@ test "a matched repair that's redone doesn't see a later one on its border" with
       ["redid repair 1: 2:8x2+0+0 from 1, matched", "redid repair 2: 2:8x1+0+2 from 1"],
       [(2, "hhhhhhhh hlnhhrhh aaaaaaaa")],
     )
+  })
+}
+
+test "whatever fails, a matched repair is made or redone whole or not at all" with scenarios {
+  with_reel(() => {
+    expect run_command("reel repair 2:8x1+0+2").exit_code == 0
+    expect run_command("reel repair --match 2:8x2+0+0").exit_code == 0
+
+    // Saved pixels that couldn't be freed are left for `recover`.
+    command = each("withdraw 1", "repair --match 5-6:1x1+2+0@1,0")
+    check_all_or_nothing("reel {command}", reads: ["reel recover", "reel list"])
+  })
+}
+
+// The last build without --match left this on a real disk, after
+// `repair 2:2x1+1+1 5-6:1x1+2+0@1,0`.
+const earlier_history =
+  "g38PrsvK0GCFCzxtWVF3PrYx0QOjBFki2F35gHjVg7Neh6sCxwEfnjBZMOIR3YYAAeCF/24se6yjmPs6/gEBAgIBg7Ne"
+    + "h6sCxwEfJS41NmhStB8CAoNUG+qgk+uCoutN7AABAAGF/24se6yjmPs6/gEABQECg7Neh6sCxwEfJS41NmhStB8DAoNU"
+    + "G+qgk+uCoutN7AABAQCF/24se6yjmPs6/gEABgECZgIfNOArVy+4PJEFH6nL15e8S2aMBh/GuHPIf9nt8oPPPP9umPvA"
+    + "AAkDCIJ3frmVcgFFMS5yYXcCRTIucmF3A0UzLnJhdwRFNC5yYXcFRTUucmF3BkU2LnJhdwdFNy5yYXcIRTgucmF3CUU5"
+    + "LnJhd2BgdQiODWiN5U0="
+
+test "a reel from before --match opens, and its repairs stay plain" with scenarios {
+  with_reel(() => {
+    scanned = all_frames()
+    write_file(
+      "reel/.retouch/history",
+      codec.from_base64(earlier_history) else panic("it's base64"),
+    )
+    write_file("reel/.retouch/originals/1", "####")
+    write_file("reel/2.raw", "#hhhhhhhhfhhh#hhhhhhhhhh")
+    write_file("reel/5.raw", "GHEJKLMNGHIJKLMNGHIJKLMN")
+    write_file("reel/6.raw", "ABDDEFGHABCDEFGHABCDEFGH")
+    expect_step(
+      "repair --match 2:1x1+5+1",
+      ["repair 3: 2:1x1+5+1 from 1 and 3, matched"],
+      [(2, "#hhhhhhh hfhhhrhh hhhhhhhh")],
+    )
+
+    expect_step(
+      "cut 3 6",
+      [
+        "redid repair 1: 2:2x1+1+1 from 1",
+        "redid repair 2: 5:1x1+2+0@1,0 from 4",
+        "redid repair 2: 6:1x1+2+0@1,0 from 7",
+        "redid repair 3: 2:1x1+5+1 from 1, matched",
+      ],
+      [(2, "#hhhhhhh heghhrhh hhhhhhhh")],
+    )
+
+    expect run_command("reel withdraw --all").exit_code == 0
+    expect all_frames() == scanned
   })
 }
