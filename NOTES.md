@@ -51,11 +51,13 @@ None.
   Changes outside the spots are kept, and a repair that's redone borrows them, or is matched to them.
 - `adopt` looks at every frame that it names before it suspects a typing mistake, and one refusal
   stops them all. It only reads those frames, so they may be read-only or have another hard link.
-- `adopt` needs the saved pixels of the repairs that it redoes or borrows from. So if one file of
-  them is lost, the frames whose repairs depend on each other have to be adopted together.
+- `adopt` needs the saved pixels of the repairs that it redoes or borrows from, and of those on a
+  border that it reads. So if one file of them is lost, the frames whose repairs depend on each other
+  have to be adopted together.
 - A change that a build without `recover --force` left torn is rolled back whatever the frames hold,
   since its journal doesn't say what it was writing.
-- A build without spans calls a history damaged once this one has saved a repair in it.
+- A build without spans calls a history damaged once this one has saved a repair in it. So does
+  one without `--match`, if what this one saved has a matched repair, a span or a motion.
 - Once a command has begun to write, SIGINT, SIGTERM and SIGHUP wait until it has finished.
 - If a command says that its change may be torn, `recover` leaves all of it or none, and `list` shows
   which. It can't for an `adopt` that drops no repair, so run that again.

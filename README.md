@@ -36,13 +36,23 @@ Dirt that stays for several frames is marked as a span. Here a hair covers the f
 
 Motion is given by hand. `retouch` doesn't measure it, or check it against the picture.
 
+Old film flickers, and a plain fill then shows as a patch. `--match` gives it its frame's brightness.
+Here frame 2 is three levels brighter than its neighbors.
+
+    mkdir dim
+    printf ABCD > dim/1.raw; printf D#FG > dim/2.raw; printf ABCD > dim/3.raw
+
+    retouch dim init --width 4 --height 1 --format gray
+    retouch dim repair --match 2:1x1+1+0    # repair 1: 2:1x1+1+0 from 1 and 3, matched
+    cat dim/2.raw                           # DEFG, where a plain fill gives DBFG
+
 ## Commands
 
 | `retouch REEL …` | What it does |
 |-|-|
 | `init --width W --height H --format F` | Sets up a folder of frames |
-| `repair SPOT...`, `repair --from FILE` | Fills each spot, in order, and gives each repair a number |
-| `withdraw NUMBER...`, `withdraw --all` | Takes repairs back on all their frames, and redoes the later ones that overlapped or borrowed from them |
+| `repair [--match] SPOT...`, `repair [--match] --from FILE` | Fills each spot, in order, and gives each repair a number |
+| `withdraw NUMBER...`, `withdraw --all` | Takes repairs back on all their frames, and redoes the later ones that overlapped, borrowed from or were matched to them |
 | `cut FRAME...`, `uncut FRAME...` | Marks or unmarks the first frame of a scene, and redoes the repairs that this affects |
 | `adopt FRAME... [--force]` | Takes each frame, as it is now, for its scan. Drops it from its repairs, and redoes all that depend on it |
 | `list` | Shows the cuts and the repairs |
@@ -59,6 +69,13 @@ Motion is given by hand. `retouch` doesn't measure it, or check it against the p
   where the motion takes the rectangle. The nearer one counts for more, so that a fade stays smooth.
   A frame doesn't use a lender that's missing, is across a cut, or doesn't have all of the shifted
   rectangle. With one lender the fill is a copy, and with none the command is refused.
+- **`--match`** applies to every spot of its command, also those from files. A spot's border is the
+  pixels that touch it from outside, corners included. One counts if it's inside the picture, and so
+  is its shifted place in each lender that's used. The correction is the median of how much brighter
+  those pixels are than a plain fill would make them: the higher of two middle values, or 0 if none
+  counts. It's added to the plain fill, which stops at black and at white. Each channel has its own,
+  alpha too, and so does each frame of a span. The repair stays matched for as long as it stands,
+  and each line that names its lenders ends with `, matched`.
 - **A span is one repair** with one number, and reports give it a line for each frame concerned.
   It's redone frame by frame.
 - **A command makes all of its change or none.** Commands on one reel take turns. After a crash, run
@@ -75,7 +92,8 @@ with 100,000 repairs, one more repair, a simple withdrawal or adopting a frame t
 Making all 100,000 at once took 12 s, and withdrawing them 7 s and 0.8 GB, which is about six times
 the covered pixels in `rgb48le`. In `gray` it can be over twenty times. The time also grows with the
 square of the spots in one frame: 30,000 of them took 3 s. Each frame of a span costs about what a
-single spot does: a span of 200 frames and 200 single spots both took 0.25 s.
+single spot does: a span of 200 frames and 200 single spots both took 0.25 s. Matched spots take
+about the same memory as plain ones, and less than twice the time.
 
 ## Scanning a frame again
 
@@ -94,8 +112,8 @@ saved pixels are lost: name all their frames, which keep the fills for good.
 
 Other programs may write to the frames between commands. These writes aren't noticed:
 
-- A change to pixels that a repair borrowed. Until you adopt that frame, a withdrawal may not give
-  the same frames as if the repair had never been made.
+- A change to pixels that a repair borrowed, or to a matched spot's border. Until you adopt that
+  frame, a withdrawal may not give the same frames as if the repair had never been made.
 - A write during a command. A program that runs under `flock REEL` takes its turn instead.
 - A new scan whose bytes in the spots happen to match what a repair or a torn change could have left.
 
@@ -108,9 +126,13 @@ Other programs may write to the frames between commands. These writes aren't not
 - Each frame of a repair reads the rectangle where the motion takes it, in the frames just before
   and after the span. It uses each of those that's in the reel and in its scene, and has all of
   that rectangle.
-- Each channel of a fill is the average of its lenders', each weighted by how far away the other is,
-  with halves rounded up. It's never brighter than both, or darker than both. A pixel outside every
-  spot keeps its value.
+- Each channel of a plain fill is the average of its lenders', each weighted by how far away the
+  other is, with halves rounded up. It's never brighter than both, or darker than both. A pixel
+  outside every spot keeps its value.
+- Each channel of a matched fill is the plain one plus the median difference on the border, as
+  earlier repairs left it and the lenders. That takes just the border pixels that count, each once.
+- A matched fill never wraps around: it stops at 0 and at the format's largest value. Where the
+  border already agrees with the lenders, it's the same as a plain one.
 - In every format, bytes turn into pixels and back unchanged, and the same pixels always have the
   same bytes.
 
@@ -123,9 +145,9 @@ hold anything, and that counts as its scan.
   frames as making just the standing repairs on the scans, in order, under the cuts that are now
   marked. They write only marked spots, and miss no pixel that has to change.
 - Each adds or takes away just the repairs or the cuts that it's asked to: all the frames of a span
-  under one number, or for `adopt` only the frames that it names. So after a withdrawal the frames
-  are as if those repairs had never been made, and after `withdraw --all` they have the scans' own
-  bytes.
+  under one number, or for `adopt` only the frames that it names. A new repair is matched or plain as
+  asked, and stays so. So after a withdrawal the frames are as if those repairs had never been made,
+  and after `withdraw --all` they have the scans' own bytes.
 - `adopt` sets out to write no frame that it names, and reads none of the pixels saved for them.
 - What's saved for a new repair is the scan's own pixels in its spot and no others, even where an
   earlier repair has covered them.
@@ -160,8 +182,9 @@ would also allow a command that always refused.
 
 - That series of commands leave the right frames, that valid commands are accepted, and that the
   reports and `list` name the right repairs and frames. Random series are compared with a model that
-  keeps whole frames, in every format, with spans, motion and gaps in the frame numbers. One script
-  uses real 4K frames, and another a span of 200 frames in a pan.
+  keeps whole frames, in every format, with spans, motion, matching and gaps in the frame numbers.
+  Scripts use real 4K frames, a span of 200 frames in a pan, and a matched spot of nearly a whole
+  frame.
 - That a reel from an earlier build opens, torn or not.
 - That each format has the right channels and byte order, and that the file of saved pixels is
   written as its receipts say.
@@ -173,7 +196,7 @@ would also allow a command that always refused.
 - That a change which is refused, or runs out of room, leaves nothing behind.
 - That the checksum which is saved for a frame is the right one, also after `--force`.
 - Commands that run at the same time, signals, symbolic links, finding the frames, and reading the
-  command line and its spots.
+  command line, with its spots and `--match`.
 
 Checksums on the history, the saved pixels and the repaired pixels are checked at run time, as is
 each frame's size.
