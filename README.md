@@ -129,8 +129,8 @@ Other programs may write to the frames between commands. These writes aren't not
 - Each channel of a plain fill is the average of its lenders', each weighted by how far away the
   other is, with halves rounded up. It's never brighter than both, or darker than both. A pixel
   outside every spot keeps its value.
-- Each channel of a matched fill is the plain one plus the median difference on the border, as
-  earlier repairs left it and the lenders. That takes just the border pixels that count, each once.
+- Each channel of a matched fill is the plain one plus its correction, the median difference over
+  the border pixels that count. The border and the lenders are read as earlier repairs left them.
 - A matched fill never wraps around: it stops at 0 and at the format's largest value. Where the
   border already agrees with the lenders, it's the same as a plain one.
 - In every format, bytes turn into pixels and back unchanged, and the same pixels always have the
@@ -149,19 +149,20 @@ hold anything, and that counts as its scan.
   asked, and stays so. So after a withdrawal the frames are as if those repairs had never been made,
   and after `withdraw --all` they have the scans' own bytes.
 - `adopt` sets out to write no frame that it names, and reads none of the pixels saved for them.
-- What's saved for a new repair is the scan's own pixels in its spot and no others, even where an
-  earlier repair has covered them.
+- `repair` sets out to save the scan's own pixels in each spot and no others, even where an earlier
+  repair has covered them.
 
-**What's done to the files.**
+**What's done to the files.** A change keeps a journal, from which it's rolled back if it's torn.
 
 - A spot is read from its own place in its own frame's file. It's written there row for row, nothing
   else in the file is written, and the file is then synced. No frame is written, even by recovery,
-  unless it was just found to have no other hard link.
-- A repair's original pixels are saved before its change is begun. A later command saves its own
-  under a new name. Cleaning up frees only what no standing repair needs, or what has that new name.
+  unless it has just passed a check for other hard links. Counting them is only tested.
+- A repair's original pixels are saved before they're overwritten. It's proved that their file is
+  saved first, under a name that no standing repair uses. That it then holds them is only tested.
+- Cleaning up never frees the saved pixels of a repair that's in the history.
 - `init` saves nothing unless it found no history and no saved pixels.
 - A command takes the reel's lock before it reads the history, and doesn't go on until it has rolled
-  back any journal that it finds there.
+  back any torn change. That it keeps the lock to the end, and that `init` takes it, is only tested.
 - A change writes no spot until a journal has been saved with the bytes that it read from all its
   spots, and those that it's about to write. Its new history isn't saved until the writing has
   succeeded.
@@ -170,8 +171,9 @@ hold anything, and that counts as its scan.
 - Except in `recover --force`, rolling back writes no frame until it has read every byte that it
   will overwrite, and found each to be the journal's old value or its new one. That leaves out a
   journal from an earlier build, which has no new values.
-- Except in `withdraw --force`, a change writes no frame until every repaired spot in it has been
-  read into a checksum that matched the saved one.
+- Except in `withdraw --force`, a change writes no frame whose spots another program has changed.
+  It's proved that all of those spots are read first, and that the frame's checksum has to match the
+  saved one. That a change shows in the checksum is only tested.
 
 **Where the proofs stop.** Each is about one run of the program. That the next run finds what this
 one left is only tested, and so is byte-for-byte restoration over a whole series of commands. The
@@ -186,15 +188,15 @@ would also allow a command that always refused.
   Scripts use real 4K frames, a span of 200 frames in a pan, and a matched spot of nearly a whole
   frame.
 - That a reel from an earlier build opens, torn or not.
-- That each format has the right channels and byte order, and that the file of saved pixels is
-  written as its receipts say.
+- That each format has the right channels, depth and byte order.
 - That a crash leaves all of a change or none, and that recovery frees what's left over.
   Simulations try a kill, a power cut and a failing disk at the file operations of `init`, a repair,
   a withdrawal, a cut and an adoption.
 - That recovery needs no force if the torn change could have left every byte.
 - That `adopt` refuses a frame that's missing, has the wrong size or still holds its repairs.
 - That a change which is refused, or runs out of room, leaves nothing behind.
-- That the checksum which is saved for a frame is the right one, also after `--force`.
+- That the checksum which is saved for a frame is the right one. After `withdraw --force`, a frame
+  that still holds its repairs can pass for a new scan, and `adopt` then drops them (REVIEWS.md).
 - Commands that run at the same time, signals, symbolic links, finding the frames, and reading the
   command line, with its spots and `--match`.
 
