@@ -77,3 +77,62 @@ These follow from README.md or NOTES.md, so they aren't counted as bugs. Each wa
   The slowest was 1,000 spots of 200x200 piled on one another, where a withdrawal took 31 s.
 
 A real power cut, a network disk and a reel from an earlier build weren't tried.
+
+## 2027-01-08, second review, at a732453
+
+No new bug was found. The code hasn't changed, so the two above are still open.
+
+### For the owner to decide
+
+These aren't counted as bugs, since each is a documented gap, is forced or warned of, or is something
+that no rule covers. Each was tried, and could hurt. The worst come first. The examples start from four
+frames of 4x2 `gray`: `aaaaaaaa`, `eXXeeXXe`, `iYYiiYYi` and `mmmmmmmm`.
+
+- **A refusal names one frame, but `--force` then overwrites others.** Run `repair 2-3:2x2+1+0`, paint
+  on frame 2's spot, and replace frame 3 with a new scan, `NNNNNNNN`. `withdraw 1` names only frame 2,
+  and suggests `--force`. That exits with 0, and leaves the old dust in the new scan: `NYYNNYYN`.
+  Likewise `adopt 2 3` names only the first frame that still holds its repairs, and `--force` gives up
+  the originals of both. Recovery's refusal does name every frame.
+- **`adopt` frees the originals before the new scan is on the disk.** Overwrite a repaired frame, and
+  adopt it at once. It syncs the history and the removal of the saved pixels, but never the frame,
+  which was still unwritten in the kernel's cache when it exited. A power cut then could bring back the
+  old, repaired frame, with no originals. The cut itself wasn't tried. README.md's steps have no `sync`.
+- **A frame under the wrong name passes for a new scan.** After that same repair, swap the names of
+  frames 2 and 3. `withdraw 1` suggests adopting, and `adopt 2 3` frees their originals without `--force`.
+- **A new scan can still be spoiled with exit 0, in two documented ways.** One is to move it into place
+  while `repair 2:2x2+1+0` runs. It gets the fill, `adopt 2` then says that it doesn't look like a new
+  scan, and `withdraw 1` leaves `NXXNNXXN`. The other is to put it over a frame that the build at
+  a8cfbf3 left torn. Then `adopt 2` itself rolls it back to `NXXNNXXN`, and adopts that.
+- **A change made before a repair borrows it can also break a withdrawal.** Run `repair 2:2x1+1+0`,
+  write `eQQeeXXe` to frame 2, and run `repair 3:2x1+1+0`, which borrows the paint: `i__iiYYi`. Making
+  and withdrawing `3:1x1+1+0` then leaves `ie_iiYYi`, and doesn't report repair 2. README.md reads as
+  if only a later change does this. Here frame 2's own checksum could have told.
+- **Withdrawing a speck can cost as much as all the repairs under it.** A 200x600 hair was repaired
+  frame by frame on 2,000 `rgb48le` frames, and then a 3x3 speck inside it on the last one. The speck
+  took 14 MB to repair, and 4.2 GB and 7 s to withdraw.
+- **One deleted frame stops a span's withdrawal on all its frames,** even with `--force`, and can't be
+  adopted. Adopting a blank file of the right size gets past it, but nothing says so.
+- **Saved pixels don't get their frame's permissions.** With frames of mode 600 and a umask of 022,
+  their file has mode 644. With a umask of 077 it has 600, though the history stays 644.
+- **Room that `recover` doesn't free.** A folder with files in .retouch/originals, such as a file
+  server's .AppleDouble, stops all saved pixels from being freed, with a warning. And a temporary copy
+  of the history stayed for good after one series of failed closes and removals.
+
+### What else was tried, and held
+
+- Reels from five earlier builds (02b076a, b334e6e, a8cfbf3, a735e5e and f232485): 500 random ones, of
+  which 264 were left torn. Each went on under this build just as a reel of its own did. The earlier
+  builds then either listed it rightly or called it damaged.
+- 2,000 random reels of 40 steps, with other programs' writes inside and outside the spots, `--force`
+  and kills. No such write was lost without force, no byte changed outside the spots reported, and
+  `withdraw --all --force` gave back the scans. Only bug 1 came up, twice.
+- About 4,800 commands with one or two injected faults, some lasting, and 7,100 runs of `list` and
+  `recover` with faults of their own. Each change was whole or absent, as its exit code and message said.
+- Six callers at once on each of 30 reels, with kills and signals. Repeated and mixed signals during
+  a write, a signal that was ignored at the start, and closed standard streams.
+- 150,000 frames with 1.5 million repairs (42 s to make, about 1 s for one more command), a matched
+  span of nearly all those frames, 1-pixel scratches, and the last pixel of a 9.6 GB frame.
+- Leading zeros and other odd numbers, flags with values, a reel named like a command, `--from` with
+  pipes and links, a frame that's a pipe, a linked .retouch/originals, and too few file descriptors.
+
+A real power cut, a network disk and a second user weren't tried.
