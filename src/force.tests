@@ -1,6 +1,7 @@
 // When --force is needed, and which frames a refusal names.
-import server/scenarios { write_file }
-import ./dusty_reel { expect_success, refusal, with_reel }
+import random
+import server/scenarios { run_command, write_file }
+import ./dusty_reel { all_files, expect_success, pixels, refusal, with_reel }
 
 test "a refused withdrawal names every changed frame that it would write" with scenarios {
   with_reel(() => {
@@ -19,5 +20,59 @@ test "a refused adoption names every frame that needs force" with scenarios {
     expect refusal("adopt 5 4 3 5")
       == "frame 4, frame 5 still hold what their repairs left, so they don't look like new scans. "
         + "Use adopt --force to give up the pixels that they covered"
+  })
+}
+
+const all_frames: List<Int> = [1, 2, 3, 4, 5, 6]
+
+// The message has this list of frames, and no other number.
+fn expect_names(message: Str, frames: [Int]) {
+  expect message.contains(frames.map(frame => "frame {frame}").join(", "))
+  expect message.bytes.filter_map(byte => byte.to_digit(10).map(digit => Int(digit))) == frames
+}
+
+fn paint(frame: Int, at: Int, letter: u8) {
+  var painted = pixels(frame).into_bytes()
+  painted[at] = letter
+  write_file("reel/{frame}.raw", painted)
+}
+
+// They're in any order, and some may come twice.
+fn some_frames(edit rng: random.Rng) -> List<Int> {
+  List.filled_by(1 + rng.below(8), _ => 1 + rng.below(6))
+}
+
+// The command's report, with all that it did undone.
+fn rehearse(command: Str) -> Text {
+  files = all_files()
+  result = run_command("reel {command}")
+  expect result.exit_code == 0
+  for path, contents in files { write_file(path, contents) }
+  result.stdout
+}
+
+test "a refusal names just the frames that need force, once each and in rising order" (seed: u64)
+    with scenarios {
+  var rng = random.new(seed)
+  repaired = some_frames(edit rng)
+  painted = some_frames(edit rng)
+  adopted = some_frames(edit rng)
+  adopt = "adopt " + adopted.map(frame => "{frame}").join(" ")
+  command = each("withdraw --all", "withdraw 1", "cut 3 5", "repair 2-5:1x1+3+1", "{adopt} --force")
+  with_reel(() => {
+    expect_success("repair " + repaired.map(frame => "{frame}:1x1+0+0").join(" "))
+    written = rehearse(command).lines().filter(line => not line.starts_with("dropped")).join("\n")
+    for frame in painted { paint(frame, 0, '!') }
+
+    changed = all_frames.filter(
+      frame => repaired.has(frame) and painted.has(frame) and written.contains(": {frame}:")
+    )
+    if not changed.is_empty() { expect_names(refusal(command), changed) }
+
+    still_repaired = all_frames.filter(
+      frame => repaired.has(frame) and not painted.has(frame) and adopted.has(frame)
+    )
+    if not still_repaired.is_empty() { expect_names(refusal(adopt), still_repaired) }
+    if changed.is_empty() { expect_success(command) }
   })
 }
