@@ -19,6 +19,7 @@ None.
    matched one takes from its own frame is the correction, which it measures on the border.
 10. A matched fill never wraps around: too bright stays white, and too dark stays black.
 11. Where the border already agrees with the lenders, a matched fill is the same as a plain one.
+12. A refusal over changed or still-repaired frames names every frame for which force is needed.
 
 ## Other rules
 - A repair borrows from its lenders as earlier repairs left them. If a lender has dust there that

@@ -83,6 +83,9 @@ Here frame 2 is three levels brighter than its neighbors.
 - **Recovery is refused** if a byte that it would overwrite is neither what it was before the torn
   change nor what that was writing. `recover --force` rolls back regardless, as a spot that a power
   cut has garbled needs, but never through a hard link. It spoils a new scan, so keep a copy first.
+- **A command is refused** if another program has changed the repaired pixels of a frame that it would
+  write. `withdraw --force` overwrites them. This refusal, recovery's and `adopt`'s each name all the
+  frames at fault and no others, in rising order, as in `frame 4, frame 5`.
 - **REEL/.retouch** holds the history and the only copy of the covered pixels. Keep it with the frames.
 - **The exit code** is 1 if the command was refused or failed, 2 for a wrong option, and 3 if the work
   was done but its report couldn't be written.
@@ -194,6 +197,7 @@ would also allow a command that always refused.
   a withdrawal, a cut and an adoption.
 - That recovery needs no force if the torn change could have left every byte.
 - That `adopt` refuses a frame that's missing, has the wrong size or still holds its repairs.
+- That a refusal names just the frames that need force.
 - That a change which is refused, or runs out of room, leaves nothing behind.
 - That the checksum which is saved for a frame is the right one. After `withdraw --force`, a frame
   that still holds its repairs can pass for a new scan, and `adopt` then drops them (REVIEWS.md).

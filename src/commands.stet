@@ -271,8 +271,9 @@ fn adopt(reel: Reel, frames: [Frame], even_if_repaired: Bool) -> Outcome {
     reel.check_readable(frame)
   }
 
-  if not even_if_repaired and reel.find_still_repaired(adopted) is some(frame) {
-    fail Problem.still_repaired(frame)
+  if not even_if_repaired {
+    repaired = reel.find_still_repaired(adopted)
+    if not repaired.is_empty() { fail Problem.still_repaired(repaired.keys()) }
   }
 
   var outcome = revise(reel, reel.history.film, withdrawn: Set(), adopted: adopted)

@@ -2,8 +2,9 @@
 import server/scenarios { CommandResult, main_host, read_file, run_command, write_file }
 import ./main as retouch
 
-pub const scans: List<Text> =
-  ["aaaaaaaa", "eXXeeXXe", "iiiiiiii", "mYYmmYYm", "qZZqqZZq", "uuuuuuuu"]
+pub const scans: List<Text> = [
+  "aaaaaaaa", "eXXeeXXe", "iiiiiiii", "mYYmmYYm", "qZZqqZZq", "uuuuuuuu",
+]
 
 pub const init = "init --width 4 --height 2 --format gray"
 

@@ -1,6 +1,6 @@
 // When --force is needed, and which frames a refusal names.
 import random
-import server/scenarios { run_command, write_file }
+import server/scenarios { remove_file, run_command, write_file }
 import ./dusty_reel { all_files, expect_success, pixels, refusal, with_reel }
 
 test "a refused withdrawal names every changed frame that it would write" with scenarios {
@@ -47,6 +47,7 @@ fn rehearse(command: Str) -> Text {
   files = all_files()
   result = run_command("reel {command}")
   expect result.exit_code == 0
+  for path in all_files().keys().filter(path => not files.has(path)) { remove_file(path) }
   for path, contents in files { write_file(path, contents) }
   result.stdout
 }

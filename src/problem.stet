@@ -12,7 +12,7 @@ pub type Problem =
   | same_number(first: Text, second: Text)
   | wrong_size(name: Text, size: Int, layout: Layout)
   | hard_linked(name: Text)
-  | changed_outside(Frame)
+  | changed_outside(frames: List<Frame>)
   | changed_while_torn(frames: List<Frame>)
   | damaged(name: Text)
   | lost_history(name: Text)
@@ -25,7 +25,7 @@ pub type Problem =
   | no_repair(id: Size)
   | no_cut(Frame)
   | stranded(ids: List<Size>)
-  | still_repaired(Frame)
+  | still_repaired(frames: List<Frame>)
 
 pub Problem is Shown {
   fn text(self) -> LogLine { system.unquoted_line(@message()) }
@@ -44,14 +44,14 @@ fn Problem.message(self) -> Text {
       "{name} has {size} bytes, but a {layout} frame has {layout.frame_size()}"
     }
     :hard_linked(name) => "{name} has another hard link, which would change along with it"
-    :changed_outside(frame) => {
-      "another program has changed the repaired pixels of frame {frame}. Put them back, or use "
-        + "withdraw --force to overwrite them. If it's a new scan, adopt it"
+    :changed_outside(frames) => {
+      it_is = if frames.size == 1 { "it's" } else { "one is" }
+      "another program has changed the repaired pixels of {name_all(frames)}. Put them back, or "
+        + "use withdraw --force to overwrite them. If {it_is} a new scan, adopt it"
     }
     :changed_while_torn(frames) => {
-      list = frames.map(frame => "frame {frame}").join(", ")
       "rolling back a torn change would overwrite pixels that it didn't write, so keep a copy of "
-        + "any new scan before you run recover --force. Those pixels are in {list}"
+        + "any new scan before you run recover --force. Those pixels are in {name_all(frames)}"
     }
     :damaged(name) => "{name} is damaged"
     :lost_history(name) => {
@@ -76,9 +76,15 @@ fn Problem.message(self) -> Text {
       list = ids.map(id => "{id}").join(" ")
       "these repairs would have no neighbor to borrow from, so withdraw them first: {list}"
     }
-    :still_repaired(frame) => {
+    :still_repaired([frame]) => {
       "frame {frame} still holds what its repairs left, so it doesn't look like a new scan. Use "
         + "adopt --force to give up the pixels that they covered"
     }
+    :still_repaired(frames) => {
+      "{name_all(frames)} still hold what their repairs left, so they don't look like new scans. "
+        + "Use adopt --force to give up the pixels that they covered"
+    }
   }
 }
+
+fn name_all(frames: [Frame]) -> Text { frames.sorted().map(frame => "frame {frame}").join(", ") }

@@ -113,10 +113,10 @@ fn Reel.frames(self) -> Frames {
 
 pub fn Reel.check_readable(self, frame: Frame) { @frames().check_readable(frame) }
 
-// Returns one of these frames that has repairs, and still holds all that they left.
-pub fn Reel.find_still_repaired(self, among: Set<Frame>) -> Frame? {
-  broken = seals.find_broken(@frames(), @history, among)
-  @history.spots_in(among).first_where(spot => not broken.has(spot.frame))?.frame
+// Returns those of these frames that have repairs, and still hold all that they left.
+pub fn Reel.find_still_repaired(self, among: Set<Frame>) -> Set<Frame> {
+  repaired = Set.of(@history.spots_in(among).map(spot => spot.frame))
+  repaired.difference(seals.find_broken(@frames(), @history, repaired))
 }
 
 spec fn Reel.is_own(self, frames: Frames) -> Bool {
@@ -377,8 +377,8 @@ fn Reel.check_and_apply(self, edit change: Change, force: Bool) {
   // This comes first, since a frame that can't be patched can't be rolled back either.
   for frame in change.touched() { @frames().check_patchable(frame) }
   broken = seals.find_broken(@frames(), @history, change.touched())
-  if broken.keys().first() is some(frame) {
-    if not force { fail Problem.changed_outside(frame) }
+  if not broken.is_empty() {
+    if not force { fail Problem.changed_outside(broken.keys()) }
     @reseal(edit change.history, broken)
   }
 
