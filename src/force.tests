@@ -1,7 +1,7 @@
 // When --force is needed, and which frames a refusal names.
 import random
 import server/scenarios { remove_file, run_command, write_file }
-import ./dusty_reel { all_files, expect_success, pixels, refusal, with_reel }
+import ./dusty_reel { all_files, expect_output, expect_success, pixels, refusal, with_reel }
 
 test "a refused withdrawal names every changed frame that it would write" with scenarios {
   with_reel(() => {
@@ -75,5 +75,56 @@ test "a refusal names just the frames that need force, once each and in rising o
     )
     if not still_repaired.is_empty() { expect_names(refusal(adopt), still_repaired) }
     if changed.is_empty() { expect_success(command) }
+  })
+}
+
+fn cannot_tell(frames: Str) -> Text {
+  "{frames} may still hold what repairs left, and after a forced withdrawal adopt can't tell. Use "
+    + "adopt --force to give up the pixels that they covered"
+}
+
+test "a frame keeps its originals after a forced withdrawal beside a new scan" with scenarios {
+  with_reel(() => {
+    expect_output(
+      "repair 2:1x1+1+0 2:1x1+2+1 4-5:2x2+1+0",
+      """
+        repair 1: 2:1x1+1+0 from 1 and 3
+        repair 2: 2:1x1+2+1 from 1 and 3
+        repair 3: 4:2x2+1+0 from 3 and 6
+        repair 3: 5:2x2+1+0 from 3 and 6
+
+        """,
+    )
+
+    expect_names(refusal("adopt 5 4 3"), [4, 5])
+    write_file("reel/4.raw", "mQmmmmmm")
+    write_file("reel/5.raw", "NNNNNNNN")
+    expect_names(refusal("withdraw 3"), [4, 5])
+
+    write_file("reel/1.raw", "cccccccc")
+    write_file("reel/2.raw", "eQXeeXee")
+    expect_output("withdraw 1 --force", "withdrew repair 1: 2:1x1+1+0\n")
+    expect pixels(2) == "eXXeeXee"
+    expect refusal("adopt 2") == cannot_tell("frame 2")
+
+    expect_output("adopt 5", "dropped repair 3: 5:2x2+1+0\n")
+    expect_output(
+      "withdraw --all --force",
+      "withdrew repair 2: 2:1x1+2+1\nwithdrew repair 3: 4:2x2+1+0\n",
+    )
+    expect "{pixels(2)} {pixels(4)} {pixels(5)}" == "eXXeeXXe mYYmmYYm NNNNNNNN"
+  })
+}
+
+test "a frame keeps its originals after a forced withdrawal beside a changed border"
+    with scenarios {
+  with_reel(() => {
+    expect_success("repair 2:1x1+0+0 1:1x1+3+0 4:1x1+0+0")
+    expect_success("repair --match 2:1x1+2+1")
+    write_file("reel/2.raw", "ggggggeg")
+    expect_success("withdraw 1 --force")
+    expect refusal("adopt 2") == cannot_tell("frame 2")
+    expect refusal("adopt 4 3 2 1") == cannot_tell("frame 1, frame 2, frame 4")
+    expect_success("adopt 2 --force")
   })
 }
