@@ -128,3 +128,60 @@ test "a frame keeps its originals after a forced withdrawal beside a changed bor
     expect_success("adopt 2 --force")
   })
 }
+
+// A spot within one row. It covers the frame's bytes from `start` up to `end`.
+data Speck { id: Int, frame: Int, start: Int, end: Int }
+
+fn repair_a_speck(edit rng: random.Rng, id: Int, frame: Int) -> Speck {
+  start = rng.below(8)
+  width = if start % 4 == 3 { 1 } else { 1 + rng.below(2) }
+  option = if rng.below(2) == 0 { " --match" } else { "" }
+  expect_success("repair{option} {frame}:{width}x1+{start % 4}+{start / 4}")
+  Speck { id, frame, start, end: start + width }
+}
+
+test "after forced withdrawals, adopt needs force for a frame that holds its repairs" (seed: u64)
+    with scenarios {
+  var rng = random.new(seed)
+  is_only_spots_painted = each(true, false)
+  frame = 1 + rng.below(2)
+  with_reel(() => {
+    var standing = List<Speck>()
+    for id in 1..=5 {
+      standing.push(repair_a_speck(edit rng, id, if id % 2 == 1 { frame } else { 3 - frame }))
+    }
+
+    // What the program itself last wrote at each place in the frame.
+    var left = pixels(frame).into_bytes()
+    for _ in 0..1 + rng.below(3) {
+      for speck in standing {
+        if rng.below(2) == 0 { paint(speck.frame, speck.start, '!') }
+        if not is_only_spots_painted { paint(1 + rng.below(3), rng.below(8), '!') }
+      }
+
+      withdrawn = standing[rng.below(standing.size)].id
+      result = run_command("reel withdraw {withdrawn} --force")
+      expect result.exit_code == 0
+      for speck in standing {
+        if speck.frame == frame and result.stdout.contains("repair {speck.id}:") {
+          for at in speck.start..speck.end { left[at] = pixels(frame)[at] }
+        }
+      }
+
+      standing.retain(speck => speck.id != withdrawn)
+    }
+
+    if rng.below(2) == 0 { write_file("reel/{frame}.raw", left) }
+    found = pixels(frame).into_bytes()
+    own = standing.filter(speck => speck.frame == frame)
+    holds_repairs = not own.is_empty()
+      and own.all(speck => found[speck.start..speck.end] == left[speck.start..speck.end])
+    if holds_repairs {
+      message = refusal("adopt {frame}")
+      expect message.contains("adopt --force")
+      expect_names(message, [frame])
+    } else if is_only_spots_painted or own.is_empty() {
+      expect not run_command("reel adopt {frame}").stderr.contains("adopt --force")
+    }
+  })
+}
