@@ -20,6 +20,8 @@ None.
 10. A matched fill never wraps around: too bright stays white, and too dark stays black.
 11. Where the border already agrees with the lenders, a matched fill is the same as a plain one.
 12. A refusal over changed or still-repaired frames names every frame for which force is needed.
+13. Without `--force`, a frame that still holds its repairs never loses its saved pixels, within the
+    limits that README.md gives.
 
 ## Other rules
 - A repair borrows from its lenders as earlier repairs left them. If a lender has dust there that
@@ -57,8 +59,7 @@ None.
   have to be adopted together.
 - A change that a build without `recover --force` left torn is rolled back whatever the frames hold,
   since its journal doesn't say what it was writing.
-- A build without spans calls a history damaged once this one has saved a repair in it. So does
-  one without `--match`, if what this one saved has a matched repair, a span or a motion.
+- An earlier build calls a history damaged once this one has saved it.
 - Once a command has begun to write, SIGINT, SIGTERM and SIGHUP wait until it has finished.
 - If a command says that its change may be torn, `recover` leaves all of it or none, and `list` shows
   which. It can't for an `adopt` that drops no repair, so run that again.

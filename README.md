@@ -110,8 +110,14 @@ If you replaced a frame first and recovery is refused, copy the new scan elsewhe
 `recover --force`, copy it back, and adopt it.
 
 `adopt` refuses a frame whose spots all still hold what its repairs left, since a typing mistake
-would lose the originals. `--force` lifts only that refusal. That's also how to give up repairs whose
-saved pixels are lost: name all their frames, which keep the fills for good.
+would lose the originals. `--force` lifts that refusal and the next, and no other. That's also how to
+give up repairs whose saved pixels are lost: name all their frames, which keep the fills for good.
+
+`adopt` also refuses where it can't tell. That happens if `withdraw --force` wrote only some spots of a
+changed frame, when a lender or a border that its repairs depend on had changed too, or couldn't be
+read. What the other repairs left is then unknown, so even a new scan of that frame needs `--force`.
+This lasts until one command has redone or withdrawn all of its spots. An earlier build's forced
+withdrawal left no record of the doubt, so after one of those the frame can pass for a new scan.
 
 Other programs may write to the frames between commands. These writes aren't noticed:
 
@@ -199,8 +205,8 @@ would also allow a command that always refused.
 - That `adopt` refuses a frame that's missing, has the wrong size or still holds its repairs.
 - That a refusal names just the frames that need force.
 - That a change which is refused, or runs out of room, leaves nothing behind.
-- That the checksum which is saved for a frame is the right one. After `withdraw --force`, a frame
-  that still holds its repairs can pass for a new scan, and `adopt` then drops them (REVIEWS.md).
+- That the checksum which is saved for a frame is the right one, or else that `adopt` says it
+  can't tell. Random forced withdrawals try this, among other programs' writes.
 - Commands that run at the same time, signals, symbolic links, finding the frames, and reading the
   command line, with its spots and `--match`.
 

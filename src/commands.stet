@@ -273,6 +273,7 @@ fn adopt(reel: Reel, frames: [Frame], even_if_repaired: Bool) -> Outcome {
 
   if not even_if_repaired {
     repaired = reel.find_still_repaired(adopted)
+    if repaired.has_any(reel.history.guessed) { fail Problem.maybe_repaired(repaired.keys()) }
     if not repaired.is_empty() { fail Problem.still_repaired(repaired.keys()) }
   }
 

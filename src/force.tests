@@ -185,3 +185,35 @@ test "after forced withdrawals, adopt needs force for a frame that holds its rep
     }
   })
 }
+
+test "adopt can tell again once all of a frame's spots have been redone" with scenarios {
+  with_reel(() => {
+    expect_success("repair 2:1x1+1+0 2:1x1+2+1")
+    write_file("reel/1.raw", "cccccccc")
+    paint(2, 1, 'Q')
+    expect_success("withdraw 1 --force")
+
+    // This is what repair 2 would give now, but not what it left.
+    paint(2, 6, 'f')
+    expect_success("repair 2:1x1+0+0")
+    paint(2, 6, 'e')
+    expect refusal("adopt 2") == cannot_tell("frame 2")
+
+    paint(2, 6, 'f')
+    expect_success("adopt 1")
+    write_file("reel/2.raw", "NNNNNNNN")
+    expect_success("adopt 2")
+  })
+}
+
+test "a forced withdrawal doesn't need the withdrawn repair's own lender" with scenarios {
+  with_reel(() => {
+    expect_success("repair 4-5:1x1+1+0 4:1x1+2+1")
+    paint(4, 1, 'Q')
+    remove_file("reel/6.raw")
+    expect_success("withdraw 1 --force")
+    expect refusal("adopt 4") == cannot_tell("frame 4")
+    expect_success("withdraw 2")
+    expect pixels(4) == "mYYmmYYm"
+  })
+}

@@ -35,6 +35,7 @@ pub data History {
   repairs: List<Repair> = [],  // those that stand, in order of number and then of frame
   next_id: RepairId = 1,
   seals: Map<Frame, u64> = Map(),  // for each frame that has a repair (see seals.stet)
+  guessed: Set<Frame> = Set(),     // the frames whose seals may not be of what their repairs left
 }
 
 pub fn History.step_of(self, repair: Repair) -> Step {
@@ -64,7 +65,7 @@ pub spec fn History.is_next_id_free(self) -> Bool {
 
 // Whether the two differ only in their seals.
 pub spec fn History.has_repairs_of(self, other: History) -> Bool {
-  identical(self, History { ..other, seals: @seals })
+  identical(self, History { ..other, seals: @seals, guessed: @guessed })
 }
 
 // The spots in these frames, oldest first.

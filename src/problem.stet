@@ -26,6 +26,7 @@ pub type Problem =
   | no_cut(Frame)
   | stranded(ids: List<Size>)
   | still_repaired(frames: List<Frame>)
+  | maybe_repaired(frames: List<Frame>)
 
 pub Problem is Shown {
   fn text(self) -> LogLine { system.unquoted_line(@message()) }
@@ -83,6 +84,10 @@ fn Problem.message(self) -> Text {
     :still_repaired(frames) => {
       "{name_all(frames)} still hold what their repairs left, so they don't look like new scans. "
         + "Use adopt --force to give up the pixels that they covered"
+    }
+    :maybe_repaired(frames) => {
+      "{name_all(frames)} may still hold what repairs left, and after a forced withdrawal adopt "
+        + "can't tell. Use adopt --force to give up the pixels that they covered"
     }
   }
 }

@@ -50,6 +50,12 @@ pub spec fn Change.is_right(
 
 fn Change.touched(self) -> Set<Frame> { frames_of(@blocks) }
 
+// Those of these frames in which the change leaves a spot standing, and doesn't write it.
+fn Change.with_unwritten_spots(self, among: Set<Frame>) -> Set<Frame> {
+  written = Set.of(@blocks.map(block => block.area).filter(area => among.has(area.frame)))
+  Set.of(@history.spots_in(among).filter(spot => not written.has(spot)).map(spot => spot.frame))
+}
+
 fn frames_of(blocks: [Block]) -> Set<Frame> { Set.of(blocks.map(block => block.area.frame)) }
 
 pub fn create(path: Path, layout: Layout) -> Reel {
@@ -113,10 +119,11 @@ fn Reel.frames(self) -> Frames {
 
 pub fn Reel.check_readable(self, frame: Frame) { @frames().check_readable(frame) }
 
-// Returns those of these frames that have repairs, and still hold all that they left.
+// Returns those of these frames that have repairs, and may still hold all that they left.
 pub fn Reel.find_still_repaired(self, among: Set<Frame>) -> Set<Frame> {
   repaired = Set.of(@history.spots_in(among).map(spot => spot.frame))
-  repaired.difference(seals.find_broken(@frames(), @history, repaired))
+  changed = seals.find_broken(@frames(), @history, repaired.difference(@history.guessed))
+  repaired.difference(changed)
 }
 
 spec fn Reel.is_own(self, frames: Frames) -> Bool {
@@ -379,9 +386,10 @@ fn Reel.check_and_apply(self, edit change: Change, force: Bool) {
   broken = seals.find_broken(@frames(), @history, change.touched())
   if not broken.is_empty() {
     if not force { fail Problem.changed_outside(broken.keys()) }
-    @reseal(edit change.history, broken)
+    @reseal(edit change, broken)
   }
 
+  change.history.guessed = change.with_unwritten_spots(change.history.guessed)
   @apply(edit change, intact: change.touched().difference(broken))
 }
 
@@ -433,10 +441,27 @@ spec fn is_made(next: History) -> Bool {
 
 // A forced change may leave some of the other program's pixels in spots that it doesn't write. If
 // the frame were sealed as it's found, the next command would overwrite those without being forced.
-fn Reel.reseal(self, edit next: History, broken: Set<Frame>) {
-  spots = next.spots_in(broken)
-  (steps, inputs) = rework.find_needed(next.steps(), spots)
-  seals.renew_from(@render_onto_scans(steps, spots, inputs), edit next, broken)
+// So it's sealed with what its repairs would give now, which may not be what they left.
+fn Reel.reseal(self, edit change: Change, broken: Set<Frame>) {
+  seals.remove(edit change.history, broken)
+  expected = @work_out_seals(change.history, broken)
+  for frame, seal in expected { change.history.seals[frame] = seal }
+  change.history.guessed.add_all(@find_unrepeatable(change.with_unwritten_spots(broken)))
+}
+
+// Returns those of these frames whose repairs can't be shown to give what they gave before, as
+// when a lender or a border has changed.
+fn Reel.find_unrepeatable(self, among: Set<Frame>) -> Set<Frame> {
+  // A repair can be withdrawn even if what it borrowed is lost.
+  expected = @work_out_seals(@history, among) catch _ { return among }
+  Set.of(among.keys().filter(frame => expected.get(frame) != @history.seals.get(frame)))
+}
+
+// The seals that these frames would have, if the history's repairs were made again.
+fn Reel.work_out_seals(self, history: History, among: Set<Frame>) -> Map<Frame, u64> {
+  spots = history.spots_in(among)
+  (steps, inputs) = rework.find_needed(history.steps(), spots)
+  seals.of_blocks(@render_onto_scans(steps, spots, inputs))
 }
 
 // Uses up the change's blocks. `intact` is the frames to seal once they've been written.

@@ -56,14 +56,16 @@ pub fn renew(frames: Frames, edit history: History, touched: Set<Frame>) {
   }
 }
 
-// Seals what the broken frames ought to hold, given a block for each of their spots.
-pub fn renew_from(blocks: [Block], edit history: History, broken: Set<Frame>) {
-  remove(edit history, broken)
+// The seals of frames that hold these blocks, given one for each of their spots.
+pub fn of_blocks(blocks: [Block]) -> Map<Frame, u64> {
+  var seals = Map<Frame, u64>()
   for frame, expected in blocks.group_by(block => block.area.frame) {
     var hash = xxh.Xxh64.new()
     for block in expected { hash.add(block.bytes) }
-    history.seals[frame] = hash.digest()
+    seals[frame] = hash.digest()
   }
+
+  seals
 }
 
 fn seal(frames: Frames, spots: [Area]) -> u64 {
