@@ -1,4 +1,5 @@
 // Helpers for tests on a reel of six frames, whose pixels are letters. The capitals are dust.
+import io
 import server/scenarios { CommandResult, main_host, read_file, run_command, write_file }
 import ./main as retouch
 
@@ -9,7 +10,7 @@ pub const scans: List<Text> = [
 pub const init = "init --width 4 --height 2 --format gray"
 
 pub fn with_reel(scene: fn()) {
-  scenarios.run(retouch.main, autostart: false, () => {
+  scenarios.run(retouch.main, autostart: false, other_programs: run_scanner, () => {
     for at, scan in scans { write_file("reel/{at + 1}.raw", scan) }
     expect_output(init, "6 frames of 4x2 gray\n")
     scene()
@@ -35,4 +36,22 @@ pub fn all_files() -> Map<Text, List<u8>> { main_host().edit_disk(disk => copy d
 
 pub fn pixels(frame: Int) -> Text {
   read_file("reel/{frame}.raw") else panic("the frame is missing")
+}
+
+pub const new_scan = "NNNNNNNN"
+
+// Other programs, which each replace a frame with the new scan, and sync nothing.
+pub type Scanner = overwriting | moving
+
+pub fn rescan(frame: Int, scanner: Scanner) {
+  expect run_command("reel/{frame}.raw", program: scanner.name).exit_code == 0
+}
+
+fn run_scanner(name: Str) -> u8 {
+  frame: Path = "{Env.args()[0]}"
+  is_moved = name == Scanner.moving.name
+  written: Path = if is_moved { "scan" } else { frame }
+  io.open_to_write(written, durable: false).write_at(0, new_scan) catch _ { return 1 }
+  if is_moved { io.rename(written, frame, durable: false) catch _ { return 1 } }
+  0
 }
