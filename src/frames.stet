@@ -75,6 +75,17 @@ pub fn Frames.check_readable(self, frame: Frame) {
   check_size(@folder.open(@files[frame]), @layout)
 }
 
+// Whether each of these frames' files has been synced, and so has the folder that names them.
+pub spec fn are_synced(files: Map<Frame, Text>, frames: [Frame]) -> Bool {
+  every frame in frames {
+    if files.get(frame) is some(name) { is_synced(name) and is_synced("") }
+  }
+}
+
+spec fn is_synced(name: Str) -> Bool {
+  any io.Folder.sync(_, synced) returned _ { synced == name }
+}
+
 // Fails unless the frame can be patched.
 pub fn Frames.check_patchable(self, frame: Frame) { _ = @open_to_write(frame) }
 

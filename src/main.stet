@@ -156,6 +156,11 @@ fn change_reel(path: Path, request: Request, force: Bool = false) -> Text {
   claim before Reel.commit(_, _, forced) { forced == force }
   claim if succeeds { Reel.commit returned _ }
 
+  // No frame is adopted until it's on the disk, under its name.
+  claim before Reel.commit(opened, _, _) {
+    if request is :adopt(adopted, _) { frames.are_synced(opened.history.film.files, adopted) }
+  }
+
   opened = reel.open(path)
   Outcome { change, report } = commands.decide(opened, request)
 
