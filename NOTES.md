@@ -22,6 +22,7 @@ None.
 12. A refusal over changed or still-repaired frames names every frame for which force is needed.
 13. Without `--force`, a frame that still holds its repairs never loses its saved pixels, within the
     limits that README.md gives.
+14. `adopt` changes nothing until every frame that it names is on the disk, under its name.
 
 ## Other rules
 - A repair borrows from its lenders as earlier repairs left them. If a lender has dust there that
@@ -53,7 +54,7 @@ None.
   It has to work those spots out, so it fails if what they borrow is lost, unless they're withdrawn too.
   Changes outside the spots are kept, and a repair that's redone borrows them, or is matched to them.
 - `adopt` looks at every frame that it names before it suspects a typing mistake, and one refusal
-  stops them all. It only reads those frames, so they may be read-only or have another hard link.
+  stops them all. It only reads and syncs them, so they may be read-only or have another hard link.
 - `adopt` needs the saved pixels of the repairs that it redoes or borrows from, and of those on a
   border that it reads. So if one file of them is lost, the frames whose repairs depend on each other
   have to be adopted together.

@@ -106,6 +106,10 @@ about the same memory as plain ones, and less than twice the time.
    from them are redone. A span keeps its other frames, and its lenders. From then on, withdrawing
    goes back to the new scans.
 
+`adopt` begins by syncing those frames and their folder, so a power cut can't bring an old frame back.
+If that fails, it changes nothing. Copy the scan into place again before you retry, since Linux may
+report a lost write only once.
+
 If you replaced a frame first and recovery is refused, copy the new scan elsewhere, run
 `recover --force`, copy it back, and adopt it.
 
@@ -168,6 +172,8 @@ hold anything, and that counts as its scan.
   unless it has just passed a check for other hard links. Counting them is only tested.
 - A repair's original pixels are saved before they're overwritten. It's proved that their file is
   saved first, under a name that no standing repair uses. That it then holds them is only tested.
+- `adopt` neither rolls back nor makes its change until it has synced each named frame's file, and
+  the reel's folder.
 - Cleaning up never frees the saved pixels of a repair that's in the history.
 - `init` saves nothing unless it found no history and no saved pixels.
 - A command takes the reel's lock before it reads the history, and doesn't go on until it has rolled

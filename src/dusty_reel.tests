@@ -52,6 +52,9 @@ fn run_scanner(name: Str) -> u8 {
   is_moved = name == Scanner.moving.name
   written: Path = if is_moved { "scan" } else { frame }
   io.open_to_write(written, durable: false).write_at(0, new_scan) catch _ { return 1 }
-  if is_moved { io.rename(written, frame, durable: false) catch _ { return 1 } }
+  if is_moved {
+    io.rename(written, frame, durable: false) catch _ { return 1 }
+  }
+
   0
 }

@@ -1,6 +1,6 @@
 // When --force is needed, and which frames a refusal names.
 import random
-import server/scenarios { remove_file, run_command, write_file }
+import server/scenarios { read_file_bytes, remove_file, run_command, write_file }
 import ./dusty_reel { all_files, expect_output, expect_success, pixels, refusal, with_reel }
 
 test "a refused withdrawal names every changed frame that it would write" with scenarios {
@@ -31,8 +31,13 @@ fn expect_names(message: Str, frames: [Int]) {
   expect message.bytes.filter_map(byte => byte.to_digit(10).map(digit => Int(digit))) == frames
 }
 
+// A matched fill can be too bright to read as text.
+fn bytes_of(frame: Int) -> List<u8> {
+  read_file_bytes("reel/{frame}.raw") else panic("the frame is missing")
+}
+
 fn paint(frame: Int, at: Int, letter: u8) {
-  var painted = pixels(frame).into_bytes()
+  var painted = bytes_of(frame)
   painted[at] = letter
   write_file("reel/{frame}.raw", painted)
 }
@@ -152,7 +157,7 @@ test "after forced withdrawals, adopt needs force for a frame that holds its rep
     }
 
     // What the program itself last wrote at each place in the frame.
-    var left = pixels(frame).into_bytes()
+    var left = bytes_of(frame)
     for _ in 0..1 + rng.below(3) {
       for speck in standing {
         if rng.below(2) == 0 { paint(speck.frame, speck.start, '!') }
@@ -164,7 +169,7 @@ test "after forced withdrawals, adopt needs force for a frame that holds its rep
       expect result.exit_code == 0
       for speck in standing {
         if speck.frame == frame and result.stdout.contains("repair {speck.id}:") {
-          for at in speck.start..speck.end { left[at] = pixels(frame)[at] }
+          for at in speck.start..speck.end { left[at] = bytes_of(frame)[at] }
         }
       }
 
@@ -172,7 +177,7 @@ test "after forced withdrawals, adopt needs force for a frame that holds its rep
     }
 
     if rng.below(2) == 0 { write_file("reel/{frame}.raw", left) }
-    found = pixels(frame).into_bytes()
+    found = bytes_of(frame)
     own = standing.filter(speck => speck.frame == frame)
     holds_repairs = not own.is_empty()
       and own.all(speck => found[speck.start..speck.end] == left[speck.start..speck.end])

@@ -86,6 +86,22 @@ spec fn is_synced(name: Str) -> Bool {
   any io.Folder.sync(_, synced) returned _ { synced == name }
 }
 
+// Makes what other programs wrote to these frames durable, without opening them to write. It
+// passes over one that's missing, which `check_readable` refuses.
+pub fn Frames.sync(self, frames: [Frame]) {
+  claim if succeeds { are_synced(@files, frames) }
+
+  for done, frame in frames {
+    invariant every earlier in frames[..done] {
+      if @files.get(earlier) is some(name) { is_synced(name) }
+    }
+
+    if @files.get(frame) is some(name) { @folder.sync(name) }
+  }
+
+  if not frames.is_empty() { @folder.sync() }
+}
+
 // Fails unless the frame can be patched.
 pub fn Frames.check_patchable(self, frame: Frame) { _ = @open_to_write(frame) }
 

@@ -85,6 +85,7 @@ claim never uses files except [
   io.Folder.open_to_edit,
   io.Folder.lock,
   io.Folder.make_folders,
+  io.Folder.sync,
   io.File.sync,
   frames.Frames.open_to_write,
   frames.write_block,
@@ -161,7 +162,7 @@ fn change_reel(path: Path, request: Request, force: Bool = false) -> Text {
     if request is :adopt(adopted, _) { frames.are_synced(opened.history.film.files, adopted) }
   }
 
-  opened = reel.open(path)
+  opened = reel.open(path, new_scans: if request is :adopt(adopted, _) { adopted } else { [] })
   Outcome { change, report } = commands.decide(opened, request)
 
   // Other programs read the frames without rolling anything back, so don't leave them torn.

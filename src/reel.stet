@@ -88,9 +88,11 @@ spec fn is_bare(name: Str) -> Bool {
   any io.Folder.list_names(_, listed) returned names { listed == name and names.is_empty() }
 }
 
-// Rolls back a torn change, if there is one.
-pub fn open(path: Path) -> Reel {
+// Makes the new scans durable, and then rolls back a torn change, if there is one.
+pub fn open(path: Path, new_scans: [Frame] = []) -> Reel {
   claim before load(_) { io.Folder.lock(shared: false) returned _ }
+  claim before settle(_, torn, _) { frames.are_synced(torn.history.film.files, new_scans) }
+  claim if succeeds { frames.are_synced(result.history.film.files, new_scans) }
 
   // A command starts from the saved history, and only once any torn pixels have been written back.
   claim if succeeds {
@@ -104,6 +106,7 @@ pub fn open(path: Path) -> Reel {
   folder = io.Folder.open_to_edit(path)
   lock = folder.lock()
   journal = load(folder)
+  frames_in(folder, journal.history).sync(new_scans)
   settled = if journal.undo.is_empty() {
     take journal.history
   } else {
@@ -113,9 +116,11 @@ pub fn open(path: Path) -> Reel {
   Reel { folder, history: settled, lock }
 }
 
-fn Reel.frames(self) -> Frames {
-  Frames { folder: @folder, layout: @history.layout, files: @history.film.files }
+fn frames_in(folder: io.Folder, history: History) -> Frames {
+  Frames { folder, layout: history.layout, files: history.film.files }
 }
+
+fn Reel.frames(self) -> Frames { frames_in(@folder, @history) }
 
 pub fn Reel.check_readable(self, frame: Frame) { @frames().check_readable(frame) }
 
@@ -560,7 +565,7 @@ fn settle(folder: io.Folder, take journal: Journal, force: Bool) -> History {
   claim if succeeds { identical(result, (old journal).history) and is_made(result) }
 
   Journal { history, undo, intended } = take journal
-  torn = Frames { folder, layout: history.layout, files: history.film.files }
+  torn = frames_in(folder, history)
   for frame in frames_of(undo) { torn.check_patchable(frame) }
 
   // An earlier build's journal doesn't say what was being written, so that may have been anything.
