@@ -80,6 +80,9 @@ claim never uses reel.save except [reel.create, reel.Reel.apply, reel.settle]
 // Frames are only written under a journal, and only through `write_block`.
 claim never uses frames.Frames.write except [reel.Reel.apply, reel.settle]
 
+// Signals wait whenever frames are being written.
+claim before frames.Frames.write(_, _) inside sockets.receive_signals { true }
+
 claim never uses files except [
   files.read,
   io.Folder.open_to_edit,

@@ -550,23 +550,40 @@ test "however little room there is, a change is made or leaves no trace" with sc
   })
 }
 
+// Sends each signal at each of the command's file operations, and expects it to end by that signal.
+fn run_with_each_signal(command: Str, max_operations: Int) {
+  operation = each(1..=max_operations)
+  (signal, number) = each((SignalKind.hup, 1), (SignalKind.int, 2), (SignalKind.term, 15))
+  process = start_command("reel {command}")
+  (exit_code, signaled) = sim.pause_at_file_operation(
+    operation,
+    1m,
+    () => process.wait_for_exit(1m),
+    _ => process.signal(signal),
+  )
+
+  if operation == max_operations { expect signaled is none }  // So no operation was left out.
+  expect exit_code == if signaled is none { 0 } else { 128 + number }
+}
+
 test "a signal waits until the frames are whole" with scenarios {
   with_reel(() => {
-    operation = each(1..=150)
-    (signal, number) = each((SignalKind.hup, 1), (SignalKind.int, 2), (SignalKind.term, 15))
-    process = start_command("reel repair 1:1x2+0+0 5:1x2+0+0")
-    (exit_code, signaled) = sim.pause_at_file_operation(
-      operation,
-      1m,
-      () => process.wait_for_exit(1m),
-      _ => process.signal(signal),
-    )
-
-    if operation == 150 { expect signaled is none }  // So no operation was left out.
+    run_with_each_signal("repair 1:1x2+0+0 5:1x2+0+0", max_operations: 150)
     is_repaired = pixels(1) == [20, 10, 10, 10, 20, 10, 10, 10]
       and pixels(5) == [120, 200, 200, 200, 120, 200, 200, 200]
     expect is_repaired or is_as_scanned()
-    expect exit_code == if signaled is none { 0 } else { 128 + number }
+    expect run_command("reel recover") == CommandResult {}
+  })
+}
+
+test "in any command, a signal waits until a rollback has finished" with scenarios {
+  with_reel(() => {
+    tear_a_repair()
+    torn = all_pixels("reel")
+    run_with_each_signal(each("recover", "recover --force", "list", "cut 3"), max_operations: 150)
+    if all_pixels("reel") == torn { return }
+
+    expect is_as_scanned()
     expect run_command("reel recover") == CommandResult {}
   })
 }
