@@ -23,6 +23,7 @@ None.
 13. Without `--force`, a frame that still holds its repairs never loses its saved pixels, within the
     limits that README.md gives.
 14. `adopt` changes nothing until every frame that it names is on the disk, under its name.
+15. Only a kill, a crash or a failing disk stops a rollback halfway.
 
 ## Other rules
 - A repair borrows from its lenders as earlier repairs left them. If a lender has dust there that
@@ -61,7 +62,8 @@ None.
 - A change that a build without `recover --force` left torn is rolled back whatever the frames hold,
   since its journal doesn't say what it was writing.
 - An earlier build calls a history damaged once this one has saved it.
-- Once a command has begun to write, SIGINT, SIGTERM and SIGHUP wait until it has finished.
+- Once a command has begun to write, SIGINT, SIGTERM and SIGHUP wait until it has finished. If one
+  comes during the rollback that a command begins with, it ends after that, without its own work.
 - If a command says that its change may be torn, `recover` leaves all of it or none, and `list` shows
   which. It can't for an `adopt` that drops no repair, so run that again.
 - The pixels that one `repair` command saved are freed when the last of its repairs is withdrawn or

@@ -79,7 +79,8 @@ Here frame 2 is three levels brighter than its neighbors.
 - **A span is one repair** with one number, and reports give it a line for each frame concerned.
   It's redone frame by frame.
 - **A command makes all of its change or none.** Commands on one reel take turns. After a crash, run
-  `recover` before any other program reads or replaces the frames.
+  `recover` before any other program reads or replaces the frames. SIGINT, SIGTERM and SIGHUP wait
+  until a change or a rollback has finished.
 - **Recovery is refused** if a byte that it would overwrite is neither what it was before the torn
   change nor what that was writing. `recover --force` rolls back regardless, as a spot that a power
   cut has garbled needs, but never through a hard link. It spoils a new scan, so keep a copy first.
@@ -181,6 +182,8 @@ hold anything, and that counts as its scan.
 - A change writes no spot until a journal has been saved with the bytes that it read from all its
   spots, and those that it's about to write. Its new history isn't saved until the writing has
   succeeded.
+- Frames are only written while signals are being held back, also in a rollback. Which signals those
+  are, and that they then end the command, is only tested.
 - A journal reads back as it was saved. Rolling back writes just its old bytes, and keeps the
   journal until they're written.
 - Except in `recover --force`, rolling back writes no frame until it has read every byte that it

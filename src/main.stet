@@ -1,7 +1,7 @@
 // The command line. README.md describes the commands.
 import cli
 import io
-import sockets { Signals }
+import sockets
 import ./area { Extent, Frame }
 import ./commands { Outcome, Request }
 import ./frames
@@ -11,6 +11,7 @@ import ./layout { Format, Layout }
 import ./mark { Mark }
 import ./problem { Problem }
 import ./reel { Reel }
+import ./signals
 
 // Repairs dust spots in raw film frames, in place, so that any repair can be withdrawn later.
 data Options { reel: cli.File, command: Command }
@@ -167,13 +168,7 @@ fn change_reel(path: Path, request: Request, force: Bool = false) -> Text {
 
   opened = reel.open(path, new_scans: if request is :adopt(adopted, _) { adopted } else { [] })
   Outcome { change, report } = commands.decide(opened, request)
-
-  // Other programs read the frames without rolling anything back, so don't leave them torn.
-  sockets.receive_signals([:int, :term, :hup], signals => {
-    opened.commit(change, force)
-    if signals.next(wait: 0s) is some(signal) { Signals.exit_with_signal(signal) }
-  })
-
+  _ = signals.hold(() => opened.commit(change, force))
   report
 }
 

@@ -9,6 +9,7 @@
 // Whoever finds such pixels in the history file writes them back before doing anything else, so
 // long as the frames have only old and new values there.
 import io
+import tasks
 import ./area { Area, Frame, Place, Region, covers }
 import ./film { Film, Step, are_for }
 import ./frames { Frames }
@@ -21,6 +22,7 @@ import ./problem { Problem }
 import ./replay { Footage, Pixels, differ_only_in, pixel_after, pixel_in }
 import ./rework
 import ./seals
+import ./signals
 
 const history_file = ".retouch/history"
 
@@ -107,13 +109,12 @@ pub fn open(path: Path, new_scans: [Frame] = []) -> Reel {
   lock = folder.lock()
   journal = load(folder)
   frames_in(folder, journal.history).sync(new_scans)
-  settled = if journal.undo.is_empty() {
-    take journal.history
-  } else {
-    settle(folder, journal, force: false)
+  if not journal.undo.is_empty() {
+    received = signals.hold(() => settle(folder, journal, force: false))
+    if received is some(signal) { tasks.quit(signal.exit_code()) }
   }
 
-  Reel { folder, history: settled, lock }
+  Reel { folder, history: take journal.history, lock }
 }
 
 fn frames_in(folder: io.Folder, history: History) -> Frames {
@@ -412,8 +413,10 @@ fn Reel.back_out(self, next: History) -> Bool {
   journal = load(@folder)
   is_torn = not journal.undo.is_empty()
   if is_torn or journal.history != @history {
+    settle(@folder, journal, force: false)
+
     // The history alone can't tell, since adopting a frame with no repairs may leave it the same.
-    return settle(@folder, journal, force: false) == next and not is_torn
+    return journal.history == next and not is_torn
   }
 
   free_unmade(@folder, @history)
@@ -527,44 +530,49 @@ pub fn recover(path: Path, force: Bool) {
   }
 
   claim before originals.remove_all_but(_, kept) {
-    any settle(_, _, _) returned settled {
-      is_made(settled) and every repair in settled.repairs { kept.has(repair.original.pack) }
+    any settle(_, settled, _) returned _ {
+      is_made(settled.history)
+        and every repair in settled.history.repairs { kept.has(repair.original.pack) }
     }
   }
 
   folder = io.Folder.open_to_edit(path)
   _lock = folder.lock()
-  free_unneeded(folder, settle(folder, load(folder), force))
+  journal = load(folder)
+  _ = signals.hold(() => {
+    settle(folder, journal, force)
+    free_unneeded(folder, journal.history)
+  })
 }
 
-// Returns the journal's history, once the frames agree with it. What already reads right is written
-// again too, since a kill or a failed sync may have kept it from the disk.
-fn settle(folder: io.Folder, take journal: Journal, force: Bool) -> History {
+// Makes the frames agree with the journal's history. What already reads right is written again too,
+// since a kill or a failed sync may have kept it from the disk.
+fn settle(folder: io.Folder, journal: Journal, force: Bool) {
   // The saved pixels aren't dropped until they've been written back.
   claim before save(_, _) {
-    any Frames.write(_, blocks) returned _ { blocks == (old journal).undo }
+    any Frames.write(_, blocks) returned _ { blocks == journal.undo }
   }
 
   // Without force, nothing is written until every byte has been read, and found to be the torn
   // change's own. That's unless an earlier build left the journal.
   claim before Frames.write(written, blocks) {
-    force or (old journal).intended.is_empty() or every index, saved in blocks {
-      (old journal).intended.get(index) is some(next) and is_found_torn(written, saved, next)
+    force or journal.intended.is_empty() or every index, saved in blocks {
+      journal.intended.get(index) is some(next) and is_found_torn(written, saved, next)
     }
   }
 
   // Nothing else is written, and the history stays the one that they belong to.
   claim before Frames.write(written, blocks) {
-    blocks == (old journal).undo
-      and written.layout == (old journal).history.layout
-      and identical(written.files, (old journal).history.film.files)
+    blocks == journal.undo
+      and written.layout == journal.history.layout
+      and identical(written.files, journal.history.film.files)
   }
 
-  claim before originals.remove_unmade(_, pack) { pack == (old journal).history.next_id }
-  claim before save(_, settled) { identical(settled.history, (old journal).history) }
-  claim if succeeds { identical(result, (old journal).history) and is_made(result) }
+  claim before originals.remove_unmade(_, pack) { pack == journal.history.next_id }
+  claim before save(_, settled) { identical(settled.history, journal.history) }
+  claim if succeeds { is_made(journal.history) }
 
-  Journal { history, undo, intended } = take journal
+  Journal { history, undo, intended } = journal
   torn = frames_in(folder, history)
   for frame in frames_of(undo) { torn.check_patchable(frame) }
 
@@ -577,8 +585,6 @@ fn settle(folder: io.Folder, take journal: Journal, force: Bool) -> History {
   if not undo.is_empty() {
     Log.line("retouch: rolled back a change that wasn't finished")
   }
-
-  history
 }
 
 // Whether the area was read from these frames, and each of its bytes was the old one or the new
