@@ -1,5 +1,7 @@
 // A history that's restored from a backup.
-import server/scenarios { read_file_bytes, write_file }
+import random
+import sim
+import server/scenarios { kill, read_file_bytes, run_command, write_file }
 import ./dusty_reel { all_files, expect_output, expect_success, init, pixels, refusal, with_reel }
 
 const history_file = "reel/.retouch/history"
@@ -35,5 +37,92 @@ test "an older history is refused, until recovery is forced" with scenarios {
     expect all_files().keys().sorted() == names
     expect_output("withdraw --all", "withdrew repair 1: 2:2x2+1+0\n")
     expect pixels(2) == "eXXeeXXe" and pixels(4) == "mmmmmmmm"
+  })
+}
+
+// The highest number of a repair that stands, or 0. It lists a copy, so that nothing is recovered.
+fn latest_repair(copy_name: Str) -> Int {
+  for path, contents in all_files() {
+    if path.strip_prefix("reel/") is some(name) { write_file("{copy_name}/{name}", contents) }
+  }
+
+  listed = run_command("{copy_name} list")
+  expect listed.exit_code == 0
+  listed.stdout.lines().filter_map(line => line.trim_prefix("repair ").cut(':').0.to_int()).max()
+    else 0
+}
+
+// Restores the backup. If that has to be refused, the newest history still gives back the scans.
+fn restore(backup: [u8], is_refused: Bool) {
+  newest = back_up()
+  write_file(history_file, backup)
+  if not is_refused {
+    expect_success("recover")
+    return
+  }
+
+  expect refusal("recover") == older_history
+  write_file(history_file, newest)
+  expect_success("withdraw --all")
+  for at, scan in dusty_reel.scans { expect pixels(at + 1) == scan }
+}
+
+test "whatever fails, a backup is refused if and only if a later repair was made" with scenarios {
+  with_reel(() => {
+    backup = back_up()
+    _ = simulate(() => run_command("reel repair 4:2x2+1+0"))
+    restore(backup, is_refused: latest_repair("copy") == 1)
+  })
+}
+
+const max_operations = 200
+
+test "a backup from any moment before a repair was made is refused" with scenarios {
+  with_reel(() => {
+    operation = each(1..=max_operations)
+    (_, taken) = sim.pause_at_file_operation(
+      operation,
+      1m,
+      () => expect_success("repair 4:2x2+1+0"),
+      _ => back_up(),
+    )
+
+    if operation == max_operations { expect taken is none }  // So no operation was left out.
+    if taken is some(backup) { restore(backup, is_refused: backup != back_up()) }
+  })
+}
+
+test "after any commands, a backup is refused if and only if a later repair stands" (seed: u64)
+    with scenarios {
+  var rng = random.new(seed)
+  with_reel(() => {
+    var backups = List<(List<u8>, Int)>(), made = 0, latest = 0
+    for step in 0..1 + rng.below(6) {
+      if step == 0 or rng.below(2) == 0 {
+        expect_success("list")
+        backups.push((back_up(), made))
+      }
+
+      repair = "repair {1 + rng.below(6)}:2x2+1+0"
+      match rng.below(3) {
+        0 if latest > 0 => expect_success("withdraw {latest}")
+        1 => {
+          operation = 1 + rng.below(max_operations)
+          _ = sim.pause_at_file_operation(
+            operation,
+            1m,
+            () => run_command("reel {repair}"),
+            _ => kill(),
+          )
+        }
+        else => expect_success(repair)
+      }
+
+      latest = latest_repair("copy{step}")
+      made = max(made, latest)
+    }
+
+    (backup, made_by_then) = backups[rng.below(backups.size)]
+    restore(backup, is_refused: latest > made_by_then)
   })
 }
