@@ -1,7 +1,9 @@
 # Notes
 
 ## Open questions
-None.
+- An earlier build's saved pixels may have a number past the history's next one. The history is then
+  certainly older, but that last repair may have been killed. Should it need `recover --force`? It
+  does today, since a wrong guess would lose originals.
 
 ## Rules that must always hold
 1. Withdrawing every repair restores each frame byte for byte, to what was last adopted if it was.
@@ -45,7 +47,8 @@ None.
 - `init` fixes the set of frames. To add or rename some, withdraw everything, remove .retouch, and
   start again. Hidden files and those that don't end in .raw are ignored.
 - If the history is missing but saved pixels are left, every command is refused, `init` too.
-  A history that's put back is trusted, so an older one has the later repairs' saved pixels freed.
+- Once an older history has been accepted, the later repairs' numbers are used again. If their pixels
+  can't be freed, `recover --force` exits with 1.
 - A gap in the frame numbers acts as a cut.
 - A frame that's a symbolic link is refused. One with a second hard link can lend pixels, but isn't
   patched, since its other name would change too. Nor is it rolled back, until that link is gone.

@@ -56,7 +56,7 @@ Here frame 2 is three levels brighter than its neighbors.
 | `cut FRAME...`, `uncut FRAME...` | Marks or unmarks the first frame of a scene, and redoes the repairs that this affects |
 | `adopt FRAME... [--force]` | Takes each frame, as it is now, for its scan. Drops it from its repairs, and redoes all that depend on it |
 | `list` | Shows the cuts and the repairs |
-| `recover [--force]` | Rolls back a torn change. The other commands do that first by themselves, without force |
+| `recover [--force]` | Rolls back a torn change. The other commands do that first by themselves, without force. `--force` also accepts an older history |
 
 - **A frame** is a file whose name ends in its number and `.raw`, such as `scan.0086400.raw`. It has
   rows of pixels from the top down, with no header. The formats are `gray`, `gray16le`, `gray16be`,
@@ -87,7 +87,8 @@ Here frame 2 is three levels brighter than its neighbors.
 - **A command is refused** if another program has changed the repaired pixels of a frame that it would
   write. `withdraw --force` overwrites them. This refusal, recovery's and `adopt`'s each name all the
   frames at fault and no others, in rising order, as in `frame 4, frame 5`.
-- **REEL/.retouch** holds the history and the only copy of the covered pixels. Keep it with the frames.
+- **REEL/.retouch** holds the history and the only copy of the covered pixels, and an empty .stamp file
+  for each `repair` command whose pixels are saved. Keep it with the frames.
 - **The exit code** is 1 if the command was refused or failed, 2 for a wrong option, and 3 if the work
   was done but its report couldn't be written.
 
@@ -130,6 +131,25 @@ Other programs may write to the frames between commands. These writes aren't not
   frame, a withdrawal may not give the same frames as if the repair had never been made.
 - A write during a command. A program that runs under `flock REEL` takes its turn instead.
 - A new scan whose bytes in the spots happen to match what a repair or a torn change could have left.
+
+## Restoring the history from a backup
+
+If REEL/.retouch/history is lost, put back your newest copy, and leave the rest of .retouch as it is.
+While pixels are still saved for a repair that was made after that copy was written, every command is
+refused. Find a newer history, or run `recover --force`, which accepts this one and frees those pixels,
+so their fills stay for good. What a killed or failed repair left needs no force. If the copy was taken
+during a change, forcing also rolls that change back, whatever its frames hold now.
+
+These can't be noticed:
+
+- A later withdrawal, cut, uncut or adoption, or a later repair whose pixels have been freed. The frames
+  that it wrote look as if another program had changed them, so they can pass for new scans.
+- A change that was torn when the history was lost. It can't be rolled back, and if it was a repair,
+  its saved pixels are freed as any killed repair's are.
+- Just one later `repair` command, if an earlier build ran it or its .stamp file is lost too. It passes
+  for a killed one, and its pixels are freed.
+- A repair made after `recover --force` accepted an older history, if you then go back to a history
+  that had already used its number.
 
 ## What's proved
 
@@ -176,6 +196,8 @@ hold anything, and that counts as its scan.
 - `adopt` neither rolls back nor makes its change until it has synced each named frame's file, and
   the reel's folder.
 - Cleaning up never frees the saved pixels of a repair that's in the history.
+- Except in `recover --force`, no command rolls back or goes on until it has looked for a later
+  repair's saved pixels, and found none. That it finds them is only tested.
 - `init` saves nothing unless it found no history and no saved pixels.
 - A command takes the reel's lock before it reads the history, and doesn't go on until it has rolled
   back any torn change. That it keeps the lock to the end, and that `init` takes it, is only tested.
@@ -212,6 +234,8 @@ would also allow a command that always refused.
   a withdrawal, a cut and an adoption.
 - That recovery needs no force if the torn change could have left every byte.
 - That `adopt` refuses a frame that's missing, has the wrong size or still holds its repairs.
+- That a restored history is refused if and only if pixels are saved for a later repair that was
+  made. Simulations try each fault in a repair, and a backup from each moment of one.
 - That a refusal names just the frames that need force.
 - That a change which is refused, or runs out of room, leaves nothing behind.
 - That the checksum which is saved for a frame is the right one, or else that `adopt` says it

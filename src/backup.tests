@@ -1,7 +1,7 @@
 // A history that's restored from a backup.
 import random
 import sim
-import server/scenarios { kill, read_file_bytes, run_command, write_file }
+import server/scenarios { kill, power_loss, read_file_bytes, remove_file, run_command, write_file }
 import ./dusty_reel { all_files, expect_output, expect_success, init, pixels, refusal, with_reel }
 
 const history_file = "reel/.retouch/history"
@@ -36,7 +36,7 @@ test "an older history is refused, until recovery is forced" with scenarios {
     expect_output("recover --force", "")
     expect all_files().keys().sorted() == names
     expect_output("withdraw --all", "withdrew repair 1: 2:2x2+1+0\n")
-    expect pixels(2) == "eXXeeXXe" and pixels(4) == "mmmmmmmm"
+    expect pixels(2) == "eXXeeXXe" and pixels(4) == "mbbmmbbm"
   })
 }
 
@@ -70,7 +70,15 @@ fn restore(backup: [u8], is_refused: Bool) {
 test "whatever fails, a backup is refused if and only if a later repair was made" with scenarios {
   with_reel(() => {
     backup = back_up()
-    _ = simulate(() => run_command("reel repair 4:2x2+1+0"))
+
+    // A power cut can undo a killed repair, so any cut comes before we ask whether it was made.
+    if each(true, false) {
+      _ = simulate(() => run_command("reel repair 4:2x2+1+0"))
+      power_loss()
+    } else {
+      _ = simulate(except: [:power_loss], () => run_command("reel repair 4:2x2+1+0"))
+    }
+
     restore(backup, is_refused: latest_repair("copy") == 1)
   })
 }
@@ -124,5 +132,35 @@ test "after any commands, a backup is refused if and only if a later repair stan
 
     (backup, made_by_then) = backups[rng.below(backups.size)]
     restore(backup, is_refused: latest > made_by_then)
+  })
+}
+
+// An earlier build left the same packs, and no stamps.
+fn remove_stamps() {
+  for path in all_files().keys().filter(path => path.ends_with(".stamp")) { remove_file(path) }
+}
+
+test "an earlier build's pack passes for a killed repair's, unless its number is too high"
+    with scenarios {
+  with_reel(() => {
+    backup = back_up()
+    count = each(1..=3)
+    commands: List<Text> = ["repair 2:2x2+1+0", "repair 4:2x2+1+0", "withdraw 1"]
+    for command in commands[..count] { expect_success(command) }
+    remove_stamps()
+    restore(backup, is_refused: count > 1)
+  })
+}
+
+test "whatever fails, a forced recovery only succeeds if it accepts the history" with scenarios {
+  with_reel(() => {
+    expect_success("repair 2:2x2+1+0")
+    backup = back_up()
+    for frame in [4, 5] { expect_success("repair {frame}:2x2+1+0") }
+    write_file(history_file, backup)
+    result = simulate(() => run_command("reel recover --force"))
+    if result.exit_code != 0 { expect_success("recover --force") }
+    expect_success("withdraw --all")
+    expect pixels(2) == "eXXeeXXe" and pixels(4) == "mbbmmbbm"
   })
 }

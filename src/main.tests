@@ -568,7 +568,7 @@ fn run_with_each_signal(command: Str, max_operations: Int) {
 
 test "a signal waits until the frames are whole" with scenarios {
   with_reel(() => {
-    run_with_each_signal("repair 1:1x2+0+0 5:1x2+0+0", max_operations: 150)
+    run_with_each_signal("repair 1:1x2+0+0 5:1x2+0+0", max_operations: 200)
     is_repaired = pixels(1) == [20, 10, 10, 10, 20, 10, 10, 10]
       and pixels(5) == [120, 200, 200, 200, 120, 200, 200, 200]
     expect is_repaired or is_as_scanned()

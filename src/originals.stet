@@ -75,6 +75,13 @@ pub fn are_any_saved(folder: io.Folder) -> Bool {
   folder.exists(pack_folder) and not folder.list_names(pack_folder).is_empty()
 }
 
+pub fn pack_named(name: Str) -> Size? { Size.of(try name.parse_digits(10)) }
+
+pub fn list_packs(folder: io.Folder) -> List<Size> {
+  if not folder.exists(pack_folder) { return [] }
+  folder.list_names(pack_folder).filter_map(name => pack_named(name))
+}
+
 // Removes a pack that no repair came to use, whether or not it was saved to its end.
 pub fn remove_unmade(folder: io.Folder, pack: Size) {
   claim before io.Folder.remove(_, removed, _) {

@@ -16,6 +16,7 @@ pub type Problem =
   | changed_while_torn(frames: List<Frame>)
   | damaged(name: Text)
   | lost_history(name: Text)
+  | older_history(name: Text)
   | bad_spot(text: Text)
   | bad_spot_line(line_number: Int)
   | no_frame(Frame)
@@ -58,6 +59,10 @@ fn Problem.message(self) -> Text {
     :lost_history(name) => {
       "{name} is missing, but the pixels that its repairs covered are still saved. Restore it "
         + "from a backup"
+    }
+    :older_history(name) => {
+      "{name} is older than the saved pixels, some of which are a later repair's. Restore a newer "
+        + "history, or use recover --force to free those and keep their fills for good"
     }
     :bad_spot(text) => "'{text}' isn't a spot, which looks like {spot_form}"
     :bad_spot_line(number) => "line {number} isn't a spot, which looks like {spot_form}"

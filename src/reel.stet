@@ -23,6 +23,7 @@ import ./replay { Footage, Pixels, differ_only_in, pixel_after, pixel_in }
 import ./rework
 import ./seals
 import ./signals
+import ./stamps
 
 const history_file = ".retouch/history"
 
@@ -68,7 +69,12 @@ pub fn create(path: Path, layout: Layout) -> Reel {
 
   folder = io.Folder.open_to_edit(path)
   lock = folder.lock()
-  if folder.exists(history_file) { fail Problem.already_set_up }
+  if folder.exists(history_file) {
+    found = load(folder) catch _ { fail Problem.already_set_up }
+    check_up_to_date(folder, found.history)
+    fail Problem.already_set_up
+  }
+
   check_nothing_saved(folder)
 
   created = History { layout, film: Film { files: frames.find(folder, layout) } }
@@ -82,6 +88,17 @@ fn check_nothing_saved(folder: io.Folder) {
   if originals.are_any_saved(folder) { fail Problem.lost_history(folder.name_of(history_file)) }
 }
 
+// Fails if pixels are saved for a repair that was made after the history was written.
+fn check_up_to_date(folder: io.Folder, history: History) {
+  if stamps.are_any_made_from(folder, history.next_id) {
+    fail Problem.older_history(folder.name_of(history_file))
+  }
+}
+
+spec fn is_up_to_date(history: History) -> Bool {
+  any stamps.are_any_made_from(_, first) returned false { first == history.next_id }
+}
+
 spec fn is_absent(name: Str) -> Bool {
   any io.Folder.exists(_, asked) returned false { asked == name }
 }
@@ -93,6 +110,8 @@ spec fn is_bare(name: Str) -> Bool {
 // Makes the new scans durable, and then rolls back a torn change, if there is one.
 pub fn open(path: Path, new_scans: [Frame] = []) -> Reel {
   claim before load(_) { io.Folder.lock(shared: false) returned _ }
+  claim before settle(_, torn, _) { is_up_to_date(torn.history) }
+  claim if succeeds { is_up_to_date(result.history) }
   claim before settle(_, torn, _) { frames.are_synced(torn.history.film.files, new_scans) }
   claim if succeeds { frames.are_synced(result.history.film.files, new_scans) }
 
@@ -108,6 +127,7 @@ pub fn open(path: Path, new_scans: [Frame] = []) -> Reel {
   folder = io.Folder.open_to_edit(path)
   lock = folder.lock()
   journal = load(folder)
+  check_up_to_date(folder, journal.history)
   frames_in(folder, journal.history).sync(new_scans)
   if not journal.undo.is_empty() {
     received = signals.hold(() => settle(folder, journal, force: false))
@@ -346,7 +366,14 @@ pub fn Reel.save_originals(self, pack: Size, spots: [Area]) -> List<Receipt> {
 
   claim originals.save.calls.size <= 1
 
-  originals.save(@folder, pack, @render_onto_scans([], spots, Region.of(spots)))
+  scanned = @render_onto_scans([], spots, Region.of(spots))
+  {
+    stamps.begin(@folder, pack, history_file)
+    originals.save(@folder, pack, scanned)
+  } catch failure {
+    _ = stamps.remove_unmade(@folder, pack) catch _ {}  // If not, the next change removes them.
+    fail failure
+  }
 }
 
 // Makes all of the change or none of it. `force` overwrites what other programs have changed.
@@ -383,7 +410,7 @@ pub fn Reel.commit(self, take change: Change, force: Bool) {
     if not is_made_anyway { fail failure }
   }
 
-  free_unneeded(@folder, change.history)
+  _ = free_unneeded(@folder, change.history) catch e { warn_not_freed(e) }
 }
 
 fn Reel.check_and_apply(self, edit change: Change, force: Bool) {
@@ -427,12 +454,18 @@ fn Reel.back_out(self, next: History) -> Bool {
 // cut could bring back one that needs them.
 fn free_unneeded(folder: io.Folder, history: History) {
   packs = Set.of(history.repairs.map(repair => repair.original.pack))
-  _ = originals.remove_all_but(folder, packs) catch e { warn_not_freed(e) }
+  originals.remove_all_but(folder, packs)
+  stamps.remove_all_but(folder, packs)
 }
 
 // Frees what was saved for repairs that were never made. No earlier history needs that either.
 fn free_unmade(folder: io.Folder, history: History) {
-  _ = originals.remove_unmade(folder, pack: history.next_id) catch e { warn_not_freed(e) }
+  _ = {
+    originals.remove_unmade(folder, pack: history.next_id)
+    stamps.remove_unmade(folder, pack: history.next_id)
+  } catch e {
+    warn_not_freed(e)
+  }
 }
 
 fn warn_not_freed(error: io.Error) {
@@ -516,13 +549,15 @@ fn Reel.apply(self, edit change: Change, intact: Set<Frame>) {
   save(@folder, begun)
   @frames().write(begun.intended)
   seals.renew(@frames(), edit change.history, intact)
-  save(@folder, Journal { history: change.history })
+  new_pack = if change.history.next_id > @history.next_id { some(@history.next_id) } else { none }
+  save(@folder, Journal { history: change.history }, new_pack)
 }
 
 // Rolls back a torn change, if there is one, and makes the outcome durable. `force` overwrites
-// what the change can't have left.
+// what the change can't have left, and gives up the repairs that are later than the history.
 pub fn recover(path: Path, force: Bool) {
   claim before load(_) { io.Folder.lock(shared: false) returned _ }
+  claim before settle(_, found, _) { force or is_up_to_date(found.history) }
   claim if succeeds {
     any load(_) returned found {
       is_made(found.history) and any Frames.write(_, blocks) returned _ { blocks == found.undo }
@@ -539,9 +574,15 @@ pub fn recover(path: Path, force: Bool) {
   folder = io.Folder.open_to_edit(path)
   _lock = folder.lock()
   journal = load(folder)
+  is_older = stamps.are_any_made_from(folder, journal.history.next_id)
+  if is_older and not force { fail Problem.older_history(folder.name_of(history_file)) }
+
   _ = signals.hold(() => {
     settle(folder, journal, force)
-    free_unneeded(folder, journal.history)
+    _ = free_unneeded(folder, journal.history) catch e {
+      if is_older { fail e }  // It's only accepted once the later repairs' pixels are gone.
+      warn_not_freed(e)
+    }
   })
 }
 
@@ -650,12 +691,25 @@ fn load(folder: io.Folder) -> Journal {
   history.decode(saved) else fail Problem.damaged(folder.name_of(history_file))
 }
 
-fn save(folder: io.Folder, journal: Journal) {
+// If this makes a new pack's repairs, it goes by way of that pack's draft (see stamps.stet).
+fn save(folder: io.Folder, journal: Journal, new_pack: Size? = none) {
   claim if succeeds {
     any io.Folder.save(_, name, saved, _, durable) returned _ {
-      name == history_file and saved == journal.encode() and durable
+      saved == journal.encode() and ((name == history_file and durable) or became_history(name))
     }
   }
 
-  folder.save(history_file, journal.encode())
+  if new_pack is some(pack) {
+    draft = stamps.draft_file(pack)
+    folder.save(draft, journal.encode(), durable: false)  // Renaming it syncs it first.
+    folder.rename(draft, history_file)
+  } else {
+    folder.save(history_file, journal.encode())
+  }
+}
+
+spec fn became_history(name: Str) -> Bool {
+  any io.Folder.rename(_, from, to, durable, _) returned _ {
+    from == name and to == history_file and durable
+  }
 }

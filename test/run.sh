@@ -60,3 +60,14 @@ rm -r reel/.retouch/originals
 "$PROGRAM" reel repair 2:1x1+1+0
 "$PROGRAM" reel withdraw --all
 test "$(cat reel/2.raw warnings)" = fXXXXXXX
+
+# A repair keeps the history's permissions, and a backup from before it is only accepted by force.
+chmod 640 reel/.retouch/history
+cp reel/.retouch/history backup
+"$PROGRAM" reel repair 2:1x1+1+0
+test "$(stat -c %a reel/.retouch/history)" = 640
+cp backup reel/.retouch/history
+expect_refusal 'older than the saved pixels' reel withdraw --all
+"$PROGRAM" reel recover --force
+"$PROGRAM" reel withdraw --all
+test "$(cat reel/2.raw)$(ls reel/.retouch/originals)" = ffXXXXXX
