@@ -195,7 +195,8 @@ hold anything, and that counts as its scan.
   saved first, under a name that no standing repair uses. That it then holds them is only tested.
 - `adopt` neither rolls back nor makes its change until it has synced each named frame's file, and
   the reel's folder.
-- Cleaning up never frees the saved pixels of a repair that's in the history.
+- Cleaning up never frees the saved pixels of a repair that's in the history. That keeping the
+  stamps touches no frame and no saved pixels is only tested.
 - Except in `recover --force`, no command rolls back or goes on until it has looked for a later
   repair's saved pixels, and found none. That it finds them is only tested.
 - `init` saves nothing unless it found no history and no saved pixels.
@@ -205,7 +206,7 @@ hold anything, and that counts as its scan.
   spots, and those that it's about to write. Its new history isn't saved until the writing has
   succeeded.
 - Frames are only written while signals are being held back, also in a rollback. Which signals those
-  are, and that they then end the command, is only tested.
+  are, that they wait for all of it, and that they then end the command, is only tested.
 - A journal reads back as it was saved. Rolling back writes just its old bytes, and keeps the
   journal until they're written.
 - Except in `recover --force`, rolling back writes no frame until it has read every byte that it

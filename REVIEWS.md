@@ -136,3 +136,8 @@ frames of 4x2 `gray`: `aaaaaaaa`, `eXXeeXXe`, `iYYiiYYi` and `mmmmmmmm`.
   pipes and links, a frame that's a pipe, a linked .retouch/originals, and too few file descriptors.
 
 A real power cut, a network disk and a second user weren't tried.
+
+## Since these reviews
+
+Both bugs have been fixed, and so have three of the hazards: an older history, a refusal that named
+one frame, and `adopt` before the new scan is on the disk. The other hazards are as they were.
