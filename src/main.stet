@@ -53,7 +53,7 @@ data Adopt {
 }
 
 data Recover {
-  force: Bool,  // even over pixels that the torn change didn't write, such as a new scan's
+  force: Bool,  // even over pixels that the torn change didn't write, or with an older history
 }
 
 Options is cli.Cli { reel as "REEL", command as "COMMAND" }

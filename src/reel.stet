@@ -699,6 +699,12 @@ fn save(folder: io.Folder, journal: Journal, new_pack: Size? = none) {
     }
   }
 
+  claim before io.Folder.rename(_, from, _, _, _) {
+    any io.Folder.save(_, name, saved, _, _) returned _ {
+      name == from and saved == journal.encode()
+    }
+  }
+
   if new_pack is some(pack) {
     draft = stamps.draft_file(pack)
     folder.save(draft, journal.encode(), durable: false)  // Renaming it syncs it first.
