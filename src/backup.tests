@@ -2,7 +2,9 @@
 import random
 import sim
 import server/scenarios { kill, power_loss, read_file_bytes, remove_file, run_command, write_file }
-import ./dusty_reel { all_files, expect_output, expect_success, init, pixels, refusal, with_reel }
+import ./helpers {
+  all_files, dusty, expect_output, expect_success, files_in, pixels, refusal, with_reel,
+}
 
 const history_file = "reel/.retouch/history"
 
@@ -15,7 +17,7 @@ fn back_up() -> List<u8> {
 }
 
 test "an older history is refused, until recovery is forced" with scenarios {
-  with_reel(() => {
+  with_reel(dusty, () => {
     expect_success("repair 2:2x2+1+0")
     backup = back_up()
     names = all_files().keys().sorted()
@@ -29,7 +31,7 @@ test "an older history is refused, until recovery is forced" with scenarios {
       "cut 3",
       "list",
       "recover",
-      init,
+      dusty.init(),
     )
     expect refusal(command) == older_history
 
@@ -42,10 +44,7 @@ test "an older history is refused, until recovery is forced" with scenarios {
 
 // The highest number of a repair that stands, or 0. It lists a copy, so that nothing is recovered.
 fn latest_repair(copy_name: Str) -> Int {
-  for path, contents in all_files() {
-    if path.strip_prefix("reel/") is some(name) { write_file("{copy_name}/{name}", contents) }
-  }
-
+  for name, contents in files_in("reel") { write_file("{copy_name}/{name}", contents) }
   listed = run_command("{copy_name} list")
   expect listed.exit_code == 0
   listed.stdout.lines().filter_map(line => line.trim_prefix("repair ").cut(':').0.to_int()).max()
@@ -64,11 +63,11 @@ fn restore(backup: [u8], is_refused: Bool) {
   expect refusal("recover") == older_history
   write_file(history_file, newest)
   expect_success("withdraw --all")
-  for at, scan in dusty_reel.scans { expect pixels(at + 1) == scan }
+  expect dusty.are_intact()
 }
 
 test "whatever fails, a backup is refused if and only if a later repair was made" with scenarios {
-  with_reel(() => {
+  with_reel(dusty, () => {
     backup = back_up()
 
     // A power cut can undo a killed repair, so any cut comes before we ask whether it was made.
@@ -86,7 +85,7 @@ test "whatever fails, a backup is refused if and only if a later repair was made
 const max_operations = 200
 
 test "a backup from any moment before a repair was made is refused" with scenarios {
-  with_reel(() => {
+  with_reel(dusty, () => {
     operation = each(1..=max_operations)
     (_, taken) = sim.pause_at_file_operation(
       operation,
@@ -103,7 +102,7 @@ test "a backup from any moment before a repair was made is refused" with scenari
 test "after any commands, a backup is refused if and only if a later repair stands" (seed: u64)
     with scenarios {
   var rng = random.new(seed)
-  with_reel(() => {
+  with_reel(dusty, () => {
     var backups = List<(List<u8>, Int)>(), made = 0, latest = 0
     for step in 0..1 + rng.below(6) {
       if step == 0 or rng.below(2) == 0 {
@@ -142,7 +141,7 @@ fn remove_stamps() {
 
 test "an earlier build's pack passes for a killed repair's, unless its number is too high"
     with scenarios {
-  with_reel(() => {
+  with_reel(dusty, () => {
     backup = back_up()
     count = each(1..=3)
     commands: List<Text> = ["repair 2:2x2+1+0", "repair 4:2x2+1+0", "withdraw 1"]
@@ -153,7 +152,7 @@ test "an earlier build's pack passes for a killed repair's, unless its number is
 }
 
 test "whatever fails, a forced recovery only succeeds if it accepts the history" with scenarios {
-  with_reel(() => {
+  with_reel(dusty, () => {
     expect_success("repair 2:2x2+1+0")
     backup = back_up()
     for frame in [4, 5] { expect_success("repair {frame}:2x2+1+0") }

@@ -1,9 +1,11 @@
 // A new scan is on the disk before anything relies on it.
 import server/scenarios { main_host, power_loss, run_command }
-import ./dusty_reel { Scanner, expect_success, new_scan, pixels, refusal, rescan, with_reel }
+import ./helpers {
+  Scanner, dusty, expect_success, kill_at_write, new_scan, pixels, refusal, rescan, with_reel,
+}
 
 test "an adopted scan outlasts a power cut" with scenarios {
-  with_reel(() => {
+  with_reel(dusty, () => {
     expect_success("repair 2:2x2+1+0")
     rescan(2, each(Scanner.all))
     expect_success("adopt 2")
@@ -14,7 +16,7 @@ test "an adopted scan outlasts a power cut" with scenarios {
 
 test "whatever fails, adopt changes nothing until every named frame is on the disk" with scenarios {
   scanner = each(Scanner.all)
-  with_reel(() => {
+  with_reel(dusty, () => {
     // Frame 6 has no repair of its own, and lends to frame 5.
     expect_success("repair 2:2x2+1+0 5:2x2+1+0")
     untouched = (run_command("reel list").stdout, pixels(5))
@@ -31,9 +33,9 @@ test "whatever fails, adopt changes nothing until every named frame is on the di
 }
 
 test "if a new scan can't be synced, adopt doesn't even roll back" with scenarios {
-  with_reel(() => {
+  with_reel(dusty, () => {
     expect_success("repair 2:2x2+1+0 4:2x2+1+0")
-    _ = simulate(replay: "crash(Disk.write_at, 3)", () => run_command("reel withdraw 2"))
+    kill_at_write(3, "withdraw 2")
     expect pixels(4) == "mYYmmbbm"
     rescan(2, each(Scanner.all))
     main_host().edit_disk(disk => { disk.failing_syncs = 1 })

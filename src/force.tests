@@ -1,10 +1,12 @@
 // When --force is needed, and which frames a refusal names.
 import random
-import server/scenarios { read_file_bytes, remove_file, run_command, write_file }
-import ./dusty_reel { all_files, expect_output, expect_success, pixels, refusal, with_reel }
+import server/scenarios { remove_file, run_command, write_file }
+import ./helpers {
+  all_files, bytes_of, dusty, expect_output, expect_success, pixels, refusal, with_reel,
+}
 
 test "a refused withdrawal names every changed frame that it would write" with scenarios {
-  with_reel(() => {
+  with_reel(dusty, () => {
     expect_success("repair 4-5:2x2+1+0")
     write_file("reel/4.raw", "mQmmmmmm")
     write_file("reel/5.raw", "NNNNNNNN")
@@ -15,7 +17,7 @@ test "a refused withdrawal names every changed frame that it would write" with s
 }
 
 test "a refused adoption names every frame that needs force" with scenarios {
-  with_reel(() => {
+  with_reel(dusty, () => {
     expect_success("repair 5:2x2+1+0 4:2x2+1+0")
     expect refusal("adopt 5 4 3 5")
       == "frame 4, frame 5 still hold what their repairs left, so they don't look like new scans. "
@@ -29,11 +31,6 @@ const all_frames: List<Int> = [1, 2, 3, 4, 5, 6]
 fn expect_names(message: Str, frames: [Int]) {
   expect message.contains(frames.map(frame => "frame {frame}").join(", "))
   expect message.bytes.filter_map(byte => byte.to_digit(10).map(digit => Int(digit))) == frames
-}
-
-// A matched fill can be too bright to read as text.
-fn bytes_of(frame: Int) -> List<u8> {
-  read_file_bytes("reel/{frame}.raw") else panic("the frame is missing")
 }
 
 fn paint(frame: Int, at: Int, letter: u8) {
@@ -65,7 +62,7 @@ test "a refusal names just the frames that need force, once each and in rising o
   adopted = some_frames(edit rng)
   adopt = "adopt " + adopted.map(frame => "{frame}").join(" ")
   command = each("withdraw --all", "withdraw 1", "cut 3 5", "repair 2-5:1x1+3+1", "{adopt} --force")
-  with_reel(() => {
+  with_reel(dusty, () => {
     expect_success("repair " + repaired.map(frame => "{frame}:1x1+0+0").join(" "))
     written = rehearse(command).lines().filter(line => not line.starts_with("dropped")).join("\n")
     for frame in painted { paint(frame, 0, '!') }
@@ -89,7 +86,7 @@ fn cannot_tell(frames: Str) -> Text {
 }
 
 test "a frame keeps its originals after a forced withdrawal beside a new scan" with scenarios {
-  with_reel(() => {
+  with_reel(dusty, () => {
     expect_output(
       "repair 2:1x1+1+0 2:1x1+2+1 4-5:2x2+1+0",
       """
@@ -123,7 +120,7 @@ test "a frame keeps its originals after a forced withdrawal beside a new scan" w
 
 test "a frame keeps its originals after a forced withdrawal beside a changed border"
     with scenarios {
-  with_reel(() => {
+  with_reel(dusty, () => {
     expect_success("repair 2:1x1+0+0 1:1x1+3+0 4:1x1+0+0")
     expect_success("repair --match 2:1x1+2+1")
     write_file("reel/2.raw", "ggggggeg")
@@ -150,7 +147,7 @@ test "after forced withdrawals, adopt needs force for a frame that holds its rep
   var rng = random.new(seed)
   is_only_spots_painted = each(true, false)
   frame = 1 + rng.below(2)
-  with_reel(() => {
+  with_reel(dusty, () => {
     var standing = List<Speck>()
     for id in 1..=5 {
       standing.push(repair_a_speck(edit rng, id, if id % 2 == 1 { frame } else { 3 - frame }))
@@ -192,7 +189,7 @@ test "after forced withdrawals, adopt needs force for a frame that holds its rep
 }
 
 test "adopt can tell again once all of a frame's spots have been redone" with scenarios {
-  with_reel(() => {
+  with_reel(dusty, () => {
     expect_success("repair 2:1x1+1+0 2:1x1+2+1")
     write_file("reel/1.raw", "cccccccc")
     paint(2, 1, 'Q')
@@ -212,7 +209,7 @@ test "adopt can tell again once all of a frame's spots have been redone" with sc
 }
 
 test "a forced withdrawal doesn't need the withdrawn repair's own lender" with scenarios {
-  with_reel(() => {
+  with_reel(dusty, () => {
     expect_success("repair 4-5:1x1+1+0 4:1x1+2+1")
     paint(4, 1, 'Q')
     remove_file("reel/6.raw")

@@ -1,45 +1,18 @@
 // Fills that are matched to their frames' brightness, on a reel whose pixels are letters.
 import codec
-import server/scenarios { CommandResult, check_all_or_nothing, read_file, run_command, write_file }
-import ./main as retouch
-
-// A space separates the rows. Frames 2, 5, 6 and 9 flicker, and 4 to 7 move right by a pixel a
-// frame.
-const scans: List<Text> = [
-  "aaaaaaaa aegaakaa aaaaaaaa",
-  "#hhhhhhh h##hh#hh hhhhhhhh",
-  "cccccccc cgiccmcc cccccccc",
-  "DEFGHIJK DEFGHIJK DEFGHIJK",
-  "GH#JKLMN GHIJKLMN GHIJKLMN",
-  "AB#DEFGH ABCDEFGH ABCDEFGH",
-  "ABCDEFGH ABCDEFGH ABCDEFGH",
-  "zzzzzzzz zzzzzzzz zzzzzzz0",
-  "##sAAAAA qprAAAAA AAAAAAA#",
-]
-
-fn with_reel(scene: fn()) {
-  scenarios.run(retouch.main, autostart: false, () => {
-    for at, scan in scans { write_file("reel/{at + 1}.raw", scan.replace(" ", "")) }
-    expect_step("init --width 8 --height 3 --format gray", ["9 frames of 8x3 gray"], [])
-    scene()
-  })
-}
-
-fn all_frames() -> List<Text> {
-  List.filled_by(scans.size, at => read_file("reel/{at + 1}.raw") else panic("a frame is missing"))
-}
+import server/scenarios { check_all_or_nothing, read_file, write_file }
+import ./helpers { expect_lines, expect_success, flickering, with_reel }
 
 // The command prints these lines, leaves these pixels in these frames, and changes no other frame.
 fn expect_step(command: Str, lines: [Str], changed: [(Int, Str)]) {
-  var expected = all_frames()
-  for (frame, pixels) in changed { expected[frame - 1] = pixels.replace(" ", "") }
-  expect run_command("reel {command}")
-    == CommandResult { stdout: lines.map(line => "{line}\n").join("") }
-  expect all_frames() == expected
+  var expected = flickering.found()
+  for (frame, pixels) in changed { expected[frame - 1] = pixels.replace(" ", "").into_bytes() }
+  expect_lines(command, lines)
+  expect flickering.found() == expected
 }
 
 test "a repair is matched for as long as it stands, and only if it was asked to be" with scenarios {
-  with_reel(() => {
+  with_reel(flickering, () => {
     expect_step(
       "repair --match 2:2x1+1+1",
       ["repair 1: 2:2x1+1+1 from 1 and 3, matched"],
@@ -103,8 +76,8 @@ test "a repair is matched for as long as it stands, and only if it was asked to 
 }
 
 test "a matched repair is redone when one that only touched it is withdrawn" with scenarios {
-  with_reel(() => {
-    expect run_command("reel repair 2:8x1+0+2").exit_code == 0
+  with_reel(flickering, () => {
+    expect_success("repair 2:8x1+0+2")
     expect_step(
       "repair --match 2:8x2+0+0",
       ["repair 2: 2:8x2+0+0 from 1 and 3, matched"],
@@ -123,9 +96,9 @@ test "a matched repair is redone when one that only touched it is withdrawn" wit
 }
 
 test "a matched repair that's redone doesn't see a later one on its border" with scenarios {
-  with_reel(() => {
-    expect run_command("reel repair --match 2:8x2+0+0").exit_code == 0
-    expect run_command("reel repair 2:8x1+0+2").exit_code == 0
+  with_reel(flickering, () => {
+    expect_success("repair --match 2:8x2+0+0")
+    expect_success("repair 2:8x1+0+2")
     expect_step(
       "cut 3",
       ["redid repair 1: 2:8x2+0+0 from 1, matched", "redid repair 2: 2:8x1+0+2 from 1"],
@@ -135,9 +108,9 @@ test "a matched repair that's redone doesn't see a later one on its border" with
 }
 
 test "whatever fails, a matched repair is made or redone whole or not at all" with scenarios {
-  with_reel(() => {
-    expect run_command("reel repair 2:8x1+0+2").exit_code == 0
-    expect run_command("reel repair --match 2:8x2+0+0").exit_code == 0
+  with_reel(flickering, () => {
+    expect_success("repair 2:8x1+0+2")
+    expect_success("repair --match 2:8x2+0+0")
 
     // Saved pixels that couldn't be freed are left for `recover`.
     command = each("withdraw 1", "repair --match 5-6:1x1+2+0@1,0")
@@ -155,8 +128,7 @@ const earlier_history =
     + "LnJhd2BgdQiODWiN5U0="
 
 test "a reel from before --match opens, and its repairs stay plain" with scenarios {
-  with_reel(() => {
-    scanned = all_frames()
+  with_reel(flickering, () => {
     write_file(
       "reel/.retouch/history",
       codec.from_base64(earlier_history) else panic("it's base64"),
@@ -182,7 +154,7 @@ test "a reel from before --match opens, and its repairs stay plain" with scenari
       [(2, "#hhhhhhh heghhrhh hhhhhhhh")],
     )
 
-    expect run_command("reel withdraw --all").exit_code == 0
-    expect all_frames() == scanned
+    expect_success("withdraw --all")
+    expect flickering.are_intact()
   })
 }

@@ -1,8 +1,8 @@
 // Compares the whole program with a slow model that's written from the spec's words. The model
 // keeps a copy of every frame, and makes all the standing repairs afresh after each command.
 import random
-import server/scenarios { CommandResult, read_file_bytes, run_command, write_file }
-import ./main as retouch
+import server/scenarios { write_file }
+import ./helpers { bytes_of, expect_output, refusal, with_machine }
 
 // The reel is small, so that repairs often overlap and borrow from each other.
 const frame_count = 8
@@ -282,18 +282,7 @@ fn Model.take_step(edit self, edit rng: random.Rng) -> Text {
 }
 
 fn expect_files(kind: Kind, frames: Map<Int, List<Int>>) {
-  for number, samples in frames {
-    expect read_file_bytes("reel/{number}.raw") == kind.file_of(samples)
-  }
-}
-
-fn expect_output(command: Str, stdout: Str) {
-  expect run_command("reel {command}") == CommandResult { stdout }
-}
-
-fn expect_refusal(command: Str) {
-  refused = run_command("reel {command}")
-  expect refused.exit_code == 1 and refused.stdout == ""
+  for number, samples in frames { expect bytes_of(number) == kind.file_of(samples) }
 }
 
 // Whether the frame has repairs, and these samples have what they left in all their spots.
@@ -326,7 +315,7 @@ fn Model.adopt_some(edit self, edit rng: random.Rng) {
 
   var command = "adopt " + adopted.map(frame => "{frame}").join(" ")
   if adopted.any(frame => @is_still_repaired(frame, next.scans[frame])) {
-    expect_refusal(command)
+    _ = refusal(command)
     command.add(" --force")
   }
 
@@ -341,7 +330,7 @@ test "the frames and reports always follow from the standing repairs alone" (kin
   var rng = random.new(seed), scans = Map<Int, List<Int>>()
   for number in random_frame_numbers(edit rng) { scans[number] = kind.random_scan(edit rng) }
 
-  scenarios.run(retouch.main, autostart: false, () => {
+  with_machine(() => {
     for number, samples in scans { write_file("reel/{number}.raw", kind.file_of(samples)) }
     var model = Model { kind, scans }
     expect_output("init --width {width} --height {height} --format {kind.name}", model.listing())
@@ -355,7 +344,7 @@ test "the frames and reports always follow from the standing repairs alone" (kin
         expect_output(command, model.report(next))
         model = next
       } else {
-        expect_refusal(command)
+        _ = refusal(command)
       }
 
       expect_files(kind, model.frames())

@@ -1,42 +1,10 @@
 // Frames that are scanned again, on reels whose pixels are letters.
 import codec
 import random
-import server/scenarios {
-  CommandResult, main_host, read_file, remove_file, run_command, write_file,
-}
-import ./main as retouch
-
-const scans: List<Text> = ["aaaaaaaa", "eXXeeXXe", "iiiiiiii", "mmmmmmmm", "qqqqqqqq"]
-
-fn with_reel(scene: fn()) {
-  scenarios.run(retouch.main, autostart: false, () => {
-    for at, scan in scans { write_file("reel/{at + 1}.raw", scan) }
-    expect_output("init --width 4 --height 2 --format gray", "5 frames of 4x2 gray\n")
-    scene()
-  })
-}
-
-fn expect_output(command: Str, stdout: Str) {
-  expect run_command("reel {command}") == CommandResult { stdout }
-}
-
-fn expect_refusal(command: Str, message: Str) {
-  files = all_files()
-  expect run_command("reel {command}")
-    == CommandResult { exit_code: 1, stderr: "retouch: {message}\n" }
-  expect all_files() == files
-}
-
-fn all_files() -> Map<Text, List<u8>> { main_host().edit_disk(disk => copy disk.files) }
-
-fn pixels(frame: Int) -> Text {
-  read_file("reel/{frame}.raw") else panic("the frame is missing")
-}
-
-// Kills the command just before this one of its writes. A repair's first two are of the saved
-// pixels and the journal, and then there's one for each row of a spot.
-fn kill_at_write(number: Int, command: Str) {
-  _ = simulate(replay: "crash(Disk.write_at, {number})", () => run_command("reel {command}"))
+import server/scenarios { CommandResult, remove_file, run_command, write_file }
+import ./helpers {
+  all_files, bytes_of, expect_output, expect_success, files_in, kill_at_write, one_speck, pixels,
+  refusal, with_reel,
 }
 
 fn changed_while_torn(frames: Str) -> Text {
@@ -45,21 +13,19 @@ fn changed_while_torn(frames: Str) -> Text {
 }
 
 test "recovery leaves a new scan alone, unless it's forced" with scenarios {
-  with_reel(() => {
+  with_reel(one_speck, () => {
     kill_at_write(5, "repair 2:2x2+1+0")
     expect pixels(2) == "eeeeeeee"
     write_file("reel/2.raw", "gggggggg")
-    expect_refusal(
-      each(
-        "list",
-        "recover",
-        "repair 4:1x1+0+0",
-        "cut 5",
-        "withdraw --all --force",
-        "adopt 2 --force",
-      ),
-      changed_while_torn("frame 2"),
+    command = each(
+      "list",
+      "recover",
+      "repair 4:1x1+0+0",
+      "cut 5",
+      "withdraw --all --force",
+      "adopt 2 --force",
     )
+    expect refusal(command) == changed_while_torn("frame 2")
 
     expect pixels(2) == "gggggggg"
     expect run_command("reel recover --force")
@@ -70,18 +36,16 @@ test "recovery leaves a new scan alone, unless it's forced" with scenarios {
 }
 
 test "recovery names every new scan, and doesn't roll back the other frames" with scenarios {
-  with_reel(() => {
+  with_reel(one_speck, () => {
     kill_at_write(5, "repair 1:1x1+0+0 2:1x1+1+0 2:1x1+2+0 5:1x1+0+0")
     for frame in [2, 5] { write_file("reel/{frame}.raw", "gggggggg") }
-    expect_refusal("recover", changed_while_torn("frame 2, frame 5"))
+    expect refusal("recover") == changed_while_torn("frame 2, frame 5")
     expect pixels(1) == "eaaaaaaa"
   })
 }
 
 // All the frames, end to end.
-fn reel_bytes() -> List<u8> {
-  List.filled_by(scans.size, at => pixels(at + 1)).join("").into_bytes()
-}
+fn reel_bytes() -> List<u8> { one_speck.found().join([]) }
 
 // Changes to a reel with two repairs. Each is torn if it's killed at one of these writes, and it
 // writes the bytes of frames 2 and 3 that aren't dots.
@@ -95,8 +59,8 @@ test "recovery overwrites a byte if and only if the torn change could have left 
     with scenarios {
   var rng = random.new(seed)
   tear = each(Tear.all)
-  with_reel(() => {
-    expect run_command("reel repair 3:2x2+0+0 2:2x1+1+0").exit_code == 0
+  with_reel(one_speck, () => {
+    expect_success("repair 3:2x2+0+0 2:2x1+1+0")
     before = reel_bytes()
     kill_at_write(tear.first + rng.below(tear.last - tear.first + 1), tear.command)
 
@@ -124,18 +88,8 @@ test "recovery overwrites a byte if and only if the torn change could have left 
   })
 }
 
-// Frames 2 to 4. The tests that use this never change the other two.
-fn middle_frames() -> Text {
-  expect pixels(1) == scans[0] and pixels(5) == scans[4]
-  "{pixels(2)} {pixels(3)} {pixels(4)}"
-}
-
-fn packs() -> List<Text> {
-  all_files().keys().filter(path => path.starts_with("reel/.retouch/originals/"))
-}
-
-fn with_repaired_reel(scene: fn()) {
-  with_reel(() => {
+fn with_four_repairs(scene: fn()) {
+  with_reel(one_speck, () => {
     expect_output(
       "repair 3:1x1+0+0 2:2x2+1+0 4:1x1+0+0 4:1x1+3+1",
       """
@@ -164,12 +118,12 @@ fn still_repaired(frame: Int) -> Text {
 }
 
 test "an adopted frame counts as if it had always been the scan" with scenarios {
-  with_repaired_reel(() => {
-    expect_refusal("adopt 2", still_repaired(2))
+  with_four_repairs(() => {
+    expect refusal("adopt 2") == still_repaired(2)
     write_file("reel/2.raw", "gggggggY")
-    expect_refusal("adopt 2 9", "there's no frame 9")
+    expect refusal("adopt 2 9") == "there's no frame 9"
     expect_output("adopt 2", adopted_2)
-    expect middle_frames() == "gggggggY jiiiiiii nmmmmmmm"
+    expect one_speck.middle_frames() == "gggggggY jiiiiiii nmmmmmmm"
 
     expect_output("repair 2:1x1+3+1", "repair 5: 2:1x1+3+1 from 1 and 3\n")
     expect_output(
@@ -182,119 +136,117 @@ test "an adopted frame counts as if it had always been the scan" with scenarios 
         """,
     )
 
-    expect middle_frames() == "ggggggge kiiiiiii nmmmmmmm"
+    expect one_speck.middle_frames() == "ggggggge kiiiiiii nmmmmmmm"
     expect_output("withdraw --all", "withdrew repair 1: 3:1x1+0+0\nwithdrew repair 5: 2:1x1+3+1\n")
-    expect middle_frames() == "gggggggY iiiiiiii nmmmmmmm"
-    expect packs().is_empty()
+    expect one_speck.middle_frames() == "gggggggY iiiiiiii nmmmmmmm"
+    expect files_in("reel/.retouch/originals").is_empty()
   })
 }
 
 test "dropped repairs leave no more behind than withdrawn ones" with scenarios {
-  with_reel(() => {
-    expect run_command("reel repair 2:2x2+1+0").exit_code == 0
+  with_reel(one_speck, () => {
+    expect_success("repair 2:2x2+1+0")
     repaired = all_files()
-    expect run_command("reel withdraw 1").exit_code == 0
+    expect_success("withdraw 1")
     withdrawn = all_files()
 
     for path, contents in repaired { write_file(path, contents) }
-    write_file("reel/2.raw", scans[1])
+    write_file("reel/2.raw", one_speck.frames[1])
     expect_output("adopt 2", "dropped repair 1: 2:2x2+1+0\n")
     expect all_files() == withdrawn
   })
 }
 
 test "a repaired frame is adopted without force if and only if a spot has changed" with scenarios {
-  with_repaired_reel(() => {
+  with_four_repairs(() => {
     write_file("reel/2.raw", "gggggggY")
     at = each(0..8)
-    var painted = pixels(4).into_bytes()
+    var painted = bytes_of(4)
     painted[at] = '!'
     write_file("reel/4.raw", painted)
     if at is 0 | 7 {
-      expect run_command("reel adopt 2 4").exit_code == 0
-      expect pixels(4).bytes == painted
+      expect_success("adopt 2 4")
+      expect bytes_of(4) == painted
     } else {
-      expect_refusal("adopt 2 4", still_repaired(4))
+      expect refusal("adopt 2 4") == still_repaired(4)
     }
   })
 }
 
 test "a frame that's missing or has the wrong size isn't adopted, even by force" with scenarios {
-  with_repaired_reel(() => {
+  with_four_repairs(() => {
     frame = each(1, 2)
     command = "adopt {frame}{each("", " --force")}"
     write_file("reel/{frame}.raw", "short")
-    expect_refusal(command, "reel/{frame}.raw has 5 bytes, but a 4x2 gray frame has 8")
+    expect refusal(command) == "reel/{frame}.raw has 5 bytes, but a 4x2 gray frame has 8"
     remove_file("reel/{frame}.raw")
-    expect_refusal(command, "\"reel/{frame}.raw\": no such file or folder")
+    expect refusal(command) == "\"reel/{frame}.raw\": no such file or folder"
   })
 }
 
 test "adopting one frame doesn't spoil another new scan, even by force" with scenarios {
-  with_repaired_reel(() => {
+  with_four_repairs(() => {
     for frame in [2, 4] { write_file("reel/{frame}.raw", "gggggggY") }
-    expect_refusal(
-      each("adopt 2", "adopt 2 --force"),
-      "another program has changed the repaired pixels of frame 4. Put them back, or use "
-        + "withdraw --force to overwrite them. If it's a new scan, adopt it",
-    )
+    expect refusal(each("adopt 2", "adopt 2 --force"))
+      == "another program has changed the repaired pixels of frame 4. Put them back, or use "
+        + "withdraw --force to overwrite them. If it's a new scan, adopt it"
 
-    expect run_command("reel adopt 2 4").exit_code == 0
-    expect middle_frames() == "gggggggY giiiiiii gggggggY"
+    expect_success("adopt 2 4")
+    expect one_speck.middle_frames() == "gggggggY giiiiiii gggggggY"
   })
 }
 
 test "repairs whose saved pixels are lost can be given up" with scenarios {
-  with_reel(() => {
-    expect run_command("reel repair 3:1x1+1+0").exit_code == 0
-    expect run_command("reel repair 2:2x2+1+0").exit_code == 0
+  with_reel(one_speck, () => {
+    expect_success("repair 3:1x1+1+0")
+    expect_success("repair 2:2x2+1+0")
     pack = "reel/.retouch/originals/2"
     if each(true, false) { remove_file(pack) } else { write_file(pack, "junk") }
     expect run_command("reel withdraw --all").exit_code == 1
 
-    expect run_command("reel adopt 2 --force").exit_code == 0
-    expect packs() == ["reel/.retouch/originals/1"]
+    expect_success("adopt 2 --force")
+    expect files_in("reel/.retouch/originals").keys() == ["1"]
     expect_output("withdraw --all", "withdrew repair 1: 3:1x1+1+0\n")
-    expect middle_frames() == "ebeeeeee iiiiiiii mmmmmmmm"
+    expect one_speck.middle_frames() == "ebeeeeee iiiiiiii mmmmmmmm"
   })
 }
 
 test "neighbors whose saved pixels are all lost are given up together" with scenarios {
-  with_repaired_reel(() => {
+  with_four_repairs(() => {
     remove_file("reel/.retouch/originals/1")
-    repaired = reel_bytes()
-    expect_refusal("adopt 2 --force", `"reel/.retouch/originals/1": no such file or folder`)
-    expect run_command("reel adopt 2 3 4 --force").exit_code == 0
+    repaired = one_speck.found()
+    expect refusal("adopt 2 --force") == `"reel/.retouch/originals/1": no such file or folder`
+    expect_success("adopt 2 3 4 --force")
     expect_output("withdraw --all", "")
-    expect reel_bytes() == repaired
+    expect one_speck.found() == repaired
   })
 }
 
 test "a scan that replaced a torn frame is adopted from its copy" with scenarios {
-  with_repaired_reel(() => {
+  with_four_repairs(() => {
     kill_at_write(3, "withdraw --all")
     write_file("reel/2.raw", "gggggggY")
-    expect_refusal("adopt 2", changed_while_torn("frame 2"))
+    expect refusal("adopt 2") == changed_while_torn("frame 2")
     _ = simulate(() => run_command("reel recover --force"))
-    expect run_command("reel recover --force").exit_code == 0
+    expect_success("recover --force")
     write_file("reel/2.raw", "gggggggY")
     expect_output("adopt 2", adopted_2)
-    expect middle_frames() == "gggggggY jiiiiiii nmmmmmmm"
+    expect one_speck.middle_frames() == "gggggggY jiiiiiii nmmmmmmm"
   })
 }
 
 test "whatever fails, adopting a frame with no repairs is done whole or not at all" with scenarios {
-  with_repaired_reel(() => {
+  with_four_repairs(() => {
     write_file("reel/5.raw", "zzzzzzzz")
     result = simulate(() => run_command("reel adopt 5"))
-    expect run_command("reel recover").exit_code == 0
+    expect_success("recover")
     expect pixels(4) == "rmmmmmmr" or (pixels(4) == "mmmmmmmm" and result.exit_code != 0)
     if result.exit_code == 1 and not result.stderr.contains("may be torn") {
       expect pixels(4) == "mmmmmmmm"
     }
 
-    expect run_command("reel withdraw --all").exit_code == 0
-    expect reel_bytes() == concat([scans[..4].join(""), "zzzzzzzz"])
+    expect_success("withdraw --all")
+    expect one_speck.found()[..4] == one_speck.frames[..4] and pixels(5) == "zzzzzzzz"
   })
 }
 
@@ -314,7 +266,7 @@ const torn_history =
     + "AAICAUFjhf9uLHuso5j7Ov4BAAMBAZHoloYfRw4Q"
 
 test "a reel from before spans opens, torn or not, and takes a span" with scenarios {
-  with_reel(() => {
+  with_reel(one_speck, () => {
     (saved, frame_2, stderr) = each(
       (whole_history, "eeeeeeee", ""),
       (torn_history, "eXXeeeee", "retouch: rolled back a change that wasn't finished\n"),
@@ -339,7 +291,7 @@ test "a reel from before spans opens, torn or not, and takes a span" with scenar
       "repair 3: 3:1x1+1+0 from 2 and 5\nrepair 3: 4:1x1+1+0 from 2 and 5\n",
     )
 
-    expect run_command("reel withdraw --all").exit_code == 0
-    for at, scan in scans { expect pixels(at + 1) == scan }
+    expect_success("withdraw --all")
+    expect one_speck.are_intact()
   })
 }
