@@ -1,9 +1,12 @@
-// A history that's restored from a backup.
+// A history that's damaged, lost, or restored from a backup.
 import random
 import sim
-import server/scenarios { kill, power_loss, read_file_bytes, remove_file, run_command, write_file }
+import server/scenarios {
+  CommandResult, kill, power_loss, read_file_bytes, remove_file, run_command, write_file,
+}
 import ./helpers {
-  all_files, dusty, expect_output, expect_success, files_in, pixels, refusal, with_reel,
+  Writer, all_files, dusty, expect_output, expect_success, files_in, pixels, refusal, shades,
+  with_reel, with_repaired_reel,
 }
 
 const history_file = "reel/.retouch/history"
@@ -14,6 +17,32 @@ const older_history =
 
 fn back_up() -> List<u8> {
   read_file_bytes(history_file) else panic("the reel is set up")
+}
+
+test "a damaged history is refused" with scenarios {
+  with_reel(shades, () => {
+    write_file(history_file, "not a history")
+    expect refusal("list") == "reel/.retouch/history is damaged"
+  })
+}
+
+test "saved pixels outlast a missing history, so a backup of it still restores the scans"
+    with scenarios {
+  with_repaired_reel(() => {
+    backup = back_up()
+    remove_file(history_file)
+    results = [shades.init(), each(Writer.all).command, "recover"].map(
+      command => run_command("reel {command}")
+    )
+
+    write_file(history_file, backup)
+    expect run_command("reel withdraw --all").stderr == ""
+    expect shades.are_intact()
+    stderr =
+      "retouch: reel/.retouch/history is missing, but the pixels that its repairs covered are "
+        + "still saved. Restore it from a backup\n"
+    expect results.all(result => result == CommandResult { exit_code: 1, stderr })
+  })
 }
 
 test "an older history is refused, until recovery is forced" with scenarios {

@@ -1,8 +1,123 @@
-// When --force is needed, and which frames a refusal names.
+// Frames that other programs have changed: when --force is needed, and which a refusal names.
 import random
 import server/scenarios { remove_file, run_command, write_file }
 import ./helpers {
-  all_files, bytes_of, dusty, expect_output, expect_success, pixels, refusal, with_reel,
+  Writer, all_files, bytes_of, changed_outside, dusty, expect_names, expect_output, expect_success,
+  paint, pixels, refusal, shades, state, with_reel, with_repaired_reel,
+}
+
+test "repaired pixels that another program changed are only overwritten by force" with scenarios {
+  with_repaired_reel(() => {
+    write_file("reel/3.raw", "rescan!!")
+    expect refusal(each("withdraw 1", "withdraw 2", "repair 3:1x1+0+0", "cut 4"))
+      == changed_outside(3)
+    expect bytes_of(3) == "rescan!!".bytes
+    expect_success("withdraw --all --force")
+    expect bytes_of(3) == "resca<<!".bytes
+  })
+}
+
+test "a change to any one byte is noticed, if and only if it's in a spot" with scenarios {
+  with_reel(shades, () => {
+    expect_success("repair 2:1x1+0+0 4:1x1+2+0 2:1x2+1+0")
+    expect_success("repair 2:2x1+2+1")
+    at = each(0..8)
+    var painted = bytes_of(2)
+    painted[at] += 1
+    write_file("reel/2.raw", painted)
+
+    is_in_spot = at is 0 | 1 | 5 | 6 | 7
+    command = each("withdraw 1", "withdraw 3", "withdraw 4", "repair 2:1x1+0+0", "cut 3")
+    if is_in_spot {
+      expect refusal(command) == changed_outside(2)
+      expect bytes_of(2) == painted
+    } else {
+      expect_success("{command}")
+      expect bytes_of(2)[at] == painted[at]
+    }
+  })
+}
+
+test "every frame that a command would write is checked for changes" with scenarios {
+  with_reel(shades, () => {
+    expect_success("repair 1:1x1+0+0 3:1x1+1+0 5:1x1+2+0")
+    frame = each(1, 3, 5)
+    write_file("reel/{frame}.raw", "rescan!!")
+    before = state("reel")
+    expect refusal("withdraw --all") == changed_outside(frame)
+    expect state("reel") == before
+  })
+}
+
+test "a changed frame doesn't hold up work on others, and is still noticed afterward"
+    with scenarios {
+  with_reel(shades, () => {
+    expect_success("repair 1:1x1+0+0 5:1x1+0+0")
+    write_file("reel/5.raw", "rescan!!")
+    expect_success("withdraw 1")
+    expect refusal("withdraw 2") == changed_outside(5)
+  })
+}
+
+test "changed pixels that a forced withdrawal didn't overwrite still need force" with scenarios {
+  with_reel(shades, () => {
+    expect_success("repair 2:1x1+0+0 3:1x1+3+1 2:1x1+3+1 3:1x1+1+0")
+    write_file("reel/2.raw", "rescan!!")
+    expect_success("withdraw 1 4 --force")
+    expect bytes_of(2) == concat([[20], "escan!!"])
+    expect refusal(each("withdraw 3", "withdraw --all", "cut 3")) == changed_outside(2)
+
+    // Repair 3 averaged 10 and the 70 that repair 2 left. Putting that back mends the frame.
+    write_file("reel/2.raw", concat([[20], "escan!", [40]]))
+    expect_success("withdraw --all")
+    expect bytes_of(2) == concat([[20], "escan!", [20]])
+  })
+}
+
+test "once every changed pixel has been overwritten, no more force is needed" with scenarios {
+  with_reel(shades, () => {
+    expect_success("repair 2:2x1+0+0 2:2x1+1+0 2:1x1+3+1")
+    write_file("reel/2.raw", concat(["!!!", bytes_of(2)[3..]]))
+    expect_success("withdraw {each("1", "--all")} --force")
+    expect_success("repair 2:1x1+0+1")
+    expect_success("withdraw --all")
+    expect shades.are_intact()
+  })
+}
+
+test "another program's change outside the spots is kept" with scenarios {
+  with_reel(shades, () => {
+    expect_success("repair 2:1x1+0+0")
+    write_file("reel/2.raw", concat([bytes_of(2)[..1], "painted"]))
+    expect_success("withdraw 1")
+    expect bytes_of(2) == concat([[20], "painted"])
+  })
+}
+
+test "the scans come back even if another program changed what the repairs borrowed"
+    with scenarios {
+  with_repaired_reel(() => {
+    lender = each(1, 4)
+    write_file("reel/{lender}.raw", "painted!")
+    writer = each(Writer.all)
+    second_scan = if writer is :adopt { bytes_of(2) } else { shades.frames[1] }
+    expect_success("{writer.command}")
+    expect_success("withdraw --all")
+    expect bytes_of(lender) == "painted!".bytes
+    expect bytes_of(2) == second_scan and bytes_of(3) == shades.frames[2]
+  })
+}
+
+test "withdrawing all of a frame's repairs by force needs no neighbor" with scenarios {
+  with_reel(shades, () => {
+    expect_success("repair 2:1x1+0+0 2:1x1+3+1")
+    write_file("reel/2.raw", "rescan!!")
+    remove_file("reel/1.raw")
+    expect refusal("withdraw 1 --force") == `"reel/1.raw": no such file or folder`
+    expect bytes_of(2) == "rescan!!".bytes
+    expect_success("withdraw 1 2 --force")
+    expect bytes_of(2) == concat([[20], "escan!", [20]])
+  })
 }
 
 test "a refused withdrawal names every changed frame that it would write" with scenarios {
@@ -26,18 +141,6 @@ test "a refused adoption names every frame that needs force" with scenarios {
 }
 
 const all_frames: List<Int> = [1, 2, 3, 4, 5, 6]
-
-// The message has this list of frames, and no other number.
-fn expect_names(message: Str, frames: [Int]) {
-  expect message.contains(frames.map(frame => "frame {frame}").join(", "))
-  expect message.bytes.filter_map(byte => byte.to_digit(10).map(digit => Int(digit))) == frames
-}
-
-fn paint(frame: Int, at: Int, letter: u8) {
-  var painted = bytes_of(frame)
-  painted[at] = letter
-  write_file("reel/{frame}.raw", painted)
-}
 
 // They're in any order, and some may come twice.
 fn some_frames(edit rng: random.Rng) -> List<Int> {

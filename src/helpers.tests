@@ -86,6 +86,28 @@ pub fn with_reel(scans: Scans, scene: fn()) {
   })
 }
 
+pub fn make_repaired_reel(folder: Str) {
+  shades.set_up(folder)
+  expect run_command("{folder} repair 2:2x2+0+0 3:2x1+1+1").exit_code == 0
+}
+
+pub fn with_repaired_reel(scene: fn()) {
+  with_machine(() => {
+    make_repaired_reel("reel")
+    scene()
+  })
+}
+
+// Commands that change such a reel.
+pub table Writer | command: Str {
+  repair         | "repair 2:2x2+1+0 3:4x2+0+0 2:1x2+2+0"
+  repair_span    | "repair 2-4:2x1+1+1"
+  withdraw       | "withdraw 1"
+  withdraw_all   | "withdraw --all"
+  cut            | "cut 2"
+  adopt          | "adopt 2 --force"
+}
+
 pub fn expect_success(command: Str) { expect run_command("reel {command}").exit_code == 0 }
 
 pub fn expect_output(command: Str, stdout: Str) {
@@ -106,6 +128,22 @@ pub fn refusal(command: Str) -> Text {
   message
 }
 
+// The message has this list of frames, and no other number.
+pub fn expect_names(message: Str, frames: [Int]) {
+  expect message.contains(frames.map(frame => "frame {frame}").join(", "))
+  expect message.bytes.filter_map(byte => byte.to_digit(10).map(digit => Int(digit))) == frames
+}
+
+pub fn changed_outside(frame: Int) -> Text {
+  "another program has changed the repaired pixels of frame {frame}. Put them back, or use "
+    + "withdraw --force to overwrite them. If it's a new scan, adopt it"
+}
+
+pub fn changed_while_torn(frames: Str) -> Text {
+  "rolling back a torn change would overwrite pixels that it didn't write, so keep a copy of any "
+    + "new scan before you run recover --force. Those pixels are in {frames}"
+}
+
 // Kills the command just before this one of its writes. A repair's first two are of the saved
 // pixels and the journal, and then there's one for each row of a spot.
 pub fn kill_at_write(number: Int, command: Str) {
@@ -124,6 +162,12 @@ pub fn files_in(folder: Str) -> Map<Text, List<u8>> {
   files
 }
 
+// What a restorer sees after recovery: the list of repairs, and every file.
+pub fn state(folder: Str) -> (CommandResult, Map<Text, List<u8>>) {
+  expect run_command("{folder} recover").exit_code == 0
+  (run_command("{folder} list"), files_in(folder))
+}
+
 pub fn bytes_of(frame: Int) -> List<u8> {
   read_file_bytes("reel/{frame}.raw") else panic("the frame is missing")
 }
@@ -131,6 +175,12 @@ pub fn bytes_of(frame: Int) -> List<u8> {
 // The same, for a frame whose pixels are letters.
 pub fn pixels(frame: Int) -> Text {
   bytes_of(frame).into_text() else panic("the frame is too bright to read as text")
+}
+
+pub fn paint(frame: Int, at: Int, letter: u8) {
+  var painted = bytes_of(frame)
+  painted[at] = letter
+  write_file("reel/{frame}.raw", painted)
 }
 
 pub const new_scan = "NNNNNNNN"

@@ -3,13 +3,8 @@ import codec
 import random
 import server/scenarios { CommandResult, remove_file, run_command, write_file }
 import ./helpers {
-  all_files, bytes_of, expect_output, expect_success, files_in, kill_at_write, one_speck, pixels,
-  refusal, with_reel,
-}
-
-fn changed_while_torn(frames: Str) -> Text {
-  "rolling back a torn change would overwrite pixels that it didn't write, so keep a copy of any "
-    + "new scan before you run recover --force. Those pixels are in {frames}"
+  all_files, bytes_of, changed_while_torn, expect_output, expect_success, files_in, kill_at_write,
+  one_speck, pixels, refusal, with_reel,
 }
 
 test "recovery leaves a new scan alone, unless it's forced" with scenarios {
