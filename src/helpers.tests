@@ -118,6 +118,14 @@ pub fn expect_lines(command: Str, lines: [Str]) {
   expect_output(command, lines.map(line => "{line}\n").join(""))
 }
 
+// The command prints these lines, leaves these pixels in these frames, and changes no other frame.
+pub fn Scans.expect_step(self, command: Str, lines: [Str], changed: [(Int, Str)]) {
+  var expected = @found()
+  for (frame, pixels) in changed { expected[frame - 1] = pixels.replace(" ", "").into_bytes() }
+  expect_lines(command, lines)
+  expect @found() == expected
+}
+
 // Returns the message of a command that has to exit with 1, print just that, and change no file.
 pub fn refusal(command: Str) -> Text {
   files = all_files()

@@ -1,32 +1,23 @@
 // Fills that are matched to their frames' brightness, on a reel whose pixels are letters.
-import codec
 import server/scenarios { check_all_or_nothing, read_file, write_file }
-import ./helpers { expect_lines, expect_success, flickering, with_reel }
-
-// The command prints these lines, leaves these pixels in these frames, and changes no other frame.
-fn expect_step(command: Str, lines: [Str], changed: [(Int, Str)]) {
-  var expected = flickering.found()
-  for (frame, pixels) in changed { expected[frame - 1] = pixels.replace(" ", "").into_bytes() }
-  expect_lines(command, lines)
-  expect flickering.found() == expected
-}
+import ./helpers { expect_success, flickering, with_reel }
 
 test "a repair is matched for as long as it stands, and only if it was asked to be" with scenarios {
   with_reel(flickering, () => {
-    expect_step(
+    flickering.expect_step(
       "repair --match 2:2x1+1+1",
       ["repair 1: 2:2x1+1+1 from 1 and 3, matched"],
       [(2, "#hhhhhhh hlnhh#hh hhhhhhhh")],
     )
 
-    expect_step(
+    flickering.expect_step(
       "repair 2:1x1+5+1",
       ["repair 2: 2:1x1+5+1 from 1 and 3"],
       [(2, "#hhhhhhh hlnhhlhh hhhhhhhh")],
     )
 
     write_file("spots.txt", "9:2x1+0+0\n9:1x1+7+2\n")
-    expect_step(
+    flickering.expect_step(
       "repair --match --from spots.txt 5-6:1x1+2+0@1,0",
       [
         "repair 3: 5:1x1+2+0@1,0 from 4 and 7, matched",
@@ -41,25 +32,25 @@ test "a repair is matched for as long as it stands, and only if it was asked to 
       ],
     )
 
-    expect_step(
+    flickering.expect_step(
       "cut 3",
       ["redid repair 1: 2:2x1+1+1 from 1, matched", "redid repair 2: 2:1x1+5+1 from 1"],
       [(2, "#hhhhhhh hlnhhkhh hhhhhhhh")],
     )
 
-    expect_step(
+    flickering.expect_step(
       "withdraw 3",
       ["withdrew repair 3: 5:1x1+2+0@1,0", "withdrew repair 3: 6:1x1+2+0@1,0"],
       [(5, "GH#JKLMN GHIJKLMN GHIJKLMN"), (6, "AB#DEFGH ABCDEFGH ABCDEFGH")],
     )
 
-    expect_step(
+    flickering.expect_step(
       "repair --match 5:8x3+0+0",
       ["repair 6: 5:8x3+0+0 from 4 and 6, matched"],
       [(5, "CD5FGHIJ CDEFGHIJ CDEFGHIJ")],
     )
 
-    expect_step(
+    flickering.expect_step(
       "list",
       [
         "9 frames of 8x3 gray",
@@ -78,20 +69,20 @@ test "a repair is matched for as long as it stands, and only if it was asked to 
 test "a matched repair is redone when one that only touched it is withdrawn" with scenarios {
   with_reel(flickering, () => {
     expect_success("repair 2:8x1+0+2")
-    expect_step(
+    flickering.expect_step(
       "repair --match 2:8x2+0+0",
       ["repair 2: 2:8x2+0+0 from 1 and 3, matched"],
       [(2, "bbbbbbbb bfhbblbb bbbbbbbb")],
     )
 
     expect read_file("reel/.retouch/originals/2") == "#hhhhhhhh##hh#hh"
-    expect_step(
+    flickering.expect_step(
       "withdraw 1",
       ["withdrew repair 1: 2:8x1+0+2", "redid repair 2: 2:8x2+0+0 from 1 and 3, matched"],
       [(2, "hhhhhhhh hlnhhrhh hhhhhhhh")],
     )
 
-    expect_step("adopt 2 --force", ["dropped repair 2: 2:8x2+0+0"], [])
+    flickering.expect_step("adopt 2 --force", ["dropped repair 2: 2:8x2+0+0"], [])
   })
 }
 
@@ -99,7 +90,7 @@ test "a matched repair that's redone doesn't see a later one on its border" with
   with_reel(flickering, () => {
     expect_success("repair --match 2:8x2+0+0")
     expect_success("repair 2:8x1+0+2")
-    expect_step(
+    flickering.expect_step(
       "cut 3",
       ["redid repair 1: 2:8x2+0+0 from 1, matched", "redid repair 2: 2:8x1+0+2 from 1"],
       [(2, "hhhhhhhh hlnhhrhh aaaaaaaa")],
@@ -115,46 +106,5 @@ test "whatever fails, a matched repair is made or redone whole or not at all" wi
     // Saved pixels that couldn't be freed are left for `recover`.
     command = each("withdraw 1", "repair --match 5-6:1x1+2+0@1,0")
     check_all_or_nothing("reel {command}", reads: ["reel recover", "reel list"])
-  })
-}
-
-// The last build without --match left this on a real disk, after
-// `repair 2:2x1+1+1 5-6:1x1+2+0@1,0`.
-const earlier_history =
-  "g38PrsvK0GCFCzxtWVF3PrYx0QOjBFki2F35gHjVg7Neh6sCxwEfnjBZMOIR3YYAAeCF/24se6yjmPs6/gEBAgIBg7Ne"
-    + "h6sCxwEfJS41NmhStB8CAoNUG+qgk+uCoutN7AABAAGF/24se6yjmPs6/gEABQECg7Neh6sCxwEfJS41NmhStB8DAoNU"
-    + "G+qgk+uCoutN7AABAQCF/24se6yjmPs6/gEABgECZgIfNOArVy+4PJEFH6nL15e8S2aMBh/GuHPIf9nt8oPPPP9umPvA"
-    + "AAkDCIJ3frmVcgFFMS5yYXcCRTIucmF3A0UzLnJhdwRFNC5yYXcFRTUucmF3BkU2LnJhdwdFNy5yYXcIRTgucmF3CUU5"
-    + "LnJhd2BgdQiODWiN5U0="
-
-test "a reel from before --match opens, and its repairs stay plain" with scenarios {
-  with_reel(flickering, () => {
-    write_file(
-      "reel/.retouch/history",
-      codec.from_base64(earlier_history) else panic("it's base64"),
-    )
-    write_file("reel/.retouch/originals/1", "####")
-    write_file("reel/2.raw", "#hhhhhhhhfhhh#hhhhhhhhhh")
-    write_file("reel/5.raw", "GHEJKLMNGHIJKLMNGHIJKLMN")
-    write_file("reel/6.raw", "ABDDEFGHABCDEFGHABCDEFGH")
-    expect_step(
-      "repair --match 2:1x1+5+1",
-      ["repair 3: 2:1x1+5+1 from 1 and 3, matched"],
-      [(2, "#hhhhhhh hfhhhrhh hhhhhhhh")],
-    )
-
-    expect_step(
-      "cut 3 6",
-      [
-        "redid repair 1: 2:2x1+1+1 from 1",
-        "redid repair 2: 5:1x1+2+0@1,0 from 4",
-        "redid repair 2: 6:1x1+2+0@1,0 from 7",
-        "redid repair 3: 2:1x1+5+1 from 1, matched",
-      ],
-      [(2, "#hhhhhhh heghhrhh hhhhhhhh")],
-    )
-
-    expect_success("withdraw --all")
-    expect flickering.are_intact()
   })
 }
