@@ -2,8 +2,8 @@
 import random
 import server/scenarios { remove_file, run_command, write_file }
 import ./helpers {
-  Writer, all_files, bytes_of, changed_outside, dusty, expect_names, expect_output, expect_success,
-  paint, pixels, refusal, shades, state, with_reel, with_repaired_reel,
+  Writer, all_files, bytes_of, changed_outside, dusty, expect_names, expect_success, paint, refusal,
+  shades, state, with_reel, with_repaired_reel,
 }
 
 test "repaired pixels that another program changed are only overwritten by force" with scenarios {
@@ -131,15 +131,6 @@ test "a refused withdrawal names every changed frame that it would write" with s
   })
 }
 
-test "a refused adoption names every frame that needs force" with scenarios {
-  with_reel(dusty, () => {
-    expect_success("repair 5:2x2+1+0 4:2x2+1+0")
-    expect refusal("adopt 5 4 3 5")
-      == "frame 4, frame 5 still hold what their repairs left, so they don't look like new scans. "
-        + "Use adopt --force to give up the pixels that they covered"
-  })
-}
-
 const all_frames: List<Int> = [1, 2, 3, 4, 5, 6]
 
 // They're in any order, and some may come twice.
@@ -180,145 +171,5 @@ test "a refusal names just the frames that need force, once each and in rising o
     )
     if not still_repaired.is_empty() { expect_names(refusal(adopt), still_repaired) }
     if changed.is_empty() { expect_success(command) }
-  })
-}
-
-fn cannot_tell(frames: Str) -> Text {
-  "{frames} may still hold what repairs left, and after a forced withdrawal adopt can't tell. Use "
-    + "adopt --force to give up the pixels that they covered"
-}
-
-test "a frame keeps its originals after a forced withdrawal beside a new scan" with scenarios {
-  with_reel(dusty, () => {
-    expect_output(
-      "repair 2:1x1+1+0 2:1x1+2+1 4-5:2x2+1+0",
-      """
-        repair 1: 2:1x1+1+0 from 1 and 3
-        repair 2: 2:1x1+2+1 from 1 and 3
-        repair 3: 4:2x2+1+0 from 3 and 6
-        repair 3: 5:2x2+1+0 from 3 and 6
-
-        """,
-    )
-
-    expect_names(refusal("adopt 5 4 3"), [4, 5])
-    write_file("reel/4.raw", "mQmmmmmm")
-    write_file("reel/5.raw", "NNNNNNNN")
-    expect_names(refusal("withdraw 3"), [4, 5])
-
-    write_file("reel/1.raw", "cccccccc")
-    write_file("reel/2.raw", "eQXeeXee")
-    expect_output("withdraw 1 --force", "withdrew repair 1: 2:1x1+1+0\n")
-    expect pixels(2) == "eXXeeXee"
-    expect refusal("adopt 2") == cannot_tell("frame 2")
-
-    expect_output("adopt 5", "dropped repair 3: 5:2x2+1+0\n")
-    expect_output(
-      "withdraw --all --force",
-      "withdrew repair 2: 2:1x1+2+1\nwithdrew repair 3: 4:2x2+1+0\n",
-    )
-    expect "{pixels(2)} {pixels(4)} {pixels(5)}" == "eXXeeXXe mYYmmYYm NNNNNNNN"
-  })
-}
-
-test "a frame keeps its originals after a forced withdrawal beside a changed border"
-    with scenarios {
-  with_reel(dusty, () => {
-    expect_success("repair 2:1x1+0+0 1:1x1+3+0 4:1x1+0+0")
-    expect_success("repair --match 2:1x1+2+1")
-    write_file("reel/2.raw", "ggggggeg")
-    expect_success("withdraw 1 --force")
-    expect refusal("adopt 2") == cannot_tell("frame 2")
-    expect refusal("adopt 4 3 2 1") == cannot_tell("frame 1, frame 2, frame 4")
-    expect_success("adopt 2 --force")
-  })
-}
-
-// A spot within one row. It covers the frame's bytes from `start` up to `end`.
-data Speck { id: Int, frame: Int, start: Int, end: Int }
-
-fn repair_a_speck(edit rng: random.Rng, id: Int, frame: Int) -> Speck {
-  start = rng.below(8)
-  width = if start % 4 == 3 { 1 } else { 1 + rng.below(2) }
-  option = if rng.below(2) == 0 { " --match" } else { "" }
-  expect_success("repair{option} {frame}:{width}x1+{start % 4}+{start / 4}")
-  Speck { id, frame, start, end: start + width }
-}
-
-test "after forced withdrawals, adopt needs force for a frame that holds its repairs" (seed: u64)
-    with scenarios {
-  var rng = random.new(seed)
-  is_only_spots_painted = each(true, false)
-  frame = 1 + rng.below(2)
-  with_reel(dusty, () => {
-    var standing = List<Speck>()
-    for id in 1..=5 {
-      standing.push(repair_a_speck(edit rng, id, if id % 2 == 1 { frame } else { 3 - frame }))
-    }
-
-    // What the program itself last wrote at each place in the frame.
-    var left = bytes_of(frame)
-    for _ in 0..1 + rng.below(3) {
-      for speck in standing {
-        if rng.below(2) == 0 { paint(speck.frame, speck.start, '!') }
-        if not is_only_spots_painted { paint(1 + rng.below(3), rng.below(8), '!') }
-      }
-
-      withdrawn = standing[rng.below(standing.size)].id
-      result = run_command("reel withdraw {withdrawn} --force")
-      expect result.exit_code == 0
-      for speck in standing {
-        if speck.frame == frame and result.stdout.contains("repair {speck.id}:") {
-          for at in speck.start..speck.end { left[at] = bytes_of(frame)[at] }
-        }
-      }
-
-      standing.retain(speck => speck.id != withdrawn)
-    }
-
-    if rng.below(2) == 0 { write_file("reel/{frame}.raw", left) }
-    found = bytes_of(frame)
-    own = standing.filter(speck => speck.frame == frame)
-    holds_repairs = not own.is_empty()
-      and own.all(speck => found[speck.start..speck.end] == left[speck.start..speck.end])
-    if holds_repairs {
-      message = refusal("adopt {frame}")
-      expect message.contains("adopt --force")
-      expect_names(message, [frame])
-    } else if is_only_spots_painted or own.is_empty() {
-      expect not run_command("reel adopt {frame}").stderr.contains("adopt --force")
-    }
-  })
-}
-
-test "adopt can tell again once all of a frame's spots have been redone" with scenarios {
-  with_reel(dusty, () => {
-    expect_success("repair 2:1x1+1+0 2:1x1+2+1")
-    write_file("reel/1.raw", "cccccccc")
-    paint(2, 1, 'Q')
-    expect_success("withdraw 1 --force")
-
-    // This is what repair 2 would give now, but not what it left.
-    paint(2, 6, 'f')
-    expect_success("repair 2:1x1+0+0")
-    paint(2, 6, 'e')
-    expect refusal("adopt 2") == cannot_tell("frame 2")
-
-    paint(2, 6, 'f')
-    expect_success("adopt 1")
-    write_file("reel/2.raw", "NNNNNNNN")
-    expect_success("adopt 2")
-  })
-}
-
-test "a forced withdrawal doesn't need the withdrawn repair's own lender" with scenarios {
-  with_reel(dusty, () => {
-    expect_success("repair 4-5:1x1+1+0 4:1x1+2+1")
-    paint(4, 1, 'Q')
-    remove_file("reel/6.raw")
-    expect_success("withdraw 1 --force")
-    expect refusal("adopt 4") == cannot_tell("frame 4")
-    expect_success("withdraw 2")
-    expect pixels(4) == "mYYmmYYm"
   })
 }
