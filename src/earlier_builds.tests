@@ -2,7 +2,8 @@
 import codec
 import server/scenarios { CommandResult, read_file_bytes, run_command, write_file }
 import ./helpers {
-  expect_output, expect_success, flickering, one_speck, pixels, shades, with_machine, with_reel,
+  changed_outside, dusty, expect_lines, expect_output, expect_success, files_in, flickering,
+  one_speck, pixels, refusal, shades, with_machine, with_reel,
 }
 
 fn write_history(base64: Str) {
@@ -121,5 +122,43 @@ test "a reel from before --match opens, and its repairs stay plain" with scenari
 
     expect_success("withdraw --all")
     expect flickering.are_intact()
+  })
+}
+
+// The first build with stamps left this on a real disk. It has every field that a history can: a
+// cut, a matched span, and a frame whose seal a forced withdrawal left a guess.
+const with_guessed_seal =
+  "g38PrsvK0GCGCzxtWVF37p8+tjHRBKMEWSLYXfmAeNWDs16HqwLHAR/lGuNuHBsN2wEC4IX/bix7rKOY+zr+AQECAQKD"
+    + "s16HqwLHAx+H2Ig78cGn9AADhFQb6qD5rJPrgqLrTewAAAABAYX/bix7rKOY+zr+AgAEAgGDs16HqwLHAx/Y5ag7DUhZ"
+    + "2wQDhFQb6qD5rJPrgqLrTewAAAEBAIX/bix7rKOY+zr+AgAFAgFmBB9IArULK2OlzAUfXdj3350sscUCH03uKvBcug3Q"
+    + "YQKDzzz/bpj7wAAJAgSCd365lWwBRTEucmF3AkUyLnJhdwNFMy5yYXcERTQucmF3BUU1LnJhdwZFNi5yYXdhBmCAxv9U"
+    + "oD3jRg=="
+
+test "a reel with stamps opens, and its seals mean what they did" with scenarios {
+  with_reel(dusty, () => {
+    write_history(with_guessed_seal)
+    for (pack, saved) in [(1, "XX"), (3, "YYYYZZZZ")] {
+      write_file("reel/.retouch/originals/{pack}", saved)
+      write_file("reel/.retouch/{pack}.stamp", "")
+    }
+
+    for (frame, left) in [(1, "cccccccc"), (2, "eXXeeXee"), (4, "mmmmmmmm"), (5, "qqqqqqqq")] {
+      write_file("reel/{frame}.raw", left)
+    }
+
+    expect_lines("list", [
+      "6 frames of 4x2 gray",
+      "cut before frame 6",
+      "repair 2: 2:1x1+2+1 from 1 and 3",
+      "repair 3: 4:2x2+1+0 from 3, matched",
+      "repair 3: 5:2x2+1+0 from 3, matched",
+    ])
+
+    expect refusal("adopt 2").contains("can't tell")
+    expect refusal("adopt 4").contains("still holds")
+    expect refusal("withdraw --all") == changed_outside(2)
+    expect_success("withdraw --all --force")
+    expect dusty.found()[1..] == dusty.frames[1..]
+    expect files_in("reel/.retouch").keys() == ["history"]
   })
 }

@@ -127,9 +127,9 @@ pub fn Scans.expect_step(self, command: Str, lines: [Str], changed: [(Int, Str)]
 }
 
 // Returns the message of a command that has to exit with 1, print just that, and change no file.
-pub fn refusal(command: Str) -> Text {
+pub fn refusal(command: Str, input: Str = "") -> Text {
   files = all_files()
-  result = run_command("reel {command}")
+  result = run_command("reel {command}", input: input)
   message = result.stderr.trim_prefix("retouch: ").trim_suffix("\n")
   expect result == CommandResult { exit_code: 1, stderr: "retouch: {message}\n" }
   expect all_files() == files

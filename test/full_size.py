@@ -1,35 +1,21 @@
 #!/usr/bin/env python3
 """Runs the built program on 4K frames, with real signals and with several runs at once."""
 import hashlib
-import os
 import random
 import signal
-import subprocess
+
+from reel import interrupt, pack_sizes, read, run, set_up, start, write
 
 WIDTH, HEIGHT, PIXEL_SIZE, FRAMES = 4096, 3112, 6, 4
-COMMAND = [os.environ["PROGRAM"], "reel"]
 rng = random.Random(1)
 
 
-def run(*arguments):
-    return subprocess.run(COMMAND + list(arguments), check=True, capture_output=True, text=True)
-
-
-def start(*arguments):
-    return subprocess.Popen(COMMAND + list(arguments), stdout=subprocess.DEVNULL)
-
-
 def digests():
-    found = []
-    for frame in range(FRAMES):
-        with open(f"reel/{frame}.raw", "rb") as file:
-            found.append(hashlib.sha1(file.read()).digest())
-    return found
+    return [hashlib.sha1(read(frame)).digest() for frame in range(FRAMES)]
 
 
-def scan(frame):
-    with open(f"reel/{frame}.raw", "wb") as file:
-        file.write(rng.randbytes(WIDTH * HEIGHT * PIXEL_SIZE))
+def random_scan():
+    return rng.randbytes(WIDTH * HEIGHT * PIXEL_SIZE)
 
 
 def random_spot():
@@ -37,29 +23,15 @@ def random_spot():
     return f"{rng.randrange(FRAMES)}:{size}+{rng.randrange(1000)}+{rng.randrange(1000)}"
 
 
-def interrupt(signal_number, *arguments):
-    """Sends the signal once the command has begun to patch the first frame."""
-    with open("reel/0.raw", "rb") as file:
-        before = os.pread(file.fileno(), 64, 0)
-        process = start(*arguments)
-        while process.poll() is None and os.pread(file.fileno(), 64, 0) == before:
-            pass
-    process.send_signal(signal_number)
-    process.wait()
-
-
-os.mkdir("reel")
-for frame in range(FRAMES):
-    scan(frame)
+set_up(WIDTH, HEIGHT, "rgb48le", range(FRAMES), lambda _: random_scan())
 scans = digests()
-run("init", f"--width={WIDTH}", f"--height={HEIGHT}", "--format=rgb48le")
 
 # Four restorers at once lose no repair, and little is saved.
 restorers = [start("repair", *[random_spot() for _ in range(500)]) for _ in range(4)]
 assert [process.wait() for process in restorers] == [0] * 4
 spots = [line.split()[2] for line in run("list").stdout.splitlines()[1:]]
 assert len(spots) == 2000
-saved = sum(entry.stat().st_size for entry in os.scandir("reel/.retouch/originals"))
+saved = sum(pack_sizes().values())
 sizes = [spot.split(":")[1].split("+")[0].split("x") for spot in spots]
 assert saved == sum(int(width) * int(height) * PIXEL_SIZE for width, height in sizes)
 
@@ -74,7 +46,7 @@ run("withdraw", "--all")
 
 # Adopting a new scan is the same as making only the other frames' repairs, beside that scan.
 run("repair", *spots)
-scan(1)
+write(1, random_scan())
 scans[1] = digests()[1]
 run("adopt", "1")
 adopted = digests()
@@ -86,16 +58,16 @@ run("withdraw", "--all")
 
 # The largest spot is a whole frame. SIGTERM lets such a repair finish.
 whole_frames = [f"{frame}:{WIDTH}x{HEIGHT}+0+0" for frame in (0, 2)]
-interrupt(signal.SIGTERM, "repair", *whole_frames)
+interrupt(["repair", *whole_frames], 0, signal.SIGTERM)
 repaired = digests()
 assert [a != b for a, b in zip(repaired, scans)] == [True, False, True, False]
 assert run("recover").stderr == ""
 
 # SIGKILL tears a withdrawal, unless it comes too late, and recovery rolls that back.
-interrupt(signal.SIGKILL, "withdraw", "--all")
+interrupt(["withdraw", "--all"], 0, signal.SIGKILL)
 was_torn = "rolled back" in run("recover").stderr
 print("the kill tore the withdrawal" if was_torn else "the kill came too late")
 assert digests() == (repaired if was_torn else scans)
 run("withdraw", "--all")
 assert digests() == scans
-assert os.listdir("reel/.retouch/originals") == []
+assert pack_sizes() == {}

@@ -1,8 +1,8 @@
 #!/usr/bin/env python3
 """Runs the built program on a pan of 12 pixels a frame, with a hair that stays for 200 frames."""
-import os
 import random
-import subprocess
+
+from reel import pack_sizes, read, run, set_up
 
 WIDTH, HEIGHT, PIXEL_SIZE = 4096, 16, 6
 FIRST, LAST, DX = 1, 200, -12
@@ -11,11 +11,6 @@ FRAMES = range(LAST + 2)
 
 rng = random.Random(1)
 scenery = [rng.randbytes((WIDTH - DX * len(FRAMES)) * PIXEL_SIZE) for _ in range(HEIGHT)]
-
-
-def run(*arguments):
-    command = [os.environ["PROGRAM"], "reel", *arguments]
-    return subprocess.run(command, check=True, capture_output=True, text=True).stdout
 
 
 def clean(frame):
@@ -34,8 +29,7 @@ def scanned(frame):
 
 def expect_frames(expected):
     for frame in FRAMES:
-        with open(f"reel/{frame}.raw", "rb") as file:
-            assert file.read() == expected(frame), frame
+        assert read(frame) == expected(frame), frame
 
 
 def lenders(frame):
@@ -47,23 +41,20 @@ def lenders(frame):
     )
 
 
-os.mkdir("reel")
-for frame in FRAMES:
-    with open(f"reel/{frame}.raw", "wb") as file:
-        file.write(scanned(frame))
-run("init", f"--width={WIDTH}", f"--height={HEIGHT}", "--format=rgb48le")
+set_up(WIDTH, HEIGHT, "rgb48le", FRAMES, scanned)
 
 # The picture comes back exactly, and only the hair's own pixels are saved.
 spot = f"{HAIR_WIDTH}x{HAIR_HEIGHT}+{LEFT}+{TOP}@{DX},0"
-assert run("repair", f"{FIRST}-{LAST}:{spot}").splitlines() == [
+assert run("repair", f"{FIRST}-{LAST}:{spot}").stdout.splitlines() == [
     f"repair 1: {frame}:{spot} from {lenders(frame)}" for frame in range(FIRST, LAST + 1)
 ]
 assert [lenders(frame) for frame in (FIRST, 100, LAST)] == ["0", "0 and 201", "201"]
 expect_frames(clean)
-assert os.path.getsize("reel/.retouch/originals/1") == 200 * HAIR_WIDTH * HAIR_HEIGHT * PIXEL_SIZE
+assert pack_sizes() == {"1": 200 * HAIR_WIDTH * HAIR_HEIGHT * PIXEL_SIZE}
 
 # Each side of a cut has its own lender, which shows the same picture.
-assert run("cut", "100").count("redid") == sum("and" in lenders(f) for f in range(FIRST, LAST + 1))
+redone = run("cut", "100").stdout.count("redid")
+assert redone == sum("and" in lenders(f) for f in range(FIRST, LAST + 1))
 expect_frames(clean)
 
 run("withdraw", "1")

@@ -1,39 +1,14 @@
 #!/usr/bin/env python3
 """Runs the built program on 2,000 frames, with real signals during a rollback."""
-import os
 import re
 import signal
-import subprocess
 
-COMMAND = [os.environ["PROGRAM"], "reel"]
+from reel import interrupt, read, run, set_up, write
+
 DUSTY = range(2, 2000)
 REPAIR = ["repair", "2-1999:4x2+0+0"]
 
-
-def read(frame):
-    with open(f"reel/{frame}.raw") as file:
-        return file.read()
-
-
-def write(frame, pixels):
-    with open(f"reel/{frame}.raw", "w") as file:
-        file.write(pixels)
-
-
-def interrupt(arguments, frame, signal_number):
-    """Sends the signal once the frame has changed, and returns whether that ended the command."""
-    before = read(frame)
-    process = subprocess.Popen(COMMAND + arguments, stdout=subprocess.DEVNULL)
-    while process.poll() is None and read(frame) == before:
-        pass
-    process.send_signal(signal_number)
-    return process.wait() == -signal_number
-
-
-os.mkdir("reel")
-for frame in range(1, 2001):
-    write(frame, "XXXXXXXX" if frame in DUSTY else "aaaaaaaa")
-subprocess.run(COMMAND + ["init", "--width=4", "--height=2", "--format=gray"], check=True)
+set_up(4, 2, "gray", range(1, 2001), lambda frame: b"XXXXXXXX" if frame in DUSTY else b"aaaaaaaa")
 
 for arguments, signal_number in [
     (["recover"], signal.SIGINT),
@@ -41,18 +16,18 @@ for arguments, signal_number in [
     (["recover", "--force"], signal.SIGHUP),
 ]:
     interrupt(REPAIR, 1500, signal.SIGKILL)
-    if read(1999) != "XXXXXXXX":
+    if read(1999) != b"XXXXXXXX":
         print("the kill came too late")
-        subprocess.run(COMMAND + ["withdraw", "--all"], check=True, capture_output=True)
+        run("withdraw", "--all")
     elif not interrupt(arguments, 2, signal_number):
         print("the signal came too late")
-    torn = sum(read(frame) != "XXXXXXXX" for frame in DUSTY)
+    torn = sum(read(frame) != b"XXXXXXXX" for frame in DUSTY)
     assert torn == 0, f"{arguments} left {torn} frames torn"
 
 # A refusal names every frame, however long that makes it.
-subprocess.run(COMMAND + REPAIR, check=True, capture_output=True)
+run(*REPAIR)
 for frame in DUSTY:
-    write(frame, "NNNNNNNN")
-refusal = subprocess.run(COMMAND + ["withdraw", "--all"], capture_output=True, text=True)
+    write(frame, b"NNNNNNNN")
+refusal = run("withdraw", "--all", check=False)
 assert re.findall(r"frame (\d+)", refusal.stderr) == [str(frame) for frame in DUSTY]
 assert refusal.returncode == 1 and "--force" in refusal.stderr
