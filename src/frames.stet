@@ -2,12 +2,19 @@
 import file_details
 import io
 import ./area { Area, Frame }
+import ./history { History }
 import ./layout { Block, Layout }
 import ./problem { Problem }
 
 const suffix = ".raw"
 
 pub data Frames { folder: read io.Folder, layout: Layout, files: read Map<Frame, Text> }
+
+pub fn of(folder: io.Folder, history: History) -> Frames {
+  Frames { folder, layout: history.layout, files: history.film.files }
+}
+
+pub fn touched_by(blocks: [Block]) -> Set<Frame> { Set.of(blocks.map(block => block.area.frame)) }
 
 // Finds the frames in a folder, and checks that each has the layout's size.
 pub fn find(folder: io.Folder, layout: Layout) -> Map<Frame, Text> {

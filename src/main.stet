@@ -5,12 +5,14 @@ import sockets
 import ./area { Extent, Frame }
 import ./commands { Outcome, Request }
 import ./frames
-import ./originals
 import ./history { RepairId }
+import ./history_file
 import ./layout { Format, Layout }
 import ./mark { Mark }
+import ./originals
 import ./problem { Problem }
 import ./reel { Reel }
+import ./rollback
 import ./signals
 import ./stamps
 
@@ -77,10 +79,10 @@ claim before Reel.commit(opened, change, _) inside change_reel {
 // There's no other way to make a change, or to save a history.
 claim never uses Reel.commit except [change_reel]
 claim never uses reel.Reel.apply except [Reel.commit]
-claim never uses reel.save except [reel.create, reel.Reel.apply, reel.settle]
+claim never uses history_file.save except [reel.create, reel.Reel.apply, rollback.settle]
 
 // Frames are only written under a journal, and only through `write_block`.
-claim never uses frames.Frames.write except [reel.Reel.apply, reel.settle]
+claim never uses frames.Frames.write except [reel.Reel.apply, rollback.settle]
 
 // Signals wait whenever frames are being written.
 claim before frames.Frames.write(_, _) inside sockets.receive_signals { true }
@@ -94,7 +96,7 @@ claim never uses files except [
   io.File.sync,
   frames.Frames.open_to_write,
   frames.write_block,
-  reel.save,
+  history_file.save,
   originals.save,
   originals.remove_all_but,
   originals.remove_unmade,
@@ -104,8 +106,8 @@ claim never uses files except [
 ]
 
 // Saved pixels are only freed by the functions whose claims say which.
-claim never uses originals.remove_all_but except [reel.Reel.commit, reel.recover]
-claim never uses originals.remove_unmade except [reel.Reel.back_out, reel.settle]
+claim never uses originals.remove_all_but except [reel.Reel.commit, rollback.recover]
+claim never uses originals.remove_unmade except [reel.Reel.back_out, rollback.settle]
 
 const exit_failed = 1
 const exit_output_lost = 3
@@ -113,7 +115,7 @@ const exit_output_lost = 3
 // Returns what to print. The reel is unlocked by then, so a slow reader holds nobody up.
 fn run(path: Path, command: Command) -> Text {
   // Each --force lifts just its own refusal.
-  claim before reel.settle(_, _, forced) {
+  claim before rollback.settle(_, _, forced) {
     if forced { command is :recover(Recover { force: true }) }
   }
 
@@ -138,7 +140,7 @@ fn run(path: Path, command: Command) -> Text {
     :adopt(Adopt { frames, force }) => change_reel(path, :adopt(frames, force))
     :list => commands.listing(reel.open(path).history)
     :recover(Recover { force }) => {
-      reel.recover(path, force)
+      rollback.recover(path, force)
       ""
     }
   }

@@ -14,6 +14,7 @@ import ./area { Area, Frame, Place, Region, covers }
 import ./film { Film, Step, are_for }
 import ./frames { Frames }
 import ./history { History, Journal }
+import ./history_file
 import ./layout { Block, Layout }
 import ./originals { Receipt }
 import ./patch { Layers, Patch, Pixel }
@@ -21,11 +22,10 @@ import ./picture { could_be_scans, shows }
 import ./problem { Problem }
 import ./replay { Footage, Pixels, differ_only_in, pixel_after, pixel_in }
 import ./rework
+import ./rollback
 import ./seals
 import ./signals
 import ./stamps
-
-const history_file = ".retouch/history"
 
 // Other commands on the same folder wait for as long as this exists.
 pub type Reel { folder: io.Folder, pub readonly history: History, lock: io.Lock }
@@ -51,7 +51,7 @@ pub spec fn Change.is_right(
     }
 }
 
-fn Change.touched(self) -> Set<Frame> { frames_of(@blocks) }
+fn Change.touched(self) -> Set<Frame> { frames.touched_by(@blocks) }
 
 // Those of these frames in which the change leaves a spot standing, and doesn't write it.
 fn Change.with_unwritten_spots(self, among: Set<Frame>) -> Set<Frame> {
@@ -59,44 +59,27 @@ fn Change.with_unwritten_spots(self, among: Set<Frame>) -> Set<Frame> {
   Set.of(@history.spots_in(among).filter(spot => not written.has(spot)).map(spot => spot.frame))
 }
 
-fn frames_of(blocks: [Block]) -> Set<Frame> { Set.of(blocks.map(block => block.area.frame)) }
-
 pub fn create(path: Path, layout: Layout) -> Reel {
   // A new history replaces no other, and leaves no saved pixels for the next change to free.
-  claim before save(_, _) {
-    is_absent(history_file) and (is_absent(originals.pack_folder) or is_bare(originals.pack_folder))
+  claim before history_file.save(_, _) {
+    is_absent(history_file.path)
+      and (is_absent(originals.pack_folder) or is_bare(originals.pack_folder))
   }
 
   folder = io.Folder.open_to_edit(path)
   lock = folder.lock()
-  if folder.exists(history_file) {
-    found = load(folder) catch _ { fail Problem.already_set_up }
-    check_up_to_date(folder, found.history)
+  if folder.exists(history_file.path) {
+    found = history_file.load(folder) catch _ { fail Problem.already_set_up }
+    history_file.check_up_to_date(folder, found.history)
     fail Problem.already_set_up
   }
 
-  check_nothing_saved(folder)
+  history_file.check_nothing_saved(folder)
 
   created = History { layout, film: Film { files: frames.find(folder, layout) } }
   folder.make_folders(originals.pack_folder)
-  save(folder, Journal { history: created })
+  history_file.save(folder, Journal { history: created })
   Reel { folder, history: created, lock }
-}
-
-// For a folder with no history. If it has saved pixels, it had a history and lost it.
-fn check_nothing_saved(folder: io.Folder) {
-  if originals.are_any_saved(folder) { fail Problem.lost_history(folder.name_of(history_file)) }
-}
-
-// Fails if pixels are saved for a repair that was made after the history was written.
-fn check_up_to_date(folder: io.Folder, history: History) {
-  if stamps.are_any_made_from(folder, history.next_id) {
-    fail Problem.older_history(folder.name_of(history_file))
-  }
-}
-
-spec fn is_up_to_date(history: History) -> Bool {
-  any stamps.are_any_made_from(_, first) returned false { first == history.next_id }
 }
 
 spec fn is_absent(name: Str) -> Bool {
@@ -109,15 +92,15 @@ spec fn is_bare(name: Str) -> Bool {
 
 // Makes the new scans durable, and then rolls back a torn change, if there is one.
 pub fn open(path: Path, new_scans: [Frame] = []) -> Reel {
-  claim before load(_) { io.Folder.lock(shared: false) returned _ }
-  claim before settle(_, torn, _) { is_up_to_date(torn.history) }
-  claim if succeeds { is_up_to_date(result.history) }
-  claim before settle(_, torn, _) { frames.are_synced(torn.history.film.files, new_scans) }
+  claim before history_file.load(_) { io.Folder.lock(shared: false) returned _ }
+  claim before rollback.settle(_, torn, _) { history_file.is_up_to_date(torn.history) }
+  claim if succeeds { history_file.is_up_to_date(result.history) }
+  claim before rollback.settle(_, torn, _) { frames.are_synced(torn.history.film.files, new_scans) }
   claim if succeeds { frames.are_synced(result.history.film.files, new_scans) }
 
   // A command starts from the saved history, and only once any torn pixels have been written back.
   claim if succeeds {
-    any load(_) returned found {
+    any history_file.load(_) returned found {
       identical(result.history, found.history)
         and (found.undo.is_empty()
           or any Frames.write(_, blocks) returned _ { blocks == found.undo })
@@ -126,22 +109,18 @@ pub fn open(path: Path, new_scans: [Frame] = []) -> Reel {
 
   folder = io.Folder.open_to_edit(path)
   lock = folder.lock()
-  journal = load(folder)
-  check_up_to_date(folder, journal.history)
-  frames_in(folder, journal.history).sync(new_scans)
+  journal = history_file.load(folder)
+  history_file.check_up_to_date(folder, journal.history)
+  frames.of(folder, journal.history).sync(new_scans)
   if not journal.undo.is_empty() {
-    received = signals.hold(() => settle(folder, journal, force: false))
+    received = signals.hold(() => rollback.settle(folder, journal, force: false))
     if received is some(signal) { tasks.quit(signal.exit_code()) }
   }
 
   Reel { folder, history: take journal.history, lock }
 }
 
-fn frames_in(folder: io.Folder, history: History) -> Frames {
-  Frames { folder, layout: history.layout, files: history.film.files }
-}
-
-fn Reel.frames(self) -> Frames { frames_in(@folder, @history) }
+fn Reel.frames(self) -> Frames { frames.of(@folder, @history) }
 
 pub fn Reel.check_readable(self, frame: Frame) { @frames().check_readable(frame) }
 
@@ -368,7 +347,7 @@ pub fn Reel.save_originals(self, pack: Size, spots: [Area]) -> List<Receipt> {
 
   scanned = @render_onto_scans([], spots, Region.of(spots))
   {
-    stamps.begin(@folder, pack, history_file)
+    stamps.begin(@folder, pack, history_file.path)
     originals.save(@folder, pack, scanned)
   } catch failure {
     _ = stamps.remove_unmade(@folder, pack) catch _ {}  // If not, the next change removes them.
@@ -394,9 +373,9 @@ pub fn Reel.commit(self, take change: Change, force: Bool) {
 
   // It only succeeds once the new history is in place. Only then are saved pixels freed, and never
   // those of a repair that stands.
-  claim if succeeds { is_made((old change).history) }
+  claim if succeeds { history_file.is_made((old change).history) }
   claim before originals.remove_all_but(_, kept) {
-    is_made((old change).history)
+    history_file.is_made((old change).history)
       and every repair in (old change).history.repairs { kept.has(repair.original.pack) }
   }
 
@@ -410,7 +389,7 @@ pub fn Reel.commit(self, take change: Change, force: Bool) {
     if not is_made_anyway { fail failure }
   }
 
-  _ = free_unneeded(@folder, change.history) catch e { warn_not_freed(e) }
+  _ = rollback.free_unneeded(@folder, change.history) catch e { rollback.warn_not_freed(e) }
 }
 
 fn Reel.check_and_apply(self, edit change: Change, force: Bool) {
@@ -430,54 +409,24 @@ fn Reel.check_and_apply(self, edit change: Change, force: Bool) {
 // true.
 fn Reel.back_out(self, next: History) -> Bool {
   claim if succeeds and result {
-    is_made(next) and every Frames.write(_, blocks) returned _ { blocks.is_empty() }
+    history_file.is_made(next) and every Frames.write(_, blocks) returned _ { blocks.is_empty() }
   }
 
   claim before originals.remove_unmade(_, pack) {
-    any load(_) returned found { pack == found.history.next_id }
+    any history_file.load(_) returned found { pack == found.history.next_id }
   }
 
-  journal = load(@folder)
+  journal = history_file.load(@folder)
   is_torn = not journal.undo.is_empty()
   if is_torn or journal.history != @history {
-    settle(@folder, journal, force: false)
+    rollback.settle(@folder, journal, force: false)
 
     // The history alone can't tell, since adopting a frame with no repairs may leave it the same.
     return journal.history == next and not is_torn
   }
 
-  free_unmade(@folder, @history)
+  rollback.free_unmade(@folder, @history)
   false
-}
-
-// Frees all the saved pixels that the history doesn't need. It has to be durable by now, or a power
-// cut could bring back one that needs them.
-fn free_unneeded(folder: io.Folder, history: History) {
-  packs = Set.of(history.repairs.map(repair => repair.original.pack))
-  originals.remove_all_but(folder, packs)
-  stamps.remove_all_but(folder, packs)
-}
-
-// Frees what was saved for repairs that were never made. No earlier history needs that either.
-fn free_unmade(folder: io.Folder, history: History) {
-  _ = {
-    originals.remove_unmade(folder, pack: history.next_id)
-    stamps.remove_unmade(folder, pack: history.next_id)
-  } catch e {
-    warn_not_freed(e)
-  }
-}
-
-fn warn_not_freed(error: io.Error) {
-  Log.line("retouch: some saved pixels that aren't needed are left: {error}")
-}
-
-// Whether the latest save left a history with these repairs and cuts, and nothing to roll back.
-spec fn is_made(next: History) -> Bool {
-  last save(_, journal) returned _
-    and journal.undo.is_empty()
-    and journal.history.repairs == next.repairs
-    and journal.history.film == next.film
 }
 
 // A forced change may leave some of the other program's pixels in spots that it doesn't write. If
@@ -509,7 +458,7 @@ fn Reel.work_out_seals(self, history: History, among: Set<Frame>) -> Map<Frame, 
 fn Reel.apply(self, edit change: Change, intact: Set<Frame>) {
   // No area is written until it's in a saved journal, beside the old history.
   claim before Frames.write(_, blocks) {
-    last save(_, journal) returned _
+    last history_file.save(_, journal) returned _
       and journal.history == @history
       and journal.undo.map(block => block.area) == blocks.map(block => block.area)
       and journal.intended == blocks
@@ -519,7 +468,7 @@ fn Reel.apply(self, edit change: Change, intact: Set<Frame>) {
   claim Frames.write.calls.size <= 1
   claim before Frames.write(written, _) {
     @is_own(written)
-      and last save(_, journal) returned _
+      and last history_file.save(_, journal) returned _
       and every saved in journal.undo { @has_read(saved) }
   }
 
@@ -527,13 +476,13 @@ fn Reel.apply(self, edit change: Change, intact: Set<Frame>) {
   claim before Frames.write(_, blocks) { blocks == (old change).blocks }
   claim change.history.has_repairs_of((old change).history)
   claim if succeeds {
-    last save(_, journal) returned _
+    last history_file.save(_, journal) returned _
       and journal.undo.is_empty()
       and identical(journal.history, change.history)
   }
 
   // Nothing replaces that journal, and the history stays the old one, until the writing succeeds.
-  claim before save(_, journal) {
+  claim before history_file.save(_, journal) {
     Frames.write returned _ or (Frames.write never called and journal.history == @history)
   }
 
@@ -546,176 +495,9 @@ fn Reel.apply(self, edit change: Change, intact: Set<Frame>) {
   }
 
   begun = Journal { history: @history, undo, intended: replace(edit change.blocks, []) }
-  save(@folder, begun)
+  history_file.save(@folder, begun)
   @frames().write(begun.intended)
   seals.renew(@frames(), edit change.history, intact)
   new_pack = if change.history.next_id > @history.next_id { some(@history.next_id) } else { none }
-  save(@folder, Journal { history: change.history }, new_pack)
-}
-
-// Rolls back a torn change, if there is one, and makes the outcome durable. `force` overwrites
-// what the change can't have left, and gives up the repairs that are later than the history.
-pub fn recover(path: Path, force: Bool) {
-  claim before load(_) { io.Folder.lock(shared: false) returned _ }
-  claim before settle(_, found, _) { force or is_up_to_date(found.history) }
-  claim if succeeds {
-    any load(_) returned found {
-      is_made(found.history) and any Frames.write(_, blocks) returned _ { blocks == found.undo }
-    }
-  }
-
-  claim before originals.remove_all_but(_, kept) {
-    any settle(_, settled, _) returned _ {
-      is_made(settled.history)
-        and every repair in settled.history.repairs { kept.has(repair.original.pack) }
-    }
-  }
-
-  folder = io.Folder.open_to_edit(path)
-  _lock = folder.lock()
-  journal = load(folder)
-  is_older = stamps.are_any_made_from(folder, journal.history.next_id)
-  if is_older and not force { fail Problem.older_history(folder.name_of(history_file)) }
-
-  _ = signals.hold(() => {
-    settle(folder, journal, force)
-    _ = free_unneeded(folder, journal.history) catch e {
-      if is_older { fail e }  // It's only accepted once the later repairs' pixels are gone.
-      warn_not_freed(e)
-    }
-  })
-}
-
-// Makes the frames agree with the journal's history. What already reads right is written again too,
-// since a kill or a failed sync may have kept it from the disk.
-fn settle(folder: io.Folder, journal: Journal, force: Bool) {
-  // The saved pixels aren't dropped until they've been written back.
-  claim before save(_, _) {
-    any Frames.write(_, blocks) returned _ { blocks == journal.undo }
-  }
-
-  // Without force, nothing is written until every byte has been read, and found to be the torn
-  // change's own. That's unless an earlier build left the journal.
-  claim before Frames.write(written, blocks) {
-    force or journal.intended.is_empty() or every index, saved in blocks {
-      journal.intended.get(index) is some(next) and is_found_torn(written, saved, next)
-    }
-  }
-
-  // Nothing else is written, and the history stays the one that they belong to.
-  claim before Frames.write(written, blocks) {
-    blocks == journal.undo
-      and written.layout == journal.history.layout
-      and identical(written.files, journal.history.film.files)
-  }
-
-  claim before originals.remove_unmade(_, pack) { pack == journal.history.next_id }
-  claim before save(_, settled) { identical(settled.history, journal.history) }
-  claim if succeeds { is_made(journal.history) }
-
-  Journal { history, undo, intended } = journal
-  torn = frames_in(folder, history)
-  for frame in frames_of(undo) { torn.check_patchable(frame) }
-
-  // An earlier build's journal doesn't say what was being written, so that may have been anything.
-  if not force and not intended.is_empty() { check_only_torn(torn, undo, intended) }
-
-  torn.write(undo)
-  free_unmade(folder, history)  // The save may need the room.
-  save(folder, Journal { history })
-  if not undo.is_empty() {
-    Log.line("retouch: rolled back a change that wasn't finished")
-  }
-}
-
-// Whether the area was read from these frames, and each of its bytes was the old one or the new
-// one.
-spec fn is_found_torn(torn: Frames, saved: Block, next: Block) -> Bool {
-  any Frames.read(from, area) returned found {
-    from.layout == torn.layout
-      and identical(from.files, torn.files)
-      and area == saved.area
-      and every at, byte in found.bytes {
-        saved.bytes.get(at) == byte or next.bytes.get(at) == byte
-      }
-  }
-}
-
-// Fails unless each byte in these areas is its old value or its new one. A write can stop at any
-// byte, even within a pixel, and a power cut can keep any part of it.
-fn check_only_torn(torn: Frames, undo: [Block], intended: [Block]) {
-  claim if succeeds {
-    every index, saved in undo {
-      intended.get(index) is some(next) and is_found_torn(torn, saved, next)
-    }
-  }
-
-  var changed = Set<Frame>()
-  for index, saved in undo {
-    invariant if changed.is_empty() {
-      every done, block in undo[..index] {
-        intended.get(done) is some(next) and is_found_torn(torn, block, next)
-      }
-    }
-
-    if not is_mix_of(torn.read(saved.area).bytes, saved.bytes, intended[index].bytes) {
-      changed.add(saved.area.frame)
-    }
-  }
-
-  if not changed.is_empty() { fail Problem.changed_while_torn(changed.keys()) }
-}
-
-fn is_mix_of(found: [u8], a: [u8], b: [u8]) -> Bool {
-  claim result == every at, byte in found { a.get(at) == byte or b.get(at) == byte }
-
-  for at, byte in found {
-    if byte != a[at] and byte != b[at] { return false }
-  }
-
-  true
-}
-
-fn load(folder: io.Folder) -> Journal {
-  claim if succeeds {
-    any io.Folder.read(_, name, _) returned saved {
-      name == history_file and history.decode(saved) is some(journal) and identical(journal, result)
-    }
-  }
-
-  saved = folder.read(history_file) catch io.Error { reason: :missing, .. } {
-    check_nothing_saved(folder)
-    fail Problem.not_set_up
-  }
-
-  history.decode(saved) else fail Problem.damaged(folder.name_of(history_file))
-}
-
-// If this makes a new pack's repairs, it goes by way of that pack's draft (see stamps.stet).
-fn save(folder: io.Folder, journal: Journal, new_pack: Size? = none) {
-  claim if succeeds {
-    any io.Folder.save(_, name, saved, _, durable) returned _ {
-      saved == journal.encode() and ((name == history_file and durable) or became_history(name))
-    }
-  }
-
-  claim before io.Folder.rename(_, from, _, _, _) {
-    any io.Folder.save(_, name, saved, _, _) returned _ {
-      name == from and saved == journal.encode()
-    }
-  }
-
-  if new_pack is some(pack) {
-    draft = stamps.draft_file(pack)
-    folder.save(draft, journal.encode(), durable: false)  // Renaming it syncs it first.
-    folder.rename(draft, history_file)
-  } else {
-    folder.save(history_file, journal.encode())
-  }
-}
-
-spec fn became_history(name: Str) -> Bool {
-  any io.Folder.rename(_, from, to, durable, _) returned _ {
-    from == name and to == history_file and durable
-  }
+  history_file.save(@folder, Journal { history: change.history }, new_pack)
 }
