@@ -256,7 +256,7 @@ fn uncut(reel: Reel, frames: [Frame]) -> Outcome {
 fn adopt(reel: Reel, frames: [Frame], even_if_repaired: Bool) -> Outcome {
   claim if succeeds { is_sound_adopting(result.change, reel, Set.of(frames)) }
   claim if succeeds {
-    result.change.history.has_repairs_of(History {
+    identical(result.change.history, History {
       ..reel.history,
       repairs: reel.history.repairs.filter(made => not frames.has(made.spot.frame)),
     })
@@ -268,18 +268,11 @@ fn adopt(reel: Reel, frames: [Frame], even_if_repaired: Bool) -> Outcome {
   adopted = Set.of(frames)
   for frame in adopted {
     if not reel.history.film.files.has(frame) { fail Problem.no_frame(frame) }
-    reel.check_readable(frame)
+    reel.frames().check_readable(frame)
   }
 
-  if not even_if_repaired {
-    repaired = reel.find_still_repaired(adopted)
-    if repaired.has_any(reel.history.guessed) { fail Problem.maybe_repaired(repaired.keys()) }
-    if not repaired.is_empty() { fail Problem.still_repaired(repaired.keys()) }
-  }
-
-  var outcome = revise(reel, reel.history.film, withdrawn: Set(), adopted: adopted)
-  seals.remove(edit outcome.change.history, adopted)
-  outcome
+  if not even_if_repaired { seals.check_rescanned(reel, adopted) }
+  revise(reel, reel.history.film, withdrawn: Set(), adopted: adopted)
 }
 
 fn is_kept(made: Repair, withdrawn: Set<RepairId>, adopted: Set<Frame>) -> Bool {

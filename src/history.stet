@@ -63,8 +63,8 @@ pub spec fn History.is_next_id_free(self) -> Bool {
   every repair in @repairs { repair.id < @next_id and repair.original.pack < @next_id }
 }
 
-// Whether the two differ only in their seals.
-pub spec fn History.has_repairs_of(self, other: History) -> Bool {
+// A guess counts as part of its seal.
+pub spec fn History.differs_only_in_seals(self, other: History) -> Bool {
   identical(self, History { ..other, seals: @seals, guessed: @guessed })
 }
 

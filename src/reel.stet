@@ -14,7 +14,6 @@ import ./patch { Layers, Patch, Pixel }
 import ./picture { could_be_scans, shows }
 import ./problem { Problem }
 import ./replay { Footage, Pixels, differ_only_in, pixel_after, pixel_in }
-import ./rework
 import ./rollback
 import ./seals
 import ./signals
@@ -84,16 +83,7 @@ pub fn open(path: Path, new_scans: [Frame] = []) -> Reel {
   Reel { folder, history: take journal.history, lock }
 }
 
-fn Reel.frames(self) -> Frames { frames.of(@folder, @history) }
-
-pub fn Reel.check_readable(self, frame: Frame) { @frames().check_readable(frame) }
-
-// Returns those of these frames that have repairs, and may still hold all that they left.
-pub fn Reel.find_still_repaired(self, among: Set<Frame>) -> Set<Frame> {
-  repaired = Set.of(@history.spots_in(among).map(spot => spot.frame))
-  changed = seals.find_broken(@frames(), @history, repaired.difference(@history.guessed))
-  repaired.difference(changed)
-}
+pub fn Reel.frames(self) -> Frames { frames.of(@folder, @history) }
 
 spec fn Reel.is_own(self, frames: Frames) -> Bool {
   frames.layout == @history.layout and identical(frames.files, @history.film.files)
@@ -124,29 +114,4 @@ pub fn Reel.save_originals(self, pack: Size, spots: [Area]) -> List<Receipt> {
     _ = stamps.remove_unmade(@folder, pack) catch _ {}  // If not, the next change removes them.
     fail failure
   }
-}
-
-// A forced change may leave some of the other program's pixels in spots that it doesn't write. If
-// the frame were sealed as it's found, the next command would overwrite those without being forced.
-// So it's sealed with what its repairs would give now, which may not be what they left.
-fn Reel.reseal(self, edit change: Change, broken: Set<Frame>) {
-  seals.remove(edit change.history, broken)
-  expected = @work_out_seals(change.history, broken)
-  for frame, seal in expected { change.history.seals[frame] = seal }
-  change.history.guessed.add_all(@find_unrepeatable(change.with_unwritten_spots(broken)))
-}
-
-// Returns those of these frames whose repairs can't be shown to give what they gave before, as
-// when a lender or a border has changed.
-fn Reel.find_unrepeatable(self, among: Set<Frame>) -> Set<Frame> {
-  // A repair can be withdrawn even if what it borrowed is lost.
-  expected = @work_out_seals(@history, among) catch _ { return among }
-  Set.of(among.keys().filter(frame => expected.get(frame) != @history.seals.get(frame)))
-}
-
-// The seals that these frames would have, if the history's repairs were made again.
-fn Reel.work_out_seals(self, history: History, among: Set<Frame>) -> Map<Frame, u64> {
-  spots = history.spots_in(among)
-  (steps, inputs) = rework.find_needed(history.steps(), spots)
-  seals.of_blocks(@render_onto_scans(steps, spots, inputs))
 }

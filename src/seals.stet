@@ -1,11 +1,17 @@
 // Notices when another program has changed repaired pixels, as by scanning the frame again. The
 // saved pixels may then belong to another picture. A frame's seal is a checksum of what's in its
 // spots, so it costs little however large the frame is.
+//
+// Only this module reads or changes a history's `seals` and `guessed`. A change calls `prepare`
+// before it writes its frames, and `renew` afterward.
 import xxh
 import ./area { Area, Frame }
 import ./frames { Frames }
 import ./history { History }
 import ./layout { Block }
+import ./problem { Problem }
+import ./reel { Reel }
+import ./rework
 
 // Returns the touched frames that aren't as the history left them.
 pub fn find_broken(frames: Frames, history: History, touched: Set<Frame>) -> Set<Frame> {
@@ -44,30 +50,84 @@ pub fn find_broken(frames: Frames, history: History, touched: Set<Frame>) -> Set
   broken
 }
 
-pub fn remove(edit history: History, unsealed: Set<Frame>) {
-  history.seals.retain((frame, _) => not unsealed.has(frame))
+// Fails if any of these frames has repairs, and may still hold all that they left.
+pub fn check_rescanned(reel: Reel, adopted: Set<Frame>) {
+  history = reel.history
+  repaired = Set.of(history.spots_in(adopted).map(spot => spot.frame))
+  changed = find_broken(reel.frames(), history, repaired.difference(history.guessed))
+  suspect = repaired.difference(changed)
+  if suspect.has_any(history.guessed) { fail Problem.maybe_repaired(suspect.keys()) }
+  if not suspect.is_empty() { fail Problem.still_repaired(suspect.keys()) }
 }
 
-// Seals what the touched frames hold now.
-pub fn renew(frames: Frames, edit history: History, touched: Set<Frame>) {
-  remove(edit history, touched)
-  for frame, spots in history.spots_in(touched).group_by(spot => spot.frame) {
-    history.seals[frame] = seal(frames, spots)
+// Brings the next history's seals and guesses up to date, except for the seals that `renew` will
+// read from the frames. `broken` is the frames that the blocks are being forced onto.
+pub fn prepare(reel: Reel, edit next: History, blocks: [Block], broken: Set<Frame>) {
+  claim next.differs_only_in_seals(old next)
+
+  // A forced change may leave some of the other program's pixels in spots that it doesn't write. If
+  // the frame were sealed as it's found, the next command would overwrite those without being
+  // forced. So it's sealed with what its repairs would give now, which may not be what they left.
+  if not broken.is_empty() {
+    replace_seals(edit next, broken, work_out(reel, next, broken))
+    next.guessed.add_all(find_unrepeatable(reel, with_unwritten_spots(next, blocks, broken)))
   }
+
+  // A seal lasts for as long as its frame has a repair. An adopted frame loses its own here.
+  repaired = Set.of(next.repairs.map(repair => repair.spot.frame))
+  next.seals.retain((frame, _) => repaired.has(frame))
+
+  // A guess is about what the earlier repairs left, so it ends once they're all gone or rewritten.
+  next.guessed = with_unwritten_spots(next, blocks, next.guessed)
 }
 
-// The seals of frames that hold these blocks, given one for each of their spots.
-pub fn of_blocks(blocks: [Block]) -> Map<Frame, u64> {
+// Seals what these frames hold now. A guess stays one, since what was found may only be the guess.
+pub fn renew(frames: Frames, edit history: History, intact: Set<Frame>) {
+  claim history.differs_only_in_seals(old history)
+
+  var found = Map<Frame, u64>()
+  for frame, spots in history.spots_in(intact).group_by(spot => spot.frame) {
+    found[frame] = seal(frames, spots)
+  }
+
+  replace_seals(edit history, intact, found)
+}
+
+fn replace_seals(edit history: History, among: Set<Frame>, seals: Map<Frame, u64>) {
+  history.seals.retain((frame, _) => not among.has(frame))
+  for frame, sealed in seals { history.seals[frame] = sealed }
+}
+
+// Those of these frames in which the history has a spot that isn't one of the blocks.
+fn with_unwritten_spots(history: History, blocks: [Block], among: Set<Frame>) -> Set<Frame> {
+  if among.is_empty() { return among }
+  written = Set.of(blocks.map(block => block.area).filter(area => among.has(area.frame)))
+  Set.of(history.spots_in(among).filter(spot => not written.has(spot)).map(spot => spot.frame))
+}
+
+// Returns those of these frames whose repairs can't be shown to give what they gave before, as
+// when a lender or a border has changed.
+fn find_unrepeatable(reel: Reel, among: Set<Frame>) -> Set<Frame> {
+  // A repair can be withdrawn even if what it borrowed is lost.
+  expected = work_out(reel, reel.history, among) catch _ { return among }
+  Set.of(among.keys().filter(frame => expected.get(frame) != reel.history.seals.get(frame)))
+}
+
+// The seals that these frames would have, if the history's repairs were made again.
+fn work_out(reel: Reel, history: History, among: Set<Frame>) -> Map<Frame, u64> {
+  spots = history.spots_in(among)
+  (steps, inputs) = rework.find_needed(history.steps(), spots)
+  rendered = reel.render_onto_scans(steps, spots, inputs)
+
   var seals = Map<Frame, u64>()
-  for frame, expected in blocks.group_by(block => block.area.frame) {
-    var hash = xxh.Xxh64.new()
-    for block in expected { hash.add(block.bytes) }
-    seals[frame] = hash.digest()
+  for frame, blocks in rendered.group_by(block => block.area.frame) {
+    seals[frame] = checksum(add => for block in blocks { add(block) })
   }
 
   seals
 }
 
+// The seal of what one frame's spots hold now.
 fn seal(frames: Frames, spots: [Area]) -> u64 {
   claim if succeeds {
     every spot in spots {
@@ -77,7 +137,12 @@ fn seal(frames: Frames, spots: [Area]) -> u64 {
     }
   }
 
+  checksum(add => for spot in spots { add(frames.read(spot)) })
+}
+
+// A frame's blocks are added one at a time, oldest spot first, so they needn't all be in memory.
+fn checksum<E>(add_blocks: fn(fn(Block)) fails E) -> u64 {
   var hash = xxh.Xxh64.new()
-  for spot in spots { hash.add(frames.read(spot).bytes) }
+  add_blocks(block => hash.add(block.bytes))
   hash.digest()
 }

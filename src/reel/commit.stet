@@ -11,19 +11,11 @@ part of reel
 // The next history, and the pixels that make the frames agree with it.
 pub data Change { history: History, blocks: List<Block> }
 
-fn Change.touched(self) -> Set<Frame> { frames.touched_by(@blocks) }
-
-// Those of these frames in which the change leaves a spot standing, and doesn't write it.
-fn Change.with_unwritten_spots(self, among: Set<Frame>) -> Set<Frame> {
-  written = Set.of(@blocks.map(block => block.area).filter(area => among.has(area.frame)))
-  Set.of(@history.spots_in(among).filter(spot => not written.has(spot)).map(spot => spot.frame))
-}
-
 // Makes all of the change or none of it. `force` overwrites what other programs have changed.
 pub fn Reel.commit(self, take change: Change, force: Bool) {
   claim before Reel.apply(_, applied, _) {
     is_permutation(applied.blocks, (old change).blocks)
-      and applied.history.has_repairs_of((old change).history)
+      and applied.history.differs_only_in_seals((old change).history)
   }
 
   // Without force, no frame is written unless its seal was checked, and found whole.
@@ -57,16 +49,15 @@ pub fn Reel.commit(self, take change: Change, force: Bool) {
 }
 
 fn Reel.check_and_apply(self, edit change: Change, force: Bool) {
-  // This comes first, since a frame that can't be patched can't be rolled back either.
-  for frame in change.touched() { @frames().check_patchable(frame) }
-  broken = seals.find_broken(@frames(), @history, change.touched())
-  if not broken.is_empty() {
-    if not force { fail Problem.changed_outside(broken.keys()) }
-    @reseal(edit change, broken)
-  }
+  touched = frames.touched_by(change.blocks)
 
-  change.history.guessed = change.with_unwritten_spots(change.history.guessed)
-  @apply(edit change, intact: change.touched().difference(broken))
+  // This comes first, since a frame that can't be patched can't be rolled back either.
+  for frame in touched { @frames().check_patchable(frame) }
+  broken = seals.find_broken(@frames(), @history, touched)
+  if not force and not broken.is_empty() { fail Problem.changed_outside(broken.keys()) }
+
+  seals.prepare(self, edit change.history, change.blocks, broken)
+  @apply(edit change, intact: touched.difference(broken))
 }
 
 // Uses up the change's blocks. `intact` is the frames to seal once they've been written.
@@ -89,7 +80,7 @@ fn Reel.apply(self, edit change: Change, intact: Set<Frame>) {
 
   // What's written is the change's own blocks, and what's then saved is its history.
   claim before Frames.write(_, blocks) { blocks == (old change).blocks }
-  claim change.history.has_repairs_of((old change).history)
+  claim change.history.differs_only_in_seals((old change).history)
   claim if succeeds {
     last history_file.save(_, journal) returned _
       and journal.undo.is_empty()
