@@ -3,7 +3,6 @@ import io
 import ./history { History, Journal }
 import ./originals
 import ./problem { Problem }
-import ./stamps
 
 pub const path = ".retouch/history"
 
@@ -22,7 +21,8 @@ pub fn load(folder: io.Folder) -> Journal {
   history.decode(saved) else fail Problem.damaged(folder.name_of(path))
 }
 
-// If this makes a new pack's repairs, it goes by way of that pack's draft (see stamps.stet).
+// If this makes a new pack's repairs, it goes by way of that pack's draft (see
+// originals/stamps.stet).
 pub fn save(folder: io.Folder, journal: Journal, new_pack: Size? = none) {
   claim if succeeds {
     any io.Folder.save(_, name, saved, _, durable) returned _ {
@@ -37,7 +37,7 @@ pub fn save(folder: io.Folder, journal: Journal, new_pack: Size? = none) {
   }
 
   if new_pack is some(pack) {
-    draft = stamps.draft_file(pack)
+    draft = originals.draft_file(pack)
     folder.save(draft, journal.encode(), durable: false)  // Renaming it syncs it first.
     folder.rename(draft, path)
   } else {
@@ -66,7 +66,7 @@ pub fn check_nothing_saved(folder: io.Folder) {
 
 // Whether pixels are saved for a repair that was made after the history was written.
 pub fn is_older(folder: io.Folder, history: History) -> Bool {
-  stamps.are_any_made_from(folder, history.next_id)
+  originals.are_any_made_from(folder, history.next_id)
 }
 
 pub fn check_up_to_date(folder: io.Folder, history: History) {
@@ -74,5 +74,5 @@ pub fn check_up_to_date(folder: io.Folder, history: History) {
 }
 
 pub spec fn is_up_to_date(history: History) -> Bool {
-  any stamps.are_any_made_from(_, first) returned false { first == history.next_id }
+  any originals.are_any_made_from(_, first) returned false { first == history.next_id }
 }

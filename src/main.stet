@@ -14,7 +14,6 @@ import ./problem { Problem }
 import ./reel { Reel }
 import ./rollback
 import ./signals
-import ./stamps
 
 // Repairs dust spots in raw film frames, in place, so that any repair can be withdrawn later.
 data Options { reel: cli.File, command: Command }
@@ -100,9 +99,6 @@ claim never uses files except [
   originals.save,
   originals.remove_all_but,
   originals.remove_unmade,
-  stamps.begin,
-  stamps.remove_unmade,
-  stamps.remove_all_but,
 ]
 
 // Saved pixels are only freed by the functions whose claims say which.

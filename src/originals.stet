@@ -1,9 +1,12 @@
 // The scanned pixels that repairs have covered. Each repair command saves them in one file, a pack,
-// which is never changed afterward.
+// which is never changed afterward. Its stamp comes and goes with it.
+part originals/stamps
+
 import bytes { Bytes }
 import io
 import xxh
 import ./area { Area }
+import ./history_file
 import ./layout { Block, Layout }
 import ./problem { Problem }
 
@@ -36,9 +39,16 @@ pub fn save(folder: io.Folder, pack: Size, blocks: [Block]) -> List<Receipt> {
     }
   }
 
-  // The folder may have been lost, and its repairs given up.
-  if not folder.exists(pack_folder) { folder.make_folders(pack_folder) }
-  folder.save_with(pack_file(pack), add => for block in blocks { add(block.bytes) })
+  {
+    stamp(folder, pack)
+
+    // The folder may have been lost, and its repairs given up.
+    if not folder.exists(pack_folder) { folder.make_folders(pack_folder) }
+    folder.save_with(pack_file(pack), add => for block in blocks { add(block.bytes) })
+  } catch failure {
+    _ = unstamp(folder, pack) catch _ {}  // If this fails too, the next change removes the stamp.
+    fail failure
+  }
 
   var receipts = List<Receipt>(), offset: Size = 0
   for done, block in blocks {
@@ -75,9 +85,9 @@ pub fn are_any_saved(folder: io.Folder) -> Bool {
   folder.exists(pack_folder) and not folder.list_names(pack_folder).is_empty()
 }
 
-pub fn pack_named(name: Str) -> Size? { Size.of(try name.parse_digits(10)) }
+fn pack_named(name: Str) -> Size? { Size.of(try name.parse_digits(10)) }
 
-pub fn list_packs(folder: io.Folder) -> List<Size> {
+fn list_packs(folder: io.Folder) -> List<Size> {
   if not folder.exists(pack_folder) { return [] }
   folder.list_names(pack_folder).filter_map(name => pack_named(name))
 }
@@ -90,13 +100,16 @@ pub fn remove_unmade(folder: io.Folder, pack: Size) {
     }
   }
 
-  if not folder.exists(pack_folder) { return }
-  for name in folder.list_names(pack_folder) {
-    // A file is hidden until its save has finished.
-    if name == "{pack}" or name.starts_with(".") {
-      folder.remove("{pack_folder}/{name}", durable: false)
+  if folder.exists(pack_folder) {
+    for name in folder.list_names(pack_folder) {
+      // A file is hidden until its save has finished.
+      if name == "{pack}" or name.starts_with(".") {
+        folder.remove("{pack_folder}/{name}", durable: false)
+      }
     }
   }
+
+  unstamp(folder, pack)
 }
 
 // This also clears away what a killed command left.
@@ -105,12 +118,15 @@ pub fn remove_all_but(folder: io.Folder, packs: Set<Size>) {
     every pack in packs { removed != pack_file(pack) }
   }
 
-  if not folder.exists(pack_folder) { return }
-  kept = Set.of(packs.map(pack => pack_file(pack)))
-  for name in folder.list_names(pack_folder) {
-    file = "{pack_folder}/{name}"
-    if not kept.has(file) { folder.remove(file, durable: false) }
+  if folder.exists(pack_folder) {
+    kept = Set.of(packs.map(pack => pack_file(pack)))
+    for name in folder.list_names(pack_folder) {
+      file = "{pack_folder}/{name}"
+      if not kept.has(file) { folder.remove(file, durable: false) }
+    }
+
+    folder.sync(pack_folder)
   }
 
-  folder.sync(pack_folder)
+  remove_stamps(folder, pack => not packs.has(pack))
 }

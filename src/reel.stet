@@ -17,7 +17,6 @@ import ./replay { Footage, Pixels, differ_only_in, pixel_after, pixel_in }
 import ./rollback
 import ./seals
 import ./signals
-import ./stamps
 
 // Other commands on the same folder wait for as long as this exists.
 pub type Reel { folder: io.Folder, pub readonly history: History, lock: io.Lock }
@@ -106,12 +105,5 @@ pub fn Reel.save_originals(self, pack: Size, spots: [Area]) -> List<Receipt> {
 
   claim originals.save.calls.size <= 1
 
-  scanned = @render_onto_scans([], spots, Region.of(spots))
-  {
-    stamps.begin(@folder, pack, history_file.path)
-    originals.save(@folder, pack, scanned)
-  } catch failure {
-    _ = stamps.remove_unmade(@folder, pack) catch _ {}  // If not, the next change removes them.
-    fail failure
-  }
+  originals.save(@folder, pack, @render_onto_scans([], spots, Region.of(spots)))
 }

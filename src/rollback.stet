@@ -9,7 +9,6 @@ import ./layout { Block }
 import ./originals
 import ./problem { Problem }
 import ./signals
-import ./stamps
 
 // Makes the frames agree with the journal's history. What already reads right is written again too,
 // since a kill or a failed sync may have kept it from the disk.
@@ -138,19 +137,12 @@ pub fn recover(path: Path, force: Bool) {
 // Frees all the saved pixels that the history doesn't need. It has to be durable by now, or a power
 // cut could bring back one that needs them.
 pub fn free_unneeded(folder: io.Folder, history: History) {
-  packs = Set.of(history.repairs.map(repair => repair.original.pack))
-  originals.remove_all_but(folder, packs)
-  stamps.remove_all_but(folder, packs)
+  originals.remove_all_but(folder, Set.of(history.repairs.map(repair => repair.original.pack)))
 }
 
 // Frees what was saved for repairs that were never made. No earlier history needs that either.
 pub fn free_unmade(folder: io.Folder, history: History) {
-  _ = {
-    originals.remove_unmade(folder, pack: history.next_id)
-    stamps.remove_unmade(folder, pack: history.next_id)
-  } catch e {
-    warn_not_freed(e)
-  }
+  _ = originals.remove_unmade(folder, pack: history.next_id) catch e { warn_not_freed(e) }
 }
 
 pub fn warn_not_freed(error: io.Error) {

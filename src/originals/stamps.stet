@@ -3,8 +3,7 @@
 // Before a pack is saved it gets two empty files, a draft and a stamp. Its repairs are made by
 // saving their history in the draft, and renaming that into place. So wherever a command stops, a
 // stamp without a draft means that they were made, and a draft that they weren't.
-import io
-import ./originals
+part of originals
 
 // This is the history's own folder, since a power cut can leave half of a move between two.
 const stamp_folder = ".retouch"
@@ -17,48 +16,51 @@ pub fn draft_file(pack: Size) -> Text { "{stamp_folder}/{draft_name(pack)}" }
 // The pack that a file belongs to. One is hidden, and has a longer name, while it's being saved.
 fn pack_of(name: Str) -> Size? {
   [number, "stamp" | "draft", ..] = name.trim_prefix(".").split('.').list() else return none
-  originals.pack_named(number)
+  pack_named(number)
 }
 
 expect pack_of("12.stamp") == 12 and pack_of(".3.draft.184b.saving~") == 3
 expect pack_of("history") is none and pack_of("2027.backup") is none
 
 // For a pack that's about to be saved. Its draft gets the history file's permissions.
-pub fn begin(folder: io.Folder, pack: Size, history_file: Str) {
+fn stamp(folder: io.Folder, pack: Size) {
   draft = draft_file(pack)
-  if not folder.exists(draft) { folder.stage(history_file, [], at: draft, durable: false) }
+  if not folder.exists(draft) {
+    folder.stage(history_file.path, [], at: draft, durable: false)
+  }
+
   folder.sync(stamp_folder)
   _ = folder.open_to_write("{stamp_folder}/{stamp_name(pack)}")
 }
 
-// Whether pixels are saved for a repair that was made with this number, or a higher one.
-pub fn are_any_made_from(folder: io.Folder, first: Size) -> Bool {
-  packs = originals.list_packs(folder).filter(pack => pack >= first)
-  if packs.is_empty() { return false }
-
-  // An earlier build's packs have no stamps. But a higher number is only reached by making repairs.
-  names = Set.of(folder.list_names(stamp_folder))
-  has_higher = (packs + names.filter_map(name => pack_of(name))).any(pack => pack > first)
-  packs.any(pack => not names.has(draft_name(pack)) and (names.has(stamp_name(pack)) or has_higher))
-}
-
-// Undoes `begin`, if the pack was never saved or has been removed.
-pub fn remove_unmade(folder: io.Folder, pack: Size) {
-  if not folder.exists(draft_file(pack)) or originals.list_packs(folder).has(pack) { return }
+// Undoes `stamp`, if the pack was never saved or has been removed.
+fn unstamp(folder: io.Folder, pack: Size) {
+  if not folder.exists(draft_file(pack)) or list_packs(folder).has(pack) { return }
 
   // A power cut mustn't bring the pack back without its draft.
-  folder.sync(originals.pack_folder)
-  remove_where(folder, other => other == pack)
+  folder.sync(pack_folder)
+  remove_stamps(folder, other => other == pack)
 }
 
-// The other packs have to be gone for good by now.
-pub fn remove_all_but(folder: io.Folder, packs: Set<Size>) {
-  remove_where(folder, pack => not packs.has(pack))
-}
-
-fn remove_where(folder: io.Folder, is_gone: fn(Size) -> Bool) {
+// Removes the drafts too. The packs have to be gone for good by now.
+fn remove_stamps(folder: io.Folder, is_gone: fn(Size) -> Bool) {
   names =
     folder.list_names(stamp_folder).filter(name => pack_of(name) is some(pack) and is_gone(pack))
   for name in names { folder.remove("{stamp_folder}/{name}", durable: false) }
   if not names.is_empty() { folder.sync(stamp_folder) }
+}
+
+// Whether pixels are saved for a repair that was made with this number, or a higher one.
+pub fn are_any_made_from(folder: io.Folder, first: Size) -> Bool {
+  packs = list_packs(folder).filter(pack => pack >= first)
+  if packs.is_empty() { return false }
+
+  names = Set.of(folder.list_names(stamp_folder))
+  undrafted = packs.filter(pack => not names.has(draft_name(pack)))
+  if undrafted.any(pack => names.has(stamp_name(pack))) { return true }
+
+  // Any others are an earlier build's, which have no stamps. They pass for a killed repair's,
+  // unless some file has a higher number, since that's only reached by making repairs.
+  numbers = packs + names.filter_map(name => pack_of(name))
+  not undrafted.is_empty() and numbers.any(number => number > first)
 }
