@@ -39,6 +39,16 @@ pub fn save(folder: io.Folder, pack: Size, blocks: [Block]) -> List<Receipt> {
     }
   }
 
+  // It replaces no other pack, and removes none, even as it gives up.
+  claim before io.Folder.save_with(_, name) { name == pack_file(pack) }
+  claim never uses files except [
+    files.read,
+    io.Folder.make_folders,
+    io.Folder.save_with,
+    stamp,
+    unstamp,
+  ]
+
   {
     stamp(folder, pack)
 
@@ -94,6 +104,7 @@ fn list_packs(folder: io.Folder) -> List<Size> {
 
 // Removes a pack that no repair came to use, whether or not it was saved to its end.
 pub fn remove_unmade(folder: io.Folder, pack: Size) {
+  claim never uses files except [files.read, io.Folder.remove, io.Folder.sync]
   claim before io.Folder.remove(_, removed, _) {
     every other: Size {
       if other != pack { removed != pack_file(other) }
@@ -114,6 +125,7 @@ pub fn remove_unmade(folder: io.Folder, pack: Size) {
 
 // This also clears away what a killed command left.
 pub fn remove_all_but(folder: io.Folder, packs: Set<Size>) {
+  claim never uses files except [files.read, io.Folder.remove, io.Folder.sync]
   claim before io.Folder.remove(_, removed, _) {
     every pack in packs { removed != pack_file(pack) }
   }

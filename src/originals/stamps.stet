@@ -13,6 +13,13 @@ fn draft_name(pack: Size) -> Text { "{pack}.draft" }
 
 pub fn draft_file(pack: Size) -> Text { "{stamp_folder}/{draft_name(pack)}" }
 
+// Whether the file is in .retouch, and so is no frame, and is neither the history nor a pack.
+spec fn holds_nothing_needed(file: Str) -> Bool {
+  file.starts_with(".retouch/")
+    and file != history_file.path
+    and every pack: Size { file != pack_file(pack) }
+}
+
 // The pack that a file belongs to. One is hidden, and has a longer name, while it's being saved.
 fn pack_of(name: Str) -> Size? {
   [number, "stamp" | "draft", ..] = name.trim_prefix(".").split('.').list() else return none
@@ -24,6 +31,15 @@ expect pack_of("history") is none and pack_of("2027.backup") is none
 
 // For a pack that's about to be saved. Its draft gets the history file's permissions.
 fn stamp(folder: io.Folder, pack: Size) {
+  claim never uses files except [
+    files.read,
+    io.Folder.stage,
+    io.Folder.sync,
+    io.Folder.open_to_write,
+  ]
+  claim before io.Folder.stage(at: file) { holds_nothing_needed(file) }
+  claim before io.Folder.open_to_write(_, file) { holds_nothing_needed(file) }
+
   draft = draft_file(pack)
   if not folder.exists(draft) {
     folder.stage(history_file.path, [], at: draft, durable: false)
@@ -35,6 +51,8 @@ fn stamp(folder: io.Folder, pack: Size) {
 
 // Undoes `stamp`, if the pack was never saved or has been removed.
 fn unstamp(folder: io.Folder, pack: Size) {
+  claim never uses files except [files.read, io.Folder.sync, remove_stamps]
+
   if not folder.exists(draft_file(pack)) or list_packs(folder).has(pack) { return }
 
   // A power cut mustn't bring the pack back without its draft.
@@ -44,6 +62,9 @@ fn unstamp(folder: io.Folder, pack: Size) {
 
 // Removes the drafts too. The packs have to be gone for good by now.
 fn remove_stamps(folder: io.Folder, is_gone: fn(Size) -> Bool) {
+  claim never uses files except [files.read, io.Folder.remove, io.Folder.sync]
+  claim before io.Folder.remove(_, file, _) { holds_nothing_needed(file) }
+
   names =
     folder.list_names(stamp_folder).filter(name => pack_of(name) is some(pack) and is_gone(pack))
   for name in names { folder.remove("{stamp_folder}/{name}", durable: false) }
