@@ -3,7 +3,7 @@ part proofs/commands
 
 import ./area { Frame, Place, covers }
 import ./film { Film, Step }
-import ./history { History, Repair, RepairId, steps_in }
+import ./history { History, SavedPart, RepairId, steps_in }
 import ./layout { Layout }
 import ./mark { Mark, Part, are_parts }
 import ./originals { Receipt }
@@ -53,17 +53,17 @@ spec fn is_sound_adopting(change: Change, reel: Reel, adopted: Set<Frame>) -> Bo
 // The repairs and the cuts have changed as the request says, and in no other way.
 spec fn is_as_asked(now: History, was: History, request: Request) -> Bool {
   has_right_repairs = match request {
-    :repair(marks, is_matched) => was.repairs.is_prefix_of(now.repairs)
+    :repair(marks, is_matched) => was.parts.is_prefix_of(now.parts)
       and are_parts(
-        now.repairs[was.repairs.size..].map(made => made.part()),
+        now.parts[was.parts.size..].map(made => made.part()),
         marks,
         was.next_id,
         is_matched,
       )
-    :withdraw(ids) => now.repairs == was.repairs.filter(made => not ids.has(made.id))
-    :withdraw_all => now.repairs.is_empty()
-    :cut(_) | :uncut(_) => now.repairs == was.repairs
-    :adopt(frames, _) => now.repairs == was.repairs.filter(made => not frames.has(made.spot.frame))
+    :withdraw(ids) => now.parts == was.parts.filter(made => not ids.has(made.id))
+    :withdraw_all => now.parts.is_empty()
+    :cut(_) | :uncut(_) => now.parts == was.parts
+    :adopt(frames, _) => now.parts == was.parts.filter(made => not frames.has(made.spot.frame))
   }
 
   has_right_repairs and every frame: Frame {
@@ -137,9 +137,9 @@ fn repair(reel: Reel, marks: [Mark], is_matched: Bool) -> Outcome {
     invariant has_added(history, reel.history, parts[..at], receipts)
     invariant history.standing() == reel.history.standing() + steps[..at]
 
-    made = Repair.of(part, original: receipts[at])
+    made = SavedPart.of(part, original: receipts[at])
     report.add(describe(made, steps[at]))
-    history.repairs.push(made)
+    history.parts.push(made)
   }
 
   prove every scans: Pixels, place: Place {
@@ -155,10 +155,10 @@ fn repair(reel: Reel, marks: [Mark], is_matched: Bool) -> Outcome {
 }
 
 spec fn has_added(now: History, was: History, parts: [Part], receipts: [Receipt]) -> Bool {
-  now.repairs.size == was.repairs.size + parts.size
-    and was.repairs.is_prefix_of(now.repairs)
+  now.parts.size == was.parts.size + parts.size
+    and was.parts.is_prefix_of(now.parts)
     and every at, part in parts {
-      made = now.repairs[was.repairs.size + at]
+      made = now.parts[was.parts.size + at]
       made.part() == part and receipts.get(at) == made.original
     }
 }
@@ -188,11 +188,11 @@ fn withdraw(reel: Reel, ids: [RepairId]) -> Outcome {
   claim if succeeds {
     identical(result.change.history, History {
       ..reel.history,
-      repairs: reel.history.repairs.filter(made => not ids.has(made.id)),
+      parts: reel.history.parts.filter(made => not ids.has(made.id)),
     })
   }
 
-  standing = Set.of(reel.history.repairs.map(made => made.id))
+  standing = Set.of(reel.history.parts.map(made => made.id))
   for id in ids {
     if not standing.has(id) { fail Problem.no_repair(id) }
   }
@@ -202,15 +202,15 @@ fn withdraw(reel: Reel, ids: [RepairId]) -> Outcome {
 
 fn withdraw_all(reel: Reel) -> Outcome {
   claim if succeeds {
-    is_sound(result.change, reel) and result.change.history.repairs.is_empty()
+    is_sound(result.change, reel) and result.change.history.parts.is_empty()
   }
 
-  withdraw(reel, reel.history.repairs.map(made => made.id))
+  withdraw(reel, reel.history.parts.map(made => made.id))
 }
 
 fn cut(reel: Reel, frames: [Frame]) -> Outcome {
   claim if succeeds { is_sound(result.change, reel) }
-  claim if succeeds { result.change.history.repairs == reel.history.repairs }
+  claim if succeeds { result.change.history.parts == reel.history.parts }
   claim every frame: Frame {
     if succeeds {
       result.change.history.film.cuts.has(frame)
@@ -224,7 +224,7 @@ fn cut(reel: Reel, frames: [Frame]) -> Outcome {
     film.cuts.add(frame)
   }
 
-  stranded = reel.history.repairs.filter(
+  stranded = reel.history.parts.filter(
     made => film.step_for(reel.history.layout, made.spot, made.track()) is none
   )
   if not stranded.is_empty() {
@@ -236,7 +236,7 @@ fn cut(reel: Reel, frames: [Frame]) -> Outcome {
 
 fn uncut(reel: Reel, frames: [Frame]) -> Outcome {
   claim if succeeds { is_sound(result.change, reel) }
-  claim if succeeds { result.change.history.repairs == reel.history.repairs }
+  claim if succeeds { result.change.history.parts == reel.history.parts }
   claim every frame: Frame {
     if succeeds {
       result.change.history.film.cuts.has(frame)
@@ -258,7 +258,7 @@ fn adopt(reel: Reel, frames: [Frame], even_if_repaired: Bool) -> Outcome {
   claim if succeeds {
     identical(result.change.history, History {
       ..reel.history,
-      repairs: reel.history.repairs.filter(made => not frames.has(made.spot.frame)),
+      parts: reel.history.parts.filter(made => not frames.has(made.spot.frame)),
     })
   }
 
@@ -275,7 +275,7 @@ fn adopt(reel: Reel, frames: [Frame], even_if_repaired: Bool) -> Outcome {
   revise(reel, reel.history.film, withdrawn: Set(), adopted: adopted)
 }
 
-fn is_kept(made: Repair, withdrawn: Set<RepairId>, adopted: Set<Frame>) -> Bool {
+fn is_kept(made: SavedPart, withdrawn: Set<RepairId>, adopted: Set<Frame>) -> Bool {
   not withdrawn.has(made.id) and not adopted.has(made.spot.frame)
 }
 
@@ -290,26 +290,26 @@ fn revise(
   proved require identical(film.files, reel.history.film.files)
   claim if succeeds { is_sound_adopting(result.change, reel, adopted) }
   claim if succeeds {
-    kept = reel.history.repairs.filter(made => is_kept(made, withdrawn, adopted))
-    identical(result.change.history, History { ..reel.history, film, repairs: kept })
+    kept = reel.history.parts.filter(made => is_kept(made, withdrawn, adopted))
+    identical(result.change.history, History { ..reel.history, film, parts: kept })
   }
 
-  repairs = reel.history.repairs
+  parts = reel.history.parts
   var history = History { ..reel.history, film }, report = ""
-  history.repairs.retain(made => is_kept(made, withdrawn, adopted))
-  revisions = repairs.map(made => Revision {
+  history.parts.retain(made => is_kept(made, withdrawn, adopted))
+  revisions = parts.map(made => Revision {
     was: reel.history.step_of(made),
     now: if is_kept(made, withdrawn, adopted) { history.step_of(made) } else { none },
   })
 
   proof revisions_match(
-    repairs, revisions, history.layout, reel.history.film, film, withdrawn, adopted,
+    parts, revisions, history.layout, reel.history.film, film, withdrawn, adopted,
   )
   prove as_made(revisions) == reel.history.standing()
     and as_revised(revisions) == history.standing()
 
   plan = rework.plan(revisions, adopted)
-  for at, made in repairs {
+  for at, made in parts {
     if not plan.is_stale[at] { continue }
     report.add(match revisions[at].now {
       some(step) => "redid {describe(made, step)}"
@@ -348,11 +348,11 @@ fn revise(
 pub fn listing(history: History) -> Text {
   var text = "{history.film.files.size.with_noun("frame", "frames")} of {history.layout}\n"
   for frame in history.film.cuts.keys().sorted() { text.add("cut before frame {frame}\n") }
-  for made in history.repairs { text.add(describe(made, history.step_of(made))) }
+  for made in history.parts { text.add(describe(made, history.step_of(made))) }
   text
 }
 
-fn describe(made: Repair, step: Step) -> Text {
+fn describe(made: SavedPart, step: Step) -> Text {
   lenders = if step.before == step.after {
     "{step.before.frame}"
   } else {
@@ -364,7 +364,7 @@ fn describe(made: Repair, step: Step) -> Text {
 }
 
 // The repair's number, and its spot on this frame alone.
-fn name_of(made: Repair) -> Text {
+fn name_of(made: SavedPart) -> Text {
   spot = Mark { area: made.spot, last: made.spot.frame, motion: made.track().motion }
   "repair {made.id}: {spot}"
 }

@@ -7,60 +7,63 @@ import ./layout { Block, Layout }
 import ./mark { Part, Track }
 import ./originals { Receipt }
 
-// Repairs are numbered from 1, and a number is never used again.
+// Repairs are numbered from 1. One history never uses a number twice, but once `recover --force`
+// has accepted an older history, the later repairs' numbers are used again.
 pub type RepairId = Size
 
-// One frame of a repair. The frames of a span have the same number.
-pub data Repair {
+// A `Part` as the history file has it, with the receipt for the pixels that it covered. It spells
+// the part's fields out, and doesn't hold one, since that's how existing reels were saved.
+pub data SavedPart {
   id: RepairId,
   spot: Area,
   original: Receipt,
   unusual_track: Track? = none,  // most repairs have the default, and this keeps the history small
 }
 
-pub fn Repair.of(part: Part, original: Receipt) -> Repair {
+pub fn SavedPart.of(part: Part, original: Receipt) -> SavedPart {
   claim result.part() == part and result.original == original
 
   unusual_track = if part.track == Track {} { none } else { some(part.track) }
-  Repair { id: part.id, spot: part.spot, original, unusual_track }
+  SavedPart { id: part.id, spot: part.spot, original, unusual_track }
 }
 
-pub fn Repair.track(self) -> Track { @unusual_track else Track {} }
+pub fn SavedPart.track(self) -> Track { @unusual_track else Track {} }
 
-pub spec fn Repair.part(self) -> Part { Part { id: @id, spot: @spot, track: @track() } }
+pub spec fn SavedPart.part(self) -> Part { Part { id: @id, spot: @spot, track: @track() } }
 
 pub data History {
   layout: Layout,
   film: Film,
-  repairs: List<Repair> = [],  // those that stand, in order of number and then of frame
+  parts: List<SavedPart> = [],  // of the standing repairs, by number and then by frame
   next_id: RepairId = 1,
   seals: Map<Frame, u64> = Map(),  // for each frame that has a repair (see seals.stet)
   guessed: Set<Frame> = Set(),     // the frames whose seals may not be of what their repairs left
 }
 
-pub fn History.step_of(self, repair: Repair) -> Step {
-  @film.step_for(@layout, repair.spot, repair.track())
-    else panic("a repair that stands has a lender")
+pub History is Bytes { parts as "repairs" }
+
+pub fn History.step_of(self, part: SavedPart) -> Step {
+  @film.step_for(@layout, part.spot, part.track()) else panic("a repair that stands has a lender")
 }
 
-pub fn History.steps(self) -> List<Step> { @repairs.map(repair => @step_of(repair)) }
+pub fn History.steps(self) -> List<Step> { @parts.map(part => @step_of(part)) }
 
 // The same, for claims.
-pub spec fn History.standing(self) -> [Step] { steps_in(@layout, @film, @repairs) }
+pub spec fn History.standing(self) -> [Step] { steps_in(@layout, @film, @parts) }
 
-pub spec fn steps_in(layout: Layout, film: Film, repairs: [Repair]) -> [Step] {
+pub spec fn steps_in(layout: Layout, film: Film, parts: [SavedPart]) -> [Step] {
   claim are_for(layout, result)
 
-  repairs.filter_map(repair => film.step_for(layout, repair.spot, repair.track()))
+  parts.filter_map(part => film.step_for(layout, part.spot, part.track()))
 }
 
 pub spec fn History.has_spot(self, area: Area) -> Bool {
-  any repair in @repairs { repair.spot == area }
+  any part in @parts { part.spot == area }
 }
 
 // Whether the next number is new, so that a pack of that name holds nothing that's needed.
 pub spec fn History.is_next_id_free(self) -> Bool {
-  every repair in @repairs { repair.id < @next_id and repair.original.pack < @next_id }
+  every part in @parts { part.id < @next_id and part.original.pack < @next_id }
 }
 
 // A guess counts as part of its seal.
@@ -70,7 +73,7 @@ pub spec fn History.differs_only_in_seals(self, other: History) -> Bool {
 
 // The spots in these frames, oldest first.
 pub fn History.spots_in(self, frames: Set<Frame>) -> List<Area> {
-  @repairs.map(repair => repair.spot).filter(spot => frames.has(spot.frame))
+  @parts.map(part => part.spot).filter(spot => frames.has(spot.frame))
 }
 
 // What the history file holds. Unless `undo` is empty, a change is under way or was torn, and the

@@ -55,7 +55,7 @@ spec fn became_history(name: Str) -> Bool {
 pub spec fn is_made(next: History) -> Bool {
   last save(_, journal) returned _
     and journal.undo.is_empty()
-    and journal.history.repairs == next.repairs
+    and journal.history.parts == next.parts
     and journal.history.film == next.film
 }
 

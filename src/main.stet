@@ -19,54 +19,54 @@ import ./signals
 data Options { reel: cli.File, command: Command }
 
 type Command =
-  | init(Init)             // set up a folder of numbered .raw frames
-  | repair(Repair)         // fill each spot, written FIRST[-LAST]:WIDTHxHEIGHT+LEFT+TOP[@DX,DY]
-  | withdraw(Withdraw)     // take repairs back, and redo the later ones that depended on them
-  | cut(frames: Frames)    // mark each frame as the first of a new scene
-  | uncut(frames: Frames)  // remove such marks
-  | adopt(Adopt)           // take each frame as its new scan, and drop its repairs
-  | list                   // show the repairs
-  | recover(Recover)       // roll back a torn change, as every command does first
+  | init(InitOptions)  // set up a folder of numbered .raw frames
+  | repair(RepairOptions)  // fill each spot, written FIRST[-LAST]:WIDTHxHEIGHT+LEFT+TOP[@DX,DY]
+  | withdraw(WithdrawOptions)  // take repairs back, and redo the later ones that depended on them
+  | cut(frames: FrameNumbers)  // mark each frame as the first of a new scene
+  | uncut(frames: FrameNumbers)  // remove such marks
+  | adopt(AdoptOptions)  // take each frame as its new scan, and drop its repairs
+  | list  // show the repairs
+  | recover(RecoverOptions)  // roll back a torn change, as every command does first
 
-type Frames = List<Frame> where it.size > 0
+type FrameNumbers = List<Frame> where it.size > 0
 
-data Init {
+data InitOptions {
   width: Extent,   // in pixels
   height: Extent,  // in pixels
   format: Format,  // how a pixel is stored
 }
 
-data Repair {
+data RepairOptions {
   spots: List<Text>,
   from: List<cli.FileOrDash>,  // read more spots from this file, one on each line
   is_matched: Bool,            // match each fill's brightness to the pixels around its spot
 } where not spots.is_empty() or not from.is_empty(), "name some spots, or pass --from"
 
-data Withdraw {
+data WithdrawOptions {
   repairs: List<RepairId>,
   all: Bool,    // withdraw every repair
   force: Bool,  // even where another program has changed the repaired pixels
 } where all == repairs.is_empty(), "name the repairs to withdraw, or else pass --all"
 
-data Adopt {
-  frames: Frames,
+data AdoptOptions {
+  frames: FrameNumbers,
   force: Bool,  // even a frame that still holds what its repairs left
 }
 
-data Recover {
+data RecoverOptions {
   force: Bool,  // even over pixels that the torn change didn't write, or with an older history
 }
 
 Options is cli.Cli { reel as "REEL", command as "COMMAND" }
-Init is cli.Cli { format as "--format" }
+InitOptions is cli.Cli { format as "--format" }
 
-Repair is cli.Cli {
+RepairOptions is cli.Cli {
   spots as "SPOT", from as "--from FILE", is_matched as "--match"
 }
 
-Withdraw is cli.Cli { repairs as "REPAIR" }
-Adopt is cli.Cli { frames as "FRAME" }
-Recover is cli.Cli
+WithdrawOptions is cli.Cli { repairs as "REPAIR" }
+AdoptOptions is cli.Cli { frames as "FRAME" }
+RecoverOptions is cli.Cli
 
 // The only change that's made is the one that was decided on, from the history that was found.
 claim before Reel.commit(opened, change, _) inside change_reel {
@@ -112,15 +112,15 @@ const exit_output_lost = 3
 fn run(path: Path, command: Command) -> Text {
   // Each --force lifts just its own refusal.
   claim before rollback.settle(_, _, forced) {
-    if forced { command is :recover(Recover { force: true }) }
+    if forced { command is :recover(RecoverOptions { force: true }) }
   }
 
   claim before Reel.commit(_, _, forced) {
-    if forced { command is :withdraw(Withdraw { force: true, .. }) }
+    if forced { command is :withdraw(WithdrawOptions { force: true, .. }) }
   }
 
   match command {
-    :init(Init { width, height, format }) => {
+    :init(InitOptions { width, height, format }) => {
       commands.listing(reel.create(path, Layout { width, height, format }).history)
     }
     :repair(options) => {
@@ -128,14 +128,14 @@ fn run(path: Path, command: Command) -> Text {
       for file in options.from { spots.append(read_spots(file.path())) }
       change_reel(path, :repair(spots, options.is_matched))
     }
-    :withdraw(Withdraw { repairs, all, force }) => {
+    :withdraw(WithdrawOptions { repairs, all, force }) => {
       change_reel(path, if all { :withdraw_all } else { :withdraw(repairs) }, force)
     }
     :cut(frames) => change_reel(path, :cut(frames))
     :uncut(frames) => change_reel(path, :uncut(frames))
-    :adopt(Adopt { frames, force }) => change_reel(path, :adopt(frames, force))
+    :adopt(AdoptOptions { frames, force }) => change_reel(path, :adopt(frames, force))
     :list => commands.listing(reel.open(path).history)
-    :recover(Recover { force }) => {
+    :recover(RecoverOptions { force }) => {
       rollback.recover(path, force)
       ""
     }

@@ -115,7 +115,7 @@ pub fn recover(path: Path, force: Bool) {
   claim before originals.remove_all_but(_, kept) {
     any settle(_, settled, _) returned _ {
       history_file.is_made(settled.history)
-        and every repair in settled.history.repairs { kept.has(repair.original.pack) }
+        and every part in settled.history.parts { kept.has(part.original.pack) }
     }
   }
 
@@ -137,7 +137,7 @@ pub fn recover(path: Path, force: Bool) {
 // Frees all the saved pixels that the history doesn't need. It has to be durable by now, or a power
 // cut could bring back one that needs them.
 pub fn free_unneeded(folder: io.Folder, history: History) {
-  originals.remove_all_but(folder, Set.of(history.repairs.map(repair => repair.original.pack)))
+  originals.remove_all_but(folder, Set.of(history.parts.map(part => part.original.pack)))
 }
 
 // Frees what was saved for repairs that were never made. No earlier history needs that either.

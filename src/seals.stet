@@ -17,11 +17,11 @@ import ./rework
 pub fn find_broken(frames: Frames, history: History, touched: Set<Frame>) -> Set<Frame> {
   // No spot of those frames is left out of the comparison.
   claim if succeeds {
-    every repair in history.repairs {
-      frame = repair.spot.frame
+    every part in history.parts {
+      frame = part.spot.frame
       if touched.has(frame) and not result.has(frame) {
         any seal(_, spots) returned found {
-          spots.has(repair.spot) and history.seals.get(frame) == found
+          spots.has(part.spot) and history.seals.get(frame) == found
         }
       }
     }
@@ -29,9 +29,9 @@ pub fn find_broken(frames: Frames, history: History, touched: Set<Frame>) -> Set
 
   var broken = Set<Frame>()
   by_frame = history.spots_in(touched).group_by(spot => spot.frame)
-  prove every repair in history.repairs {
-    if touched.has(repair.spot.frame) {
-      by_frame.get(repair.spot.frame) is some(spots) and spots.has(repair.spot)
+  prove every part in history.parts {
+    if touched.has(part.spot.frame) {
+      by_frame.get(part.spot.frame) is some(spots) and spots.has(part.spot)
     }
   }
 
@@ -74,7 +74,7 @@ pub fn prepare(reel: Reel, edit next: History, blocks: [Block], broken: Set<Fram
   }
 
   // A seal lasts for as long as its frame has a repair. An adopted frame loses its own here.
-  repaired = Set.of(next.repairs.map(repair => repair.spot.frame))
+  repaired = Set.of(next.parts.map(part => part.spot.frame))
   next.seals.retain((frame, _) => repaired.has(frame))
 
   // A guess is about what the earlier repairs left, so it ends once they're all gone or rewritten.

@@ -2,7 +2,7 @@
 part of commands
 
 proof fn revisions_match(
-  repairs: [Repair],
+  parts: [SavedPart],
   revisions: [Revision],
   layout: Layout,
   was: Film,
@@ -10,8 +10,8 @@ proof fn revisions_match(
   withdrawn: Set<RepairId>,
   adopted: Set<Frame>,
 ) {
-  require revisions.size == repairs.size
-  require every at, made in repairs {
+  require revisions.size == parts.size
+  require every at, made in parts {
     was.step_for(layout, made.spot, made.track()) == revisions[at].was
       and revisions[at].now
         == if is_kept(made, withdrawn, adopted) {
@@ -21,13 +21,13 @@ proof fn revisions_match(
         }
   }
 
-  claim as_made(revisions) == steps_in(layout, was, repairs)
+  claim as_made(revisions) == steps_in(layout, was, parts)
   claim as_revised(revisions)
-    == steps_in(layout, now, repairs.filter(made => is_kept(made, withdrawn, adopted)))
+    == steps_in(layout, now, parts.filter(made => is_kept(made, withdrawn, adopted)))
 
-  if not repairs.is_empty() {
-    last = repairs.size - 1
-    revisions_match(repairs[..last], revisions[..last], layout, was, now, withdrawn, adopted)
+  if not parts.is_empty() {
+    last = parts.size - 1
+    revisions_match(parts[..last], revisions[..last], layout, was, now, withdrawn, adopted)
   }
 }
 

@@ -44,7 +44,7 @@ spec fn frames_show(was: History, former: Pixels, scans: Pixels, adopted: Set<Fr
 
 spec fn Reel.originals_show(self, scans: Pixels) -> Bool {
   every originals.load(_, layout, spot, receipt) returned block {
-    is_saved = any repair in @history.repairs { repair.spot == spot and repair.original == receipt }
+    is_saved = any part in @history.parts { part.spot == spot and part.original == receipt }
     if is_saved and layout == @history.layout { shows(layout, block, scans, []) }
   }
 }

@@ -32,7 +32,7 @@ pub fn Reel.commit(self, take change: Change, force: Bool) {
   claim if succeeds { history_file.is_made((old change).history) }
   claim before originals.remove_all_but(_, kept) {
     history_file.is_made((old change).history)
-      and every repair in (old change).history.repairs { kept.has(repair.original.pack) }
+      and every part in (old change).history.parts { kept.has(part.original.pack) }
   }
 
   change.blocks.sort_by(block => block.area.frame)

@@ -108,9 +108,9 @@ fn Reel.scans(self, region: Region, adopted: Set<Frame>) -> Overlay {
   }
 
   var layers = Layers.new()
-  for done, repair in @history.repairs {
+  for done, part in @history.parts {
     invariant every scans: Pixels, place: Place, under: Pixel {
-      is_covered = any earlier in @history.repairs[..done] { earlier.spot.has(place) }
+      is_covered = any earlier in @history.parts[..done] { earlier.spot.has(place) }
       if @originals_show(scans) and region.has(place) and not adopted.has(place.frame) {
         layers.at(place, under) == if is_covered { pixel_in(scans, place) } else { under }
       }
@@ -120,8 +120,8 @@ fn Reel.scans(self, region: Region, adopted: Set<Frame>) -> Overlay {
       if adopted.has(place.frame) { layers.at(place, under) == under }
     }
 
-    if adopted.has(repair.spot.frame) or not region.overlaps(repair.spot) { continue }
-    original = originals.load(@folder, @history.layout, repair.spot, repair.original)
+    if adopted.has(part.spot.frame) or not region.overlaps(part.spot) { continue }
+    original = originals.load(@folder, @history.layout, part.spot, part.original)
     patch = @history.layout.decode(original)
     prove every scans: Pixels {
       if @originals_show(scans) { replay.shows(patch, scans, []) }
@@ -133,7 +133,7 @@ fn Reel.scans(self, region: Region, adopted: Set<Frame>) -> Overlay {
   }
 
   prove every scans: Pixels, place: Place {
-    if every repair in @history.repairs { not repair.spot.has(place) } {
+    if every part in @history.parts { not part.spot.has(place) } {
       pixel_after(scans, @history.standing(), place) == pixel_in(scans, place)
     }
   } by {
