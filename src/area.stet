@@ -33,12 +33,12 @@ pub Area is Shown {
 
 pub fn Area.rectangle(self) -> Text { "{@width}x{@height}+{@left}+{@top}" }
 
-pub fn parse(text: Str) -> Area? {
-  (frame, some(rectangle)) = text.cut(':') else return none
-  [size, left, top] = rectangle.split('+').list() else return none
+// Reads WIDTHxHEIGHT+LEFT+TOP, as that rectangle of the frame.
+pub fn parse_rectangle(text: Str, frame: Frame) -> Area? {
+  [size, left, top] = text.split('+').list() else return none
   (width, some(height)) = size.cut('x') else return none
   Area {
-    frame: try Frame.of(try frame.parse_digits(10)),
+    frame,
     left: try Offset.of(try left.parse_digits(10)),
     top: try Offset.of(try top.parse_digits(10)),
     width: try Extent.of(try width.parse_digits(10)),

@@ -1,3 +1,5 @@
+import ./areas { area_of }
+
 const ten_by_ten = Layout { width: 10, height: 10, format: :gray }
 
 // Frame 6 is missing, and scenes start at 3 and 4.
@@ -30,7 +32,7 @@ test "a span borrows from just outside itself, but never across a cut" {
 fn sources(spot: Str, dx: Int, dy: Int) -> Text? {
   film = Film { files: Map.of_pairs([(0, "0.raw"), (5, "5.raw")]) }
   track = Track { earlier: 1, later: 2, motion: Motion { dx, dy } }
-  step = try film.step_for(ten_by_ten, try area.parse(spot), track)
+  step = try film.step_for(ten_by_ten, area_of(spot), track)
   "{step.source_before()} {step.source_after()}"
 }
 
@@ -50,7 +52,7 @@ test "a lender isn't used if its rectangle goes past any edge of the picture" {
 // A matched step whose lenders' rectangles begin at these columns and rows.
 fn matched_step(spot: Str, before: (Offset, Offset), after: (Offset, Offset)) -> Step {
   Step {
-    spot: area.parse(spot) else panic("not a spot"),
+    spot: area_of(spot),
     before: Corner { frame: 1, left: before.0, top: before.1 },
     after: Corner { frame: 3, left: after.0, top: after.1 },
     matched_in: ten_by_ten,

@@ -1,8 +1,9 @@
 import random
+import ./areas { area_of }
 
 test "every format gives back the bytes that it decoded" (format: Format, seed: u64) {
   layout = Layout { width: 9, height: 9, format }
-  spot = try area.parse("1:3x2+4+5")
+  spot = area_of("1:3x2+4+5")
   var rng = random.new(seed)
   bytes = List.filled_by(layout.block_size(spot), _ => u8(rng.below(256)))
   expect layout.encode(layout.decode(Block { area: spot, bytes })) == Block { area: spot, bytes }
@@ -23,10 +24,10 @@ test "each format has its own channels and byte order" {
 
 test "a spot may reach the frame's last byte, but not go past an edge" {
   layout = Layout { width: 10, height: 4, format: :rgb48le }
-  corner = try area.parse("1:3x2+7+2")
+  corner = area_of("1:3x2+7+2")
   expect layout.row_offset(corner, 1) + layout.row_size(corner) == layout.frame_size()
   expect layout.contains(corner)
-  expect not layout.contains(try area.parse(each("1:4x2+7+2", "1:3x3+7+2")))
+  expect not layout.contains(area_of(each("1:4x2+7+2", "1:3x3+7+2")))
 }
 
 test "white has every bit of its bytes set" {

@@ -24,11 +24,13 @@ pub fn parse(text: Str) -> Mark? {
   (span, some(rectangle)) = spot.cut(':') else return none
   (first, last) = span.cut('-')
   Mark {
-    area: try area.parse("{first}:{rectangle}"),
-    last: try Frame.of(try (last else first).parse_digits(10)),
+    area: try area.parse_rectangle(rectangle, try parse_frame(first)),
+    last: try parse_frame(last else first),
     motion: if motion is some(given) { try parse_motion(given) } else { Motion {} },
   }
 }
+
+fn parse_frame(text: Str) -> Frame? { Frame.of(try text.parse_digits(10)) }
 
 fn parse_motion(text: Str) -> Motion? {
   if text.has('+') { return none }

@@ -1,6 +1,6 @@
-fn solid(spot: Str, pixel: Pixel) -> Patch {
-  Patch.filled_by(area.parse(spot) else panic("not a spot"), (_, _) => pixel)
-}
+import ./areas { area_of }
+
+fn solid(spot: Str, pixel: Pixel) -> Patch { Patch.filled_by(area_of(spot), (_, _) => pixel) }
 
 const even = Weights { a: 1, b: 1 }
 
@@ -27,7 +27,7 @@ test "each channel is weighted on its own" (a: Pixel, b: Pixel, weights: Weights
 }
 
 test "a patch between two others blends the pixels in the same position" {
-  before = Patch.filled_by(try area.parse("1:2x2+5+5"), (x, y) => u64(10 * y + 2 * x))
+  before = Patch.filled_by(area_of("1:2x2+5+5"), (x, y) => u64(10 * y + 2 * x))
   middle = Patch.between(before.area.in_frame(2), before, solid("3:2x2+5+5", 100), even)
   expect middle.rows == [[50, 51], [55, 56]]
 }

@@ -1,3 +1,5 @@
+import ./areas { area_of }
+
 // Every pixel of frame n is 100 n.
 data Ramp {}
 
@@ -7,17 +9,15 @@ Ramp is Footage {
 
 with Footage = Ramp {}
 
-fn spot(text: Str) -> Area { area.parse(text) else panic("not a spot") }
-
 fn step(text: Str, before: Frame, after: Frame) -> Step {
-  filled = spot(text)
+  filled = area_of(text)
   corner = area.Corner { frame: before, left: filled.left, top: filled.top }
   Step { spot: filled, before: corner, after: area.Corner { ..corner, frame: after } }
 }
 
 test "a step fills its spot, and nothing else" {
   steps = [step("1:2x1+1+0", before: 2, after: 2)]
-  expect render(steps, [spot("1:4x2+0+0"), spot("2:1x1+1+0")]).map(patch => copy patch.rows)
+  expect render(steps, [area_of("1:4x2+0+0"), area_of("2:1x1+1+0")]).map(patch => copy patch.rows)
     == [[[100, 200, 200, 100], [100, 100, 100, 100]], [[200]]]
 }
 
@@ -36,7 +36,7 @@ test "a step weighs its two lenders" {
 test "a step borrows from where its sources are" {
   first = step("1:1x1+5+5", before: 0, after: 0)
   source = area.Corner { frame: 1, left: 4, top: 5 }
-  second = Step { spot: spot("2:3x1+0+0"), before: source, after: source }
+  second = Step { spot: area_of("2:3x1+0+0"), before: source, after: source }
   expect render([first, second], [second.spot])[0].rows == [[100, 0, 100]]
 }
 
@@ -46,7 +46,7 @@ fn matched(plain: Step) -> Step {
 
 test "a matched step takes its frame's brightness, and fills only its spot" {
   steps = [matched(step("5:1x1+1+0", before: 1, after: 3)), step("5:1x1+0+0", before: 0, after: 0)]
-  expect render(steps, [spot("5:3x1+0+0")])[0].rows == [[0, 500, 500]]
+  expect render(steps, [area_of("5:3x1+0+0")])[0].rows == [[0, 500, 500]]
 }
 
 test "a matched step reads both its own border and its lenders' as earlier steps left them" {

@@ -103,6 +103,8 @@ fn find_stale(revisions: [Revision], adopted: Set<Frame>) -> (List<Bool>, List<A
       }
     }
 
+    // A plain step's window is its spot. It doesn't read that, but a repair that overlaps a stale
+    // one is redone and reported all the same, so the window counts for every step.
     step = revision.was
     is_hit = revision.now != step
       or adopted.has(step.before.frame)
@@ -170,6 +172,9 @@ pub fn find_needed(steps: [Step], targets: [Area]) -> (List<Step>, Region) {
       needed.push(step)
       inputs.add(step.source_before())
       inputs.add(step.source_after())
+
+      // Only what's read counts here, unlike in `find_stale`, and a plain fill reads none of its
+      // own frame. Its window would bring in the repairs under it, and their saved pixels.
       if step.matched_in is not none { inputs.add(step.window()) }
       proof keeping_suffices(step, fewer, inputs, steps[..at], later, wanted, steps)
     } else {

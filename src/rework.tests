@@ -1,8 +1,9 @@
+import ./areas { area_of }
 import ./layout
 
 // A repair that borrows from both sides.
 fn step(text: Str) -> Step {
-  spot = area.parse(text) else panic("not a spot")
+  spot = area_of(text)
   before = area.Corner { frame: spot.frame - 1, left: spot.left, top: spot.top }
   Step { spot, before, after: area.Corner { ..before, frame: spot.frame + 1 } }
 }
