@@ -342,7 +342,7 @@ fn revise(
     replay.only_spots_change(scans, history.standing(), place)
   }
 
-  Outcome { change: Change { history, blocks }, report }
+  Outcome { change: Change { history, blocks, adopted }, report }
 }
 
 pub fn listing(history: History) -> Text {

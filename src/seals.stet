@@ -10,7 +10,7 @@ import ./frames { Frames }
 import ./history { History }
 import ./layout { Block }
 import ./problem { Problem }
-import ./reel { Reel }
+import ./reel { Change, Reel }
 import ./rework
 
 // Returns the touched frames that aren't as the history left them.
@@ -60,47 +60,48 @@ pub fn check_rescanned(reel: Reel, adopted: Set<Frame>) {
   if not suspect.is_empty() { fail Problem.still_repaired(suspect.keys()) }
 }
 
-// Brings the next history's seals and guesses up to date, except for the seals that `renew` will
-// read from the frames. `broken` is the frames that the blocks are being forced onto.
-pub fn prepare(reel: Reel, edit next: History, blocks: [Block], broken: Set<Frame>) {
-  claim next.differs_only_in_seals(old next)
+// Brings the seals and guesses of the change's history up to date, except for the seals that
+// `renew` will read from the frames. `broken` is the frames that it's being forced onto.
+pub fn prepare(reel: Reel, edit change: Change, broken: Set<Frame>) {
+  claim change.history.differs_only_in_seals((old change).history)
+
+  edit next = change.history
+  remove_seals(edit next, change.adopted)
 
   // A forced change may leave some of the other program's pixels in spots that it doesn't write. If
   // the frame were sealed as it's found, the next command would overwrite those without being
   // forced. So it's sealed with what its repairs would give now, which may not be what they left.
   if not broken.is_empty() {
-    replace_seals(edit next, broken, work_out(reel, next, broken))
-    next.guessed.add_all(find_unrepeatable(reel, with_unwritten_spots(next, blocks, broken)))
+    remove_seals(edit next, broken)
+    expected = work_out(reel, next, broken)
+    for frame, sealed in expected { next.seals[frame] = sealed }
+    unwritten = with_unwritten_spots(next, change.blocks, broken)
+    next.guessed.add_all(find_unrepeatable(reel, unwritten))
   }
 
-  // A seal lasts for as long as its frame has a repair. An adopted frame loses its own here.
-  repaired = Set.of(next.parts.map(part => part.spot.frame))
-  next.seals.retain((frame, _) => repaired.has(frame))
-
-  // A guess is about what the earlier repairs left, so it ends once they're all gone or rewritten.
-  next.guessed = with_unwritten_spots(next, blocks, next.guessed)
+  // A guess is about what the earlier repairs left, so it outlasts a new seal. It ends when one
+  // change withdraws, drops or redoes all of its frame's spots.
+  next.guessed = with_unwritten_spots(next, change.blocks, next.guessed)
 }
 
-// Seals what these frames hold now. A guess stays one, since what was found may only be the guess.
+// Seals what these frames hold now.
 pub fn renew(frames: Frames, edit history: History, intact: Set<Frame>) {
   claim history.differs_only_in_seals(old history)
 
-  var found = Map<Frame, u64>()
+  remove_seals(edit history, intact)
   for frame, spots in history.spots_in(intact).group_by(spot => spot.frame) {
-    found[frame] = seal(frames, spots)
+    history.seals[frame] = seal(frames, spots)
   }
-
-  replace_seals(edit history, intact, found)
 }
 
-fn replace_seals(edit history: History, among: Set<Frame>, seals: Map<Frame, u64>) {
+// This leaves the frames' guesses, which only `prepare` ends.
+fn remove_seals(edit history: History, among: Set<Frame>) {
   history.seals.retain((frame, _) => not among.has(frame))
-  for frame, sealed in seals { history.seals[frame] = sealed }
 }
 
 // Those of these frames in which the history has a spot that isn't one of the blocks.
 fn with_unwritten_spots(history: History, blocks: [Block], among: Set<Frame>) -> Set<Frame> {
-  if among.is_empty() { return among }
+  if among.is_empty() { return Set() }
   written = Set.of(blocks.map(block => block.area).filter(area => among.has(area.frame)))
   Set.of(history.spots_in(among).filter(spot => not written.has(spot)).map(spot => spot.frame))
 }

@@ -9,7 +9,11 @@
 part of reel
 
 // The next history, and the pixels that make the frames agree with it.
-pub data Change { history: History, blocks: List<Block> }
+pub data Change {
+  history: History,
+  blocks: List<Block>,
+  adopted: Set<Frame> = Set(),  // the frames that lose their repairs without being written
+}
 
 // Makes all of the change or none of it. `force` overwrites what other programs have changed.
 pub fn Reel.commit(self, take change: Change, force: Bool) {
@@ -56,7 +60,7 @@ fn Reel.check_and_apply(self, edit change: Change, force: Bool) {
   broken = seals.find_broken(@frames(), @history, touched)
   if not force and not broken.is_empty() { fail Problem.changed_outside(broken.keys()) }
 
-  seals.prepare(self, edit change.history, change.blocks, broken)
+  seals.prepare(self, edit change, broken)
   @apply(edit change, intact: touched.difference(broken))
 }
 
