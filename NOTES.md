@@ -70,11 +70,3 @@
   rollback, without its own work.
 - If a command says that its change may be torn, `recover` leaves all of it or none, and `list` shows
   which. It can't for an `adopt` that drops no repair, so run that again.
-
-**Limits**
-- A change that a build without `recover --force` left torn is rolled back whatever the frames hold,
-  since its journal doesn't say what it was writing.
-- An earlier build calls a history damaged once this one has saved it.
-- Every change, even a withdrawal, needs free room for the history and twice the pixels that it
-  overwrites. Without that it fails, and changes nothing.
-- The lock is on the reel's folder, so on a network disk it may only hold on one machine.

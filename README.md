@@ -1,12 +1,21 @@
 # retouch
 
-Repairs dust spots in raw film frames, in place, and saves only the pixels that it covers. Any
-repair can be withdrawn later, and the repairs that depended on it are redone.
+`retouch` is a Linux command that repairs dust and scratches in scanned film, for a laboratory that
+can't afford a second copy of every frame. You mark a spot, and it fills that spot from the
+neighboring frames of the same scene. It patches the frame's file in place, and saves only the pixels
+that it covers. You can withdraw any repair later, and the repairs that depended on it are redone.
 
 ## Try it
 
-Build it with `stet build`, which writes tmp/main, and put that on your PATH as `retouch`. Here the
-frames are 4x2 gray pixels, so that `cat` can show them.
+Build the program and put it on your PATH, and then go to an empty folder.
+
+    stet build
+    mkdir -p tmp/bin && cp tmp/main tmp/bin/retouch && PATH="$PWD/tmp/bin:$PATH"
+    cd "$(mktemp -d)"
+
+A reel is a folder with one file for each frame. These frames are 4x2 gray pixels, so that `cat` can
+show them, and the Xs are dust. The spot `2:2x2+1+0` is on frame 2, is 2 pixels wide and 2 high, and
+starts in column 1 of row 0.
 
     mkdir reel
     printf aaaaaaaa > reel/1.raw; printf eXXeeXXe > reel/2.raw
@@ -20,6 +29,7 @@ frames are 4x2 gray pixels, so that `cat` can show them.
     retouch reel withdraw 1          # withdraws repair 1, and redoes repair 2
     cat reel/3.raw                   # iXiiiiii
     retouch reel withdraw --all
+    cat reel/2.raw                   # eXXeeXXe, as it was scanned
 
 Dirt that stays for several frames is marked as a span. Here a hair covers the fourth pixel of frames
 2 and 3, while the picture behind it moves right by one pixel with each frame.
@@ -33,8 +43,6 @@ Dirt that stays for several frames is marked as a span. Here a hair covers the f
                                           # repair 1: 3:1x1+3+0@1,0 from 1 and 4
     cat pan/2.raw                         # CDEFGHIJ
     cat pan/3.raw                         # BCDEFGHI
-
-Motion is given by hand. `retouch` doesn't measure it, or check it against the picture.
 
 Old film flickers, and a plain fill then shows as a patch. `--match` gives it its frame's brightness.
 Here frame 2 is three levels brighter than its neighbors.
@@ -78,27 +86,20 @@ Here frame 2 is three levels brighter than its neighbors.
   and each line that names its lenders ends with `, matched`.
 - **A span is one repair** with one number, and reports give it a line for each frame concerned.
   It's redone frame by frame.
-- **A command makes all of its change or none.** Commands on one reel take turns. After a crash, run
-  `recover` before any other program reads or replaces the frames. SIGINT, SIGTERM and SIGHUP wait
-  until a change or a rollback has finished.
+- **A command makes all of its change or none.** Commands on one reel take turns. A crash can leave a
+  change torn, which means half written, so run `recover` before any other program reads or replaces
+  the frames. SIGINT, SIGTERM and SIGHUP wait until a change or a rollback has finished.
 - **Recovery is refused** if a byte that it would overwrite is neither what it was before the torn
   change nor what that was writing. `recover --force` rolls back regardless, as a spot that a power
   cut has garbled needs, but never through a hard link. It spoils a new scan, so keep a copy first.
 - **A command is refused** if another program has changed the repaired pixels of a frame that it would
   write. `withdraw --force` overwrites them. This refusal, recovery's and `adopt`'s each name all the
   frames at fault and no others, in rising order, as in `frame 4, frame 5`.
-- **REEL/.retouch** holds the history and the only copy of the covered pixels, and an empty .stamp file
-  for each `repair` command whose pixels are saved. Keep it with the frames.
+- **REEL/.retouch** holds the history and the only copy of the covered pixels, which are the originals.
+  It also has an empty .stamp file for each `repair` command whose pixels are saved. Keep it with the
+  frames.
 - **The exit code** is 1 if the command was refused or failed, 2 for a wrong option, and 3 if the work
   was done but its report couldn't be written.
-
-Time and memory go by the spots, and not by the size of the frames. On 2,000 4K frames (sparse files)
-with 100,000 repairs, one more repair, a simple withdrawal or adopting a frame took under 0.1 s.
-Making all 100,000 at once took 12 s, and withdrawing them 7 s and 0.8 GB, which is about six times
-the covered pixels in `rgb48le`. In `gray` it can be over twenty times. The time also grows with the
-square of the spots in one frame: 30,000 of them took 3 s. Each frame of a span costs about what a
-single spot does: a span of 200 frames and 200 single spots both took 0.25 s. Matched spots take
-about the same memory as plain ones, and less than twice the time.
 
 ## Scanning a frame again
 
@@ -116,44 +117,103 @@ If you replaced a frame first and recovery is refused, copy the new scan elsewhe
 `recover --force`, copy it back, and adopt it.
 
 `adopt` refuses a frame whose spots all still hold what its repairs left, since a typing mistake
-would lose the originals. `--force` lifts that refusal and the next, and no other. That's also how to
-give up repairs whose saved pixels are lost: name all their frames, which keep the fills for good.
-
-`adopt` also refuses where it can't tell. That happens if `withdraw --force` wrote only some spots of a
-changed frame, when a lender or a border that its repairs depend on had changed too, or couldn't be
-read. What the other repairs left is then unknown, so even a new scan of that frame needs `--force`.
-This lasts until one command has redone or withdrawn all of its spots. An earlier build's forced
-withdrawal left no record of the doubt, so after one of those the frame can pass for a new scan.
-
-Other programs may write to the frames between commands. These writes aren't noticed:
-
-- A change to pixels that a repair borrowed, or to a matched spot's border. Until you adopt that
-  frame, a withdrawal may not give the same frames as if the repair had never been made.
-- A write during a command. A program that runs under `flock REEL` takes its turn instead.
-- A new scan whose bytes in the spots happen to match what a repair or a torn change could have left.
+would lose the originals. It also refuses one for which it can't tell, as "Limits" explains. `--force`
+lifts those two refusals, and no other. That's also how to give up repairs whose saved pixels are
+lost: name all their frames, which keep the fills for good.
 
 ## Restoring the history from a backup
 
 If REEL/.retouch/history is lost, put back your newest copy, and leave the rest of .retouch as it is.
 While pixels are still saved for a repair that was made after that copy was written, every command is
 refused. Find a newer history, or run `recover --force`, which accepts this one and frees those pixels,
-so their fills stay for good. What a killed or failed repair left needs no force. If the copy was taken
-during a change, forcing also rolls that change back, whatever its frames hold now.
+so their fills stay for good. What a killed or failed repair left needs no force.
 
-These can't be noticed:
+## Limits
 
-- A later withdrawal, cut, uncut or adoption, or a later repair whose pixels have been freed. The frames
-  that it wrote look as if another program had changed them, so they can pass for new scans.
-- A change that was torn when the history was lost. It can't be rolled back, and if it was a repair,
-  its saved pixels are freed as any killed repair's are.
-- Just one later `repair` command, if an earlier build ran it or its .stamp file is lost too. It passes
-  for a killed one, and its pixels are freed.
-- A repair made after `recover --force` accepted an older history, if you then go back to a history
-  that had already used its number.
+**Marking spots**
+
+- You give motion by hand. `retouch` doesn't measure it, or check it against the picture.
+- A lone CR doesn't end a line in a file of spots. If such a file begins with a comment, it repairs
+  nothing, and the command still exits with 0.
+
+**Other programs' writes**
+
+- A change to pixels that a repair borrowed, or to a matched spot's border, isn't noticed. Until you
+  adopt that frame, a withdrawal may not give the same frames as if the repair had never been made.
+- Paint on a lender's repaired spot, even from before it was borrowed, or on a matched border, can
+  change a standing repair at a withdrawal. That change isn't reported.
+- A write during a command isn't noticed. A program that runs under `flock REEL` takes its turn
+  instead. That lock is on the reel's folder, so on a network disk it may only hold on one machine.
+- A new scan isn't noticed if its bytes in the spots happen to match what a repair or a torn change
+  could have left.
+
+**Adopting**
+
+- One changed pixel in one spot makes a frame pass for a new scan, and so does swapping two frames'
+  names. A plain `adopt` then gives up all of that frame's originals, and its fills stay for good.
+- `adopt` can't tell what a frame's repairs left if `withdraw --force` wrote only some spots of that
+  changed frame, when a lender or a border that they depend on had changed too, or couldn't be read.
+  Even a new scan of that frame then needs `--force`, until one command has redone or withdrawn all
+  of its spots.
+
+**Lost frames**
+
+- A deleted frame stops its span's withdrawal on all its frames, even with `--force`. Put a new scan
+  or a blank file of the right size in its place, adopt that frame, and then withdraw the span.
+  Any repair that borrows from that frame is redone from the file that you put there.
+- A frame that's cut short while a change to it is torn stops every command, even `recover --force`.
+  Bring the file back to its size, as with `truncate -s BYTES`, and run `recover --force`. Its lost
+  pixels stay lost, so then replace it with a new scan, and adopt that.
+
+**Saved pixels**
+
+- Saved pixels get the permissions that the umask gives, and not those of their frame.
+- A folder with files in it in REEL/.retouch/originals, such as a file server's .AppleDouble, stops
+  saved pixels from being freed, with a warning. Remove that folder, and run `recover`.
+
+**A restored history**
+
+- If the backup was taken during a change, `recover --force` also rolls that change back, whatever
+  its frames hold now.
+- A later withdrawal, cut, uncut or adoption isn't noticed, and nor is a later repair whose pixels
+  have been freed. The frames that it wrote look as if another program had changed them, so they can
+  pass for new scans.
+- A change that was torn when the history was lost isn't noticed, and can't be rolled back. If it
+  was a repair, its saved pixels are freed as any killed repair's are.
+- Just one later `repair` command passes for a killed one if an earlier build ran it, or if its .stamp
+  file is lost too. Its pixels are then freed.
+- A repair made after `recover --force` accepted an older history isn't noticed if you then go back
+  to a history that had already used its number.
+
+**Earlier builds**
+
+- An earlier build calls a history damaged once this one has saved it.
+- A change that a build without `recover --force` left torn is rolled back whatever the frames hold,
+  since its journal doesn't say what it was writing.
+- An earlier build's forced withdrawal left no record of what `adopt` can't tell, so after one of
+  those the frame can pass for a new scan.
+
+**Time, memory and disk**
+
+- Time and memory go by the spots, and not by the size of the frames. On 2,000 4K frames (sparse
+  files) with 100,000 repairs, one more repair, a simple withdrawal or adopting a frame took under
+  0.1 s. Making all 100,000 at once took 12 s. Withdrawing them took 7 s and 0.8 GB, which is about
+  six times the covered pixels in `rgb48le`. In `gray` it can be over twenty times.
+- The time also grows with the square of the spots in one frame, and 30,000 of them took 3 s.
+- Each frame of a span costs about what a single spot does: a span of 200 frames and 200 single spots
+  both took 0.25 s. Matched spots take about the same memory as plain ones, and less than twice the
+  time.
+- Withdrawing a speck can take as much memory as the repairs under it. One of 3x3 pixels took 4.2 GB,
+  inside a 200x600 hair that had been repaired frame by frame on 2,000 `rgb48le` frames.
+- Every change, even a withdrawal, needs free room for the history and twice the pixels that it
+  overwrites. Without that it fails, and changes nothing.
 
 ## What's proved
 
-**What a repair means.**
+`stet prove` checks the statements in this section for every input, apart from those that say that
+they're only tested.
+
+**What a repair means.** These hold for every fill.
 
 - A repair never borrows from a frame of its own span, from outside the picture or across a cut.
   Nothing in another scene has any effect on a pixel, even through a chain of repairs.
@@ -195,8 +255,9 @@ hold anything, and that counts as its scan.
   saved first, under a name that no standing repair uses. That it then holds them is only tested.
 - `adopt` neither rolls back nor makes its change until it has synced each named frame's file, and
   the reel's folder.
-- Cleaning up never frees the saved pixels of a repair that's in the history. That keeping the
-  stamps touches no frame and no saved pixels is only tested.
+- Cleaning up never frees the saved pixels of a repair that's in the history. That assumes that the
+  history's next number hasn't been used yet, which every change is proved to keep true.
+  Making and removing the .stamp files touches no frame, no saved pixels and not the history.
 - Except in `recover --force`, no command rolls back or goes on until it has looked for a later
   repair's saved pixels, and found none. That it finds them is only tested.
 - `init` saves nothing unless it found no history and no saved pixels.
@@ -223,26 +284,28 @@ would also allow a command that always refused.
 
 ## What's only tested
 
-- That series of commands leave the right frames, that valid commands are accepted, and that the
-  reports and `list` name the right repairs and frames. Random series are compared with a model that
-  keeps whole frames, in every format, with spans, motion, matching and gaps in the frame numbers.
-  Scripts use real 4K frames, a span of 200 frames in a pan, and a matched spot of nearly a whole
-  frame.
-- That a reel from an earlier build opens, torn or not.
-- That each format has the right channels, depth and byte order.
-- That a crash leaves all of a change or none, and that recovery frees what's left over.
-  Simulations try a kill, a power cut and a failing disk at the file operations of `init`, a repair,
-  a withdrawal, a cut and an adoption.
-- That recovery needs no force if the torn change could have left every byte.
-- That `adopt` refuses a frame that's missing, has the wrong size or still holds its repairs.
-- That a restored history is refused if and only if pixels are saved for a later repair that was
-  made. Simulations try each fault in a repair, and a backup from each moment of one.
-- That a refusal names just the frames that need force.
-- That a change which is refused, or runs out of room, leaves nothing behind.
-- That the checksum which is saved for a frame is the right one, or else that `adopt` says it
-  can't tell. Random forced withdrawals try this, among other programs' writes.
-- Commands that run at the same time, signals, symbolic links, finding the frames, and reading the
-  command line, with its spots and `--match`.
+`stet test --scripts` checks the rest, on chosen and random cases.
+
+- Series of commands leave the right frames, valid commands are accepted, and the reports and `list`
+  name the right repairs and frames. Random series are compared with a model that keeps whole
+  frames, in every format, with spans, motion, matching and gaps in the frame numbers. Scripts use
+  real 4K frames, a span of 200 frames in a pan, and a matched spot of nearly a whole frame.
+- A reel from an earlier build opens, torn or not.
+- Each format has the right channels, depth and byte order.
+- A crash leaves all of a change or none, and recovery frees what's left over. Simulations try a
+  kill, a power cut and a failing disk at the file operations of `init`, a repair, a withdrawal, a
+  cut and an adoption. No real power cut has been tried.
+- Recovery needs no force if the torn change could have left every byte.
+- `adopt` refuses a frame that's missing, has the wrong size or still holds its repairs.
+- A restored history is refused if and only if pixels are saved for a later repair that was made.
+  Simulations try each fault in a repair, and a backup from each moment of one.
+- A refusal names just the frames that need force.
+- A change that's refused, or runs out of room, leaves nothing behind.
+- The checksum that's saved for a frame is the right one, or else `adopt` says that it can't tell.
+  Random forced withdrawals try this, among other programs' writes.
+- Commands that run at the same time take turns, signals wait, and symbolic links are refused.
+- The frames are found by their names, and the command line is read rightly, with its spots and
+  `--match`.
 
 Checksums on the history, the saved pixels and the repaired pixels are checked at run time, as is
 each frame's size.
